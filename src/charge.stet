@@ -1,0 +1,40 @@
+// Whole units of charge, and how to divide them without losing any.
+
+// A number of electrons.
+pub type Charge = u64
+
+// A part of a whole, in units of 2^-31.
+pub type Fraction = u32 where it <= whole
+
+const fraction_bits = 31
+pub const whole = 1 << fraction_bits
+
+// The most charge in one exposure. No pixel or total can be larger, so none of them overflows.
+pub const max_charge = 1 << 62
+
+pub type StarCharge = u64 where it <= max_charge
+
+// Returns that fraction of the charge, rounded to the nearest unit.
+//
+// To divide a charge among many places, keep a running total of their fractions, and give each
+// place the amount by which the share grows there. The roundings then cancel, and the parts add up.
+pub inline fn share(charge: StarCharge, fraction: Fraction) -> Charge {
+  claim result == (charge * fraction + whole / 2) / whole
+
+  // Both products are of 32-bit numbers, which vectors can multiply.
+  high = u64(u32(charge >> fraction_bits))
+  low = charge & (whole - 1)
+  high * u64(fraction) + ((low * u64(fraction) + whole / 2) >> fraction_bits)
+}
+
+// The parts start at nothing and end at the whole charge, and none of them is negative.
+pub proof fn shares_add_up(charge: StarCharge, earlier: Fraction, later: Fraction) {
+  require earlier <= later
+  claim share(charge, 0) == 0 and share(charge, whole) == charge
+  claim share(charge, earlier) <= share(charge, later)
+}
+
+// Returns the fraction that's nearest to a number from 0 to 1.
+pub fn nearest_fraction(part: F64) -> Fraction {
+  Fraction((part * F64(whole)).round().to_int(0, whole) else panic("a part is from 0 to 1"))
+}
