@@ -1,0 +1,41 @@
+// What the three input files have in common: comments, numbers and how a mistake is reported.
+
+// The line is none if the mistake is in the file as a whole.
+pub data Mistake { line: Int?, message: Text }
+
+// A line that isn't blank, without its comment.
+pub data Line { number: Int, text: Str }
+
+pub fn lines(text: Str) -> List<Line> {
+  var found = List<Line>()
+  for index, line in text.trim_prefix("\u{feff}").lines() {
+    content = line.cut('#').0.trim()
+    if not content.is_empty() { found.push(Line { number: index + 1, text: content }) }
+  }
+
+  found
+}
+
+pub fn Line.mistake(self, message: Str) -> Mistake { Mistake { line: @number, message } }
+
+pub fn Line.finite_number(self, name: Str, word: Str) -> F64 {
+  if word.trim().to_float() is some(number) and number.is_finite() { return number }
+  fail @mistake("{name} has to be a number")
+}
+
+pub fn Line.number_between(self, name: Str, word: Str, low: F64, high: F64) -> F64 {
+  if word.trim().to_float() is some(number) and low <= number <= high { return number }
+  fail @mistake("{name} has to be a number from {low} to {high}")
+}
+
+test "comments, blank lines and a byte-order mark are skipped" {
+  expect lines("\u{feff}a 1 # one\r\n\n  # two\n b")
+    == [Line { number: 1, text: "a 1" }, Line { number: 4, text: "b" }]
+}
+
+test "a number has to be finite" {
+  line = Line { number: 3, text: "" }
+  word = each("nan", "inf", "1e999", "", "1 2")
+  expect line.finite_number("x", word) fails Mistake { line: 3, message: "x has to be a number" }
+  expect line.number_between("x", word, 0.0, 9.0) fails Mistake { .. }
+}

@@ -1,0 +1,98 @@
+// A stamp says how a star's charge is divided among the pixels around it. Stamps are worked out
+// once, for each eighth of a pixel in both directions, so depositing a star takes only integers.
+import parallel
+import ./charge { Fraction }
+
+pub const steps_per_pixel = 8
+
+// A place on the plane of the sensor, in steps to the right of and below its top left corner.
+pub data Position { x: i32, y: i32 }
+
+pub fn Position.column(self) -> Int { Int(@x).floor_div(steps_per_pixel) }
+pub fn Position.row(self) -> Int { Int(@y).floor_div(steps_per_pixel) }
+
+// A stamp's cells in one column. The first is `top` rows below the star's pixel, and is cell number
+// `first_cell` of the stamp.
+pub data Run { top: i32, first_cell: u32, size: u32 }
+
+pub type Stamp {
+  pub readonly left: i32,  // The first run is this many columns to the right of the star's pixel.
+  pub readonly runs: List<Run>,
+
+  // For each cell, the fraction of the light that's in earlier cells. The whole comes last.
+  pub readonly light_before: List<Fraction>,
+}
+
+// One shape's stamps, for each position inside a pixel. None has a cell that's more than `reach`
+// columns from the star's.
+pub type StampSet { stamps: List<Stamp>, pub readonly reach: Int }
+
+// The shape has no light at some position, so there's nowhere to put a star's charge.
+pub data NoLight {}
+
+// `light(x, y)` is the relative light in a pixel whose center is that far from the star. It has to
+// be zero if x is beyond `radius`, or if y is outside `rows(x)`.
+pub fn StampSet.draw(
+  radius: F64,
+  rows: pure fn(F64) -> (F64, F64),
+  light: pure fn(F64, F64) -> F64,
+) -> StampSet {
+  stamps = parallel.filled_by(steps_per_pixel * steps_per_pixel, phase => {
+    x = F64(phase % steps_per_pixel) / F64(steps_per_pixel)
+    y = F64(phase / steps_per_pixel) / F64(steps_per_pixel)
+    Stamp.draw(0.5 - x, 0.5 - y, radius, rows, light)
+  })
+
+  var reach = 0
+  for stamp in stamps {
+    reach = max(reach, max(-Int(stamp.left), stamp.left + stamp.runs.size))
+  }
+
+  StampSet { stamps, reach }
+}
+
+pub inline fn StampSet.stamp_at(self, position: Position) -> read Stamp {
+  phase_x = Int(position.x).floor_mod(steps_per_pixel)
+  phase_y = Int(position.y).floor_mod(steps_per_pixel)
+  @stamps[phase_y * steps_per_pixel + phase_x]
+}
+
+// The center of the star's own pixel is at (center_x, center_y) from the star.
+fn Stamp.draw(
+  center_x: F64,
+  center_y: F64,
+  radius: F64,
+  rows: pure fn(F64) -> (F64, F64),
+  light: pure fn(F64, F64) -> F64,
+) -> Stamp {
+  var runs = List<Run>(), totals: List<F64> = [0.0], total = 0.0
+  first_column = whole_pixels(-radius - center_x)
+  for column in first_column..=whole_pixels(radius - center_x) {
+    x = center_x + F64(column)
+    (low, high) = rows(x)
+    var top = whole_pixels(low - center_y), end = whole_pixels(high - center_y) + 1
+    while top < end and light(x, center_y + F64(top)) == 0.0 { top += 1 }
+    while top < end and light(x, center_y + F64(end - 1)) == 0.0 { end -= 1 }
+
+    first_cell = totals.size - 1
+    for row in top..end {
+      total += light(x, center_y + F64(row))
+      totals.push(total)
+    }
+
+    size = totals.size - 1 - first_cell
+    runs.push(Run { top: i32(top), first_cell: u32(first_cell), size: u32(size) })
+  }
+
+  first_lit = runs.find_where(run => run.size > 0) else fail NoLight {}
+  while runs.last()?.size == 0 { _ = runs.pop() }
+  Stamp {
+    left: i32(first_column + first_lit),
+    runs: runs.split_off(first_lit),
+    light_before: totals.map(before => charge.nearest_fraction(before / total)),
+  }
+}
+
+fn whole_pixels(distance: F64) -> Int {
+  distance.floor().to_int() else panic("a shape has a finite size")
+}
