@@ -1,0 +1,46 @@
+const shape = Shape { length: 20.0, width: 1.0, falloff: 4.0 }
+
+// The pixels with any light to speak of, for a star at the center of pixel (0, 0).
+fn lit_cells(support_degrees: F64) -> List<stamp.Cell> {
+  cells = stamp.cells_at(shape.draw(support_degrees), stamp.Position { x: 4, y: 4 })
+  cells.filter(cell => cell.light > 1e-6)
+}
+
+test "a spike is at right angles to its support, on both sides of the star" {
+  expect lit_cells(each(0.0, 180.0)).map(cell => (cell.column, cell.row))
+    == List.filled_by(39, i => (i - 19, 0))
+  expect lit_cells(each(90.0, -90.0)).map(cell => (cell.column, cell.row))
+    == List.filled_by(39, i => (0, i - 19))
+}
+
+test "a support toward the top left makes a spike toward the top right" {
+  cells = lit_cells(45.0)
+  expect cells.all(cell => (cell.column + cell.row).abs() <= 1)
+  expect cells.any(cell => cell.column == 14 and cell.row == -14)
+}
+
+test "a spike fades with the square of the distance" {
+  cells = lit_cells(0.0)
+  expect (cells[19 + 4].light / cells[19].light).is_near(0.96 / 2.0, 1e-6)
+  expect (cells[19 + 12].light / cells[19].light).is_near(0.64 / 10.0, 1e-6)
+}
+
+test "no part of a spike is left out of its stamp" (degrees: u8, x: u8, y: u8) {
+  wide = Shape { length: 6.0, width: 2.5, falloff: 2.0 }
+  position = stamp.Position { x: i32(x % 8), y: i32(y % 8) }
+  (sine, cosine) = (F64(degrees).to_radians().sin(), F64(degrees).to_radians().cos())
+  cells = stamp.cells_at(wide.draw(F64(degrees)), position)
+  for column in -9..=9 {
+    for row in -9..=9 {
+      right = F64(column) + 0.5 - F64(position.x) / 8.0
+      up = F64(position.y) / 8.0 - F64(row) - 0.5
+      if (right * cosine + up * sine).abs() < 5.9 and (up * cosine - right * sine).abs() < 2.4 {
+        expect cells.any(cell => cell.column == column and cell.row == row)
+      }
+    }
+  }
+}
+
+test "the smallest shape has light at every position" {
+  _ = Shape { length: 1.0, width: 1.0, falloff: 1.0 }.draw(each(0.0, 30.0, 45.0, 90.0))
+}
