@@ -1,5 +1,7 @@
 // Slow and obvious versions of the rules, for the tests to compare with. They call none of the code
 // that they check.
+import ./sensor { Layer, Sensor, Source }
+import ./stamp
 
 // Carries the excess away one unit at a time. Returns the column, and how many units were lost.
 pub fn spilled(column: [Int], capacity: Int) -> (List<Int>, Int) {
@@ -17,3 +19,36 @@ pub fn spilled(column: [Int], capacity: Int) -> (List<Int>, Int) {
 
   (pixels, lost)
 }
+
+// Deposits each star on the whole sensor, a cell at a time, and doesn't spill. Returns the columns,
+// and the charge that missed them.
+pub fn deposited(sensor: Sensor, layers: [Layer], sources: [Source]) -> (List<List<Int>>, Int) {
+  var columns = List.filled(sensor.width, List.filled(sensor.height, 0)), lost = 0
+  for source in sources {
+    for layer in layers {
+      total = part_of(Int(source.charge), layer.to) - part_of(Int(source.charge), layer.from)
+      var light = 0, given = 0
+      for cell in stamp.cells_at(layer.stamps, source.position) {
+        light += cell.light.ldexp(31).to_int() else panic("a fraction is finite")
+        amount = part_of(total, light) - given
+        given += amount
+        if 0 <= cell.column < sensor.width and 0 <= cell.row < sensor.height {
+          columns[cell.column][cell.row] += amount
+        } else {
+          lost += amount
+        }
+      }
+    }
+  }
+
+  (columns, lost)
+}
+
+// The same, and then spills each column.
+pub fn exposed(sensor: Sensor, layers: [Layer], sources: [Source]) -> (List<List<Int>>, Int) {
+  (columns, missed) = deposited(sensor, layers, sources)
+  results = columns.map(column => spilled(column, Int(sensor.capacity)))
+  (results.map(result => result.0), missed + results.sum(result => result.1))
+}
+
+fn part_of(charge: Int, fraction: Int) -> Int { Int((i128(charge) * fraction + (1 << 30)) >> 31) }

@@ -42,5 +42,6 @@ test "no part of a spike is left out of its stamp" (degrees: u8, x: u8, y: u8) {
 }
 
 test "the smallest shape has light at every position" {
-  _ = Shape { length: 1.0, width: 1.0, falloff: 1.0 }.draw(each(0.0, 30.0, 45.0, 90.0))
+  set = Shape { length: 1.0, width: 1.0, falloff: 1.0 }.draw(each(0.0, 30.0, 45.0, 90.0))
+  expect stamp.cells_at(set, stamp.Position { x: 0, y: 0 }).sum(cell => cell.light) == 1.0
 }

@@ -57,6 +57,13 @@ pub inline fn StampSet.stamp_at(self, position: Position) -> read Stamp {
   @stamps[phase_y * steps_per_pixel + phase_x]
 }
 
+// Returns the fraction of the light that's to the left of a column, counting from the star's.
+pub fn Stamp.light_left_of(self, column: Int) -> Fraction {
+  if column <= @left { return 0 }
+  run = @runs.get(column - @left) else return charge.whole
+  @light_before[run.first_cell]
+}
+
 // The center of the star's own pixel is at (center_x, center_y) from the star.
 fn Stamp.draw(
   center_x: F64,

@@ -1,0 +1,84 @@
+import ./blur
+import ./plain
+import ./spike
+
+fn sharp() -> List<Layer> {
+  [Layer { stamps: Frozen.of(stamp.tent()), from: 0, to: charge.whole }]
+}
+
+// The runs of these stamps are from one cell long to more than twenty.
+fn spiky() -> List<Layer> {
+  shape = spike.Shape { length: 11.0, width: 1.0, falloff: 3.0 }
+  [
+    Layer { stamps: Frozen.of(blur.parse("0 9\n1 3\n2.5 0")), from: 0, to: 1 << 30 },
+    Layer { stamps: Frozen.of(shape.draw(30.0)), from: 1 << 30, to: 1_500_000_001 },
+    Layer { stamps: Frozen.of(shape.draw(88.0)), from: 1_500_000_001, to: charge.whole },
+  ]
+}
+
+// Exposes the whole sensor in strips of the given width. Returns its columns and all that was lost.
+fn exposed(scene: Scene, strip_width: Int) -> (List<List<Int>>, Int) {
+  var columns = List<List<Int>>(), lost = scene.lost_past_sides()
+  for left in 0..scene.sensor.width by strip_width {
+    strip = scene.expose(left, min(left + strip_width, scene.sensor.width))
+    for column in strip.columns { columns.push(column.map(pixel => Int(pixel))) }
+    lost += strip.lost
+  }
+
+  (columns, Int(lost))
+}
+
+fn one_star(x: i32, y: i32, total: StarCharge) -> (List<List<Int>>, Int) {
+  sensor = Sensor { width: 2, height: 3, capacity: 100 }
+  exposed(Scene.new(sensor, sharp(), [Source { position: Position { x, y }, charge: total }]), 1)
+}
+
+test "a star between pixels is divided among them" {
+  expect one_star(6, 8, 80) == ([[30, 30, 0], [10, 10, 0]], 0)
+}
+
+test "a star on a corner loses three quarters of its charge" {
+  expect one_star(0, 0, 80) == ([[20, 0, 0], [0, 0, 0]], 60)
+  expect one_star(16, 24, 80) == ([[0, 0, 0], [0, 0, 20]], 60)
+}
+
+test "a bright star spills along its own column" {
+  expect one_star(4, 12, 150) == ([[25, 100, 25], [0, 0, 0]], 0)
+  expect one_star(4, 12, 1000) == ([[100, 100, 100], [0, 0, 0]], 700)
+}
+
+test "a star that's far away is lost whole" {
+  far = each(i32.min_value(), i32.max_value())
+  expect one_star(far, 4, 80).1 == 80 and one_star(4, far, 80).1 == 80
+}
+
+type Small = Int where 1 <= it <= 24
+data AnyStar { x: u8, y: u8, brightness: u8, shift: u8 }
+
+// The stars are spread from 6 pixels before the sensor to beyond its far edges.
+fn sources_of(stars: [AnyStar], max_shift: Int) -> List<Source> {
+  stars.first_items(8).map(star => Source {
+    position: Position { x: i32(star.x) - 48, y: i32(star.y) - 48 },
+    charge: StarCharge(u64(star.brightness) << (star.shift % (max_shift + 1))),
+  })
+}
+
+test "strips of any width match the plain exposure" (
+  width: Small,
+  height: Small,
+  strip_width: Small,
+  capacity: u8,
+  stars: List<AnyStar>,
+) {
+  sensor = Sensor { width, height, capacity }
+  (layers, sources) = (spiky(), sources_of(stars, 4))
+  (columns, lost) = exposed(Scene.new(sensor, layers, sources), strip_width)
+  expect (columns, lost) == plain.exposed(sensor, layers, sources)
+  expect columns.sum(column => column.sum()) + lost == sources.sum(source => Int(source.charge))
+}
+
+test "huge charges match the plain deposit" (width: Small, height: Small, stars: List<AnyStar>) {
+  sensor = Sensor { width, height, capacity: charge.max_charge }
+  (layers, sources) = (spiky(), sources_of(stars, 51))
+  expect exposed(Scene.new(sensor, layers, sources), 7) == plain.deposited(sensor, layers, sources)
+}
