@@ -11,6 +11,11 @@ pub data Position { x: i32, y: i32 }
 pub fn Position.column(self) -> Int { Int(@x).floor_div(steps_per_pixel) }
 pub fn Position.row(self) -> Int { Int(@y).floor_div(steps_per_pixel) }
 
+// Converts a number of pixels to a Position's coordinate, if it fits in one.
+pub fn nearest_step(pixels: F64) -> i32? {
+  i32.of(try (pixels * F64(steps_per_pixel)).round().to_int())
+}
+
 // A stamp's cells in one column. The first is `top` rows below the star's pixel, and is cell number
 // `first_cell` of the stamp.
 pub data Run { top: i32, first_cell: u32, size: u32 }

@@ -1,0 +1,83 @@
+const without_spikes = """
+  width 100
+  height 60
+  capacity 5000
+  scale 0.5
+  zero_point 25
+  supports none
+  """
+
+fn with_spikes(extra_lines: Str) -> Camera {
+  spikes = "0 90\nspike_light 0.25\nspike_length 9\nspike_width 1\nspike_falloff 3\n"
+  parse(without_spikes.replace("none", spikes) + extra_lines)
+}
+
+fn degrees(n: Int) -> Angle { Angle { hundredths: 100 * n } }
+
+test "a camera file is read" {
+  sensor = Sensor { width: 100, height: 60, capacity: 5000 }
+  expect parse(without_spikes) == Camera { sensor, scale: 0.5, zero_point: 25.0, spikes: none }
+
+  shape = spike.Shape { length: 9.0, width: 1.0, falloff: 3.0 }
+  expect with_spikes("").spikes
+    == Spikes { supports: [0.0, 90.0], frame: :camera, light: 0.25, shape }
+}
+
+test "a bad setting is refused, with its line" {
+  expect parse(without_spikes.replace("100", each("0", "65537", "1.5", ""))) fails Mistake {
+    line: 1,
+    ..,
+  }
+
+  expect parse(without_spikes.replace("0.5", "0")) fails Mistake { line: 4, .. }
+  expect parse(without_spikes + "\nwidth 3") fails Mistake {
+    line: 7,
+    message: "width is set twice",
+  }
+
+  expect parse("gain 2") fails Mistake { line: 1, message: "there's no setting named gain" }
+  expect with_spikes("supports_turn_with mirror") fails Mistake { line: 11, .. }
+}
+
+test "supports need their spikes described" {
+  expect parse(without_spikes.replace("none", "45")) fails Mistake {
+    line: none,
+    message: "spike_light is missing",
+  }
+}
+
+test "five magnitudes are a factor of a hundred" {
+  camera = parse(without_spikes)
+  expect camera.charge_of(25.0, 30.0) == 30 and camera.charge_of(20.0, 30.0) == 3000
+  expect camera.charge_of(1e300, 30.0) == 0
+  expect camera.charge_of(each(-22.0, -1e300), 1.0) is none
+}
+
+test "east is at the left at 0 degrees, and at the top at 90" {
+  camera = parse(without_spikes)
+  offset = Offset { east: 10.125, north: 5.0 }
+  expect camera.position_of(offset, degrees(0)) == Position { x: 238, y: 160 }
+  expect camera.position_of(offset, degrees(90)) == Position { x: 480, y: 78 }
+  expect camera.position_of(Offset { east: 1e12, north: 0.0 }, degrees(0)) is none
+}
+
+test "the spikes share their light equally, and the blur has the rest" {
+  layers = with_spikes("").layers(Frozen.of(stamp.tent()), degrees(0))
+  expect layers.map(layer => F64(layer.to - layer.from) / F64(charge.whole)) == [0.125, 0.125, 0.75]
+}
+
+// Whether the first support's spike passes through a star that's at this offset from its own.
+fn spike_reaches(camera: Camera, offset: Offset, angle: Angle) -> Bool {
+  layers = camera.layers(Frozen.of(stamp.tent()), angle)
+  center = camera.position_of(Offset { east: 0.0, north: 0.0 }, angle) else panic("too far")
+  other = camera.position_of(offset, angle) else panic("too far")
+  cells = stamp.cells_at(layers[0].stamps, center)
+  cells.any(cell => cell.column == other.column() and cell.row == other.row())
+}
+
+test "turning the camera moves a spike off a star, unless the supports stay with the sky" {
+  east = Offset { east: 3.0, north: 0.0 }
+  expect spike_reaches(with_spikes(""), east, degrees(0))
+  expect not spike_reaches(with_spikes(""), east, degrees(30))
+  expect spike_reaches(with_spikes("supports_turn_with sky"), east, degrees(each(0, 30, 100)))
+}
