@@ -1,10 +1,14 @@
 // Deposits stars on the sensor. Charge only spills along columns, so any strip of columns can be
 // exposed by itself, and the whole sensor is never in memory.
+import parallel
 import ./charge { Charge, Fraction, StarCharge, share }
 import ./spill
 import ./stamp { Position, Stamp, StampSet }
 
 pub const max_side = 65_536
+
+// A strip should fit in a core's cache.
+const strip_width = 32
 
 pub type Side = Int where 1 <= it <= max_side
 pub data Sensor { width: Side, height: Side, capacity: Charge }
@@ -33,14 +37,30 @@ pub fn Scene.new(sensor: Sensor, take layers: List<Layer>, take sources: List<So
 
 // Some adjacent columns at the end of an exposure.
 pub type Strip {
+  pub readonly left: Int,
   pub readonly columns: List<List<Charge>>,
 
   // The charge that fell or spilled past the top or the bottom of these columns.
   pub readonly lost: Charge,
 }
 
-// Exposes the columns from `left` up to `right`.
-pub fn Scene.expose(self, left: Int, right: Int) -> Strip {
+// Exposes the columns from `left` up to `right` on all cores, and returns what `summarize` makes of
+// each strip of them, in order.
+pub fn Scene.map_strips<T: Owned>(
+  self,
+  left: Int,
+  right: Int,
+  summarize: pure fn(Strip) -> T,
+) -> List<T> {
+  require 0 <= left <= right <= @sensor.width
+
+  parallel.filled_by((right - left).ceil_div(strip_width), index => {
+    start = left + index * strip_width
+    summarize(@expose(start, min(start + strip_width, right)))
+  })
+}
+
+fn Scene.expose(self, left: Int, right: Int) -> Strip {
   require 0 <= left <= right <= @sensor.width
 
   var columns = List.filled(right - left, List.filled(@sensor.height, Charge(0)))
@@ -55,7 +75,7 @@ pub fn Scene.expose(self, left: Int, right: Int) -> Strip {
   }
 
   for edit column in columns { lost += spill.spill(edit column, @sensor.capacity) }
-  Strip { columns, lost }
+  Strip { left, columns, lost }
 }
 
 // Returns the charge that falls to the left or the right of the sensor, which no strip counts.

@@ -2,12 +2,12 @@ import ./blur
 import ./plain
 import ./spike
 
-fn sharp() -> List<Layer> {
+pub fn sharp() -> List<Layer> {
   [Layer { stamps: Frozen.of(stamp.tent()), from: 0, to: charge.whole }]
 }
 
 // The runs of these stamps are from one cell long to more than twenty.
-fn spiky() -> List<Layer> {
+pub fn spiky() -> List<Layer> {
   shape = spike.Shape { length: 11.0, width: 1.0, falloff: 3.0 }
   [
     Layer { stamps: Frozen.of(blur.parse("0 9\n1 3\n2.5 0")), from: 0, to: 1 << 30 },

@@ -1,0 +1,53 @@
+// The circle around the target in which charge is measured.
+import ./charge { Charge }
+import ./sensor { Scene, Sensor }
+import ./stamp { Position, steps_per_pixel }
+
+// In steps. A circle with a radius of one pixel always has a pixel's center in it, and one that's
+// larger than this fits on no sensor.
+pub type Radius = Int where steps_per_pixel <= it <= steps_per_pixel * sensor.max_side / 2
+
+pub data Aperture { center: Position, radius: Radius }
+
+// A pixel counts in full if its center is in the circle.
+pub fn Aperture.covers(self, column: Int, row: Int) -> Bool {
+  x = column * steps_per_pixel + steps_per_pixel / 2 - @center.x
+  y = row * steps_per_pixel + steps_per_pixel / 2 - @center.y
+  x.abs() <= @radius and y.abs() <= @radius and x * x + y * y <= @radius * @radius
+}
+
+pub fn Aperture.is_on(self, sensor: Sensor) -> Bool {
+  @radius <= @center.x <= sensor.width * steps_per_pixel - @radius
+    and @radius <= @center.y <= sensor.height * steps_per_pixel - @radius
+}
+
+// An angle can't look clean because some of the target's pixels are past the edge.
+pub proof fn no_pixel_is_cut_off(aperture: Aperture, sensor: Sensor, column: i32, row: i32) {
+  require aperture.is_on(sensor), aperture.covers(column, row)
+  claim 0 <= column < sensor.width and 0 <= row < sensor.height
+}
+
+// Exposes just the columns that the circle touches, and adds up the pixels in it.
+pub fn Aperture.measure(self, scene: Scene) -> Charge {
+  require @is_on(scene.sensor)
+
+  (left, right) = @span(@center.x)
+  (top, bottom) = @span(@center.y)
+  totals = scene.map_strips(left, right, strip => {
+    var total: Charge = 0
+    for index, pixels in strip.columns {
+      for row in top..bottom {
+        if @covers(strip.left + index, row) { total += pixels[row] }
+      }
+    }
+
+    total
+  })
+
+  totals.sum()
+}
+
+// The first pixel that the circle touches along one axis, and the one after the last.
+fn Aperture.span(self, center: Int) -> (Int, Int) {
+  ((center - @radius).floor_div(steps_per_pixel), (center + @radius).ceil_div(steps_per_pixel))
+}
