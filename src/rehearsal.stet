@@ -1,0 +1,123 @@
+// Tries an exposure at one camera angle, and picks the best of the angles that were tried.
+import ./angle { Angle }
+import ./aperture { Aperture, Radius }
+import ./camera { Camera }
+import ./charge { Charge, StarCharge }
+import ./sensor { Layer, Scene, Source }
+import ./sky { Direction, Offset, Star }
+import ./stamp { StampSet }
+import ./survey
+
+// The offset is none for a star that's behind the telescope.
+data Light { offset: Offset?, charge: StarCharge }
+
+// All that's the same at every angle.
+pub type Rehearsal {
+  camera: Camera,
+  blur: Frozen<StampSet>,
+  radius: Radius,
+  target: Light,
+  neighbors: List<Light>,
+  pub readonly total_charge: StarCharge,
+}
+
+// `target` is a position in the star list.
+pub data Request { target: Int, axis: Direction, seconds: F64, radius: Radius }
+
+// With this star, the exposure has more charge than can be counted.
+pub data TooBright { name: Text }
+
+pub fn Rehearsal.new(
+  take camera: Camera,
+  take blur: StampSet,
+  stars: [Star],
+  request: Request,
+) -> Rehearsal {
+  var lights = List<Light>(), total_charge: StarCharge = 0
+  for star in stars {
+    own = camera.charge_of(star.magnitude, request.seconds) else fail TooBright { name: star.name }
+    total_charge = StarCharge.of(Charge(total_charge) + own) else fail TooBright { name: star.name }
+    lights.push(Light { offset: star.direction.offset_from(request.axis), charge: own })
+  }
+
+  target = lights.swap_remove(request.target)
+  Rehearsal {
+    camera,
+    blur: Frozen.of(blur),
+    radius: request.radius,
+    target,
+    neighbors: lights,
+    total_charge,
+  }
+}
+
+// The charge in the aperture when the target is exposed alone, and when all the other stars are.
+pub data Reading { signal: Charge, unwanted: Charge }
+
+// The reading is none if any of the aperture is off the sensor.
+pub data Trial { angle: Angle, reading: Reading?, on_sensor: Charge, lost: Charge, peak: Charge }
+
+pub fn Rehearsal.try_angle(self, angle: Angle) -> Trial {
+  claim result.on_sensor + result.lost == @total_charge
+  claim result.peak <= @camera.sensor.capacity
+
+  layers = @camera.layers(@blur, angle)
+  (target, far_target) = @place([@target], angle)
+  (neighbors, far_neighbors) = @place(@neighbors, angle)
+  whole = survey.survey(Scene.new(@camera.sensor, layers, neighbors + target))
+
+  lost = whole.lost + far_target + far_neighbors
+  if whole.on_sensor + lost != @total_charge { panic("some charge isn't accounted for") }
+  if whole.peak > @camera.sensor.capacity { panic("a pixel ended above capacity") }
+
+  reading = @read_target(layers, target, neighbors)
+  Trial { angle, reading, on_sensor: whole.on_sensor, lost, peak: whole.peak }
+}
+
+// Returns the stars that have a position, and the charge of those that are too far away for one.
+fn Rehearsal.place(self, lights: [Light], angle: Angle) -> (List<Source>, Charge) {
+  var sources = List<Source>(), far_charge: Charge = 0
+  for light in lights {
+    if light.offset is some(offset) and @camera.position_of(offset, angle) is some(position) {
+      sources.push(Source { position, charge: light.charge })
+    } else {
+      far_charge += light.charge
+    }
+  }
+
+  (sources, far_charge)
+}
+
+fn Rehearsal.read_target(self, layers: [Layer], target: [Source], neighbors: [Source]) -> Reading? {
+  aperture = Aperture { center: (try target.first()).position, radius: @radius }
+  if not aperture.is_on(@camera.sensor) { return none }
+  Reading {
+    signal: aperture.measure(Scene.new(@camera.sensor, layers, target)),
+    unwanted: aperture.measure(Scene.new(@camera.sensor, layers, neighbors)),
+  }
+}
+
+pub data Recommendation { angle: Angle, reading: Reading }
+
+// Of angles that tie, it takes the first.
+pub fn recommend(trials: [Trial]) -> Recommendation? {
+  claim (result is none) == every trial in trials { trial.reading is none }
+  claim if result is some(best) {
+    any trial in trials { trial.angle == best.angle and trial.reading == best.reading }
+  }
+
+  claim if result is some(best) {
+    every trial in trials {
+      if trial.reading is some(other) { best.reading.unwanted <= other.unwanted }
+    }
+  }
+
+  var best: Recommendation? = none
+  for trial in trials {
+    reading = trial.reading else continue
+    if best is some(earlier) and earlier.reading.unwanted <= reading.unwanted { continue }
+    best = Recommendation { angle: trial.angle, reading }
+  }
+
+  best
+}
