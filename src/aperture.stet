@@ -7,6 +7,8 @@ import ./stamp { Position, steps_per_pixel }
 // larger than this fits on no sensor.
 pub type Radius = Int where steps_per_pixel <= it <= steps_per_pixel * sensor.max_side / 2
 
+pub fn radius_of(pixels: F64) -> Radius? { Radius.of(try stamp.nearest_step(pixels)) }
+
 pub data Aperture { center: Position, radius: Radius }
 
 // A pixel counts in full if its center is in the circle.

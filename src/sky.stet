@@ -18,10 +18,8 @@ pub fn parse_stars(text: Str) -> List<Star> {
     if index == 0 and is_header(line) { continue }
     [name, ra, dec, magnitude] =
       line.text.split(',').list() else fail line.mistake("expected name, ra, dec, magnitude")
-    direction = Direction {
-      ra: line.number_between("ra", ra, 0.0, 360.0),
-      dec: line.number_between("dec", dec, -90.0, 90.0),
-    }
+    direction = read_direction(ra, dec)
+      else fail line.mistake("ra has to be from 0 to 360, and dec from -90 to 90")
 
     stars.push(Star {
       name: name.trim(),
@@ -35,6 +33,17 @@ pub fn parse_stars(text: Str) -> List<Star> {
 
 fn is_header(line: Line) -> Bool {
   line.text.replace(" ", "").lower_ascii() == "name,ra,dec,magnitude"
+}
+
+// Reads `RA,DEC`.
+pub fn parse_direction(text: Str) -> Direction? {
+  (ra, dec) = text.cut(',')
+  read_direction(ra, try dec)
+}
+
+fn read_direction(ra_text: Str, dec_text: Str) -> Direction? {
+  (ra, dec) = (try ra_text.trim().to_float(), try dec_text.trim().to_float())
+  if 0.0 <= ra <= 360.0 and -90.0 <= dec <= 90.0 { Direction { ra, dec } } else { none }
 }
 
 // Returns the position in the list of the only star that has this name.
