@@ -13,6 +13,12 @@ Angle is Shown {
   fn text(self) -> Text { "{@degrees()}" }
 }
 
+// Returns a name such as angle-007.png or angle-022.50.png.
+pub fn Angle.preview_name(self) -> Text {
+  decimals = if @hundredths % 100 == 0 { "" } else { ".{(@hundredths % 100).zero_pad(2)}" }
+  "angle-{(@hundredths / 100).zero_pad(3)}{decimals}.png"
+}
+
 // Reads a list such as `0,22.5,90:180:30`, where the last part goes from 90 to 180 in steps of 30.
 // An angle that comes up again, even a whole turn later, is only listed the first time.
 pub fn parse_list(text: Str) -> List<Angle>? {

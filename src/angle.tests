@@ -15,3 +15,8 @@ test "the finest range has every angle" { expect parse_list("0:360:0.01")?.size 
 test "a bad list is refused" {
   expect listed(each("", "1,", "x", "0.001", "0:90", "0:90:0", "90:0:10", "0:90:-1")) is none
 }
+
+test "each angle's preview has a name of its own" {
+  expect parse_list("7,22.5,22.05")?.map(angle => angle.preview_name())
+    == ["angle-007.png", "angle-022.50.png", "angle-022.05.png"]
+}

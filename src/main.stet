@@ -7,7 +7,8 @@ import ./aperture
 import ./blur
 import ./camera
 import ./input
-import ./rehearsal { Rehearsal }
+import ./preview
+import ./rehearsal { Rehearsal, Trial }
 import ./report
 import ./sky
 
@@ -19,6 +20,7 @@ data Options {
   blur: cli.File,             // lines of a radius in pixels and a relative brightness
   target: Text,               // the name of a star in the list
   seconds: Seconds,           // the exposure time
+  out: cli.File,              // the folder for the preview pictures
   center: Text?,              // where the middle of the sensor points, if not at the target
   angles: Text = "0:345:15",  // degrees, as in 0,22.5,90 or FIRST:LAST:STEP
   aperture: F64 = 4.0,        // the radius of the circle that's measured around the target
@@ -27,6 +29,7 @@ data Options {
 Options is cli.Cli {
   stars as "STARS",
   target as "--target NAME",
+  out as "--out FOLDER",
   center as "--center RA,DEC",
   angles as "--angles LIST",
   aperture as "--aperture PIXELS"
@@ -69,13 +72,29 @@ fn prepare(options: Options) -> Rehearsal {
   }
 }
 
+// Saves each angle's preview as it goes. They can be made again, so they aren't synced to the disk.
+fn try_angles(prepared: Rehearsal, angles: [angle.Angle], folder: Path) -> List<Trial> {
+  io.make_folders(folder, durable: false)
+  var trials = List<Trial>()
+  for next in angles {
+    exposure = prepared.try_angle(next)
+    io.save("{folder}/{next.preview_name()}", preview.png_file(exposure), durable: false)
+    trials.push(exposure.trial)
+  }
+
+  trials
+}
+
 // Returns whether an angle was recommended.
 fn run(options: Options) -> Bool {
   angles = angle.parse_list(options.angles) else fail Failure.bad_input(
     "--angles has to be like 0,22.5,90 or 0:180:15, with at most two decimal places"
   )
   prepared = prepare(options)
-  trials = angles.map(each_angle => prepared.try_angle(each_angle))
+  trials = try_angles(prepared, angles, options.out.path()) catch e {
+    fail Failure.write_failed("{e}")
+  }
+
   best = rehearsal.recommend(trials)
   io.with_stdout(add => add(report.text(prepared.total_charge, trials, best))) catch e {
     fail Failure.write_failed("the report is incomplete: {e}")

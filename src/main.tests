@@ -1,12 +1,12 @@
 // These tests run the real main on a simulated machine.
-import server/scenarios { CommandResult, run_command, write_file }
+import server/scenarios { CommandResult, read_file_bytes, run_command, write_file }
 
 // A pixel is a thousandth of a degree. The bright star is 20 pixels north of the faint one, and has
 // enough charge to fill a column.
 const stars_file = "faint, 10, 0, 20\nbright, 10, 0.02, 12.5\n"
 const camera_file = "width 101\nheight 61\ncapacity 1000\nscale 3.6\nzero_point 25\nsupports none\n"
 const blur_file = "0 1\n0.5 0\n"
-const command = "stars --camera camera --blur blur --target faint --seconds 1"
+const command = "stars --camera camera --blur blur --target faint --seconds 1 --out out"
 
 fn with_tool(scene: fn()) {
   files = [("stars", stars_file), ("camera", camera_file), ("blur", blur_file)]
@@ -45,6 +45,23 @@ test "it exits with 1 if no angle keeps the target on the sensor" with scenarios
     result = run_command("{command} --center 10.04,0 --angles 90,270")
     expect result.exit_code == 1
     expect result.stdout.ends_with("No angle that was tried keeps the target on the sensor.\n")
+  })
+}
+
+test "each angle gets a preview, even if the target is off the sensor" with scenarios {
+  with_tool(() => {
+    expect run_command("{command} --center 10.04,0 --angles 0,89.5").exit_code == 0
+    for name in ["angle-000.png", "angle-089.50.png"] {
+      expect read_file_bytes("out/{name}") is some(file) and file[1..4] == "PNG".bytes
+    }
+  })
+}
+
+test "it exits with 3 if a preview can't be saved" with scenarios {
+  with_tool(() => {
+    write_file("out", "not a folder")
+    result = run_command(command)
+    expect result.exit_code == 3 and result.stdout == ""
   })
 }
 

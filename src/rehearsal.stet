@@ -3,10 +3,12 @@ import ./angle { Angle }
 import ./aperture { Aperture, Radius }
 import ./camera { Camera }
 import ./charge { Charge, StarCharge }
-import ./sensor { Layer, Scene, Source }
+import ./sensor { Scene, Source }
 import ./sky { Direction, Offset, Star }
 import ./stamp { StampSet }
 import ./survey
+
+const overview_side = 1024
 
 // The offset is none for a star that's behind the telescope.
 data Light { offset: Offset?, charge: StarCharge }
@@ -57,21 +59,34 @@ pub data Reading { signal: Charge, unwanted: Charge }
 // The reading is none if any of the aperture is off the sensor.
 pub data Trial { angle: Angle, reading: Reading?, on_sensor: Charge, lost: Charge, peak: Charge }
 
-pub fn Rehearsal.try_angle(self, angle: Angle) -> Trial {
-  claim result.on_sensor + result.lost == @total_charge
-  claim result.peak <= @camera.sensor.capacity
+// A trial, and what it takes to draw it. The aperture is none if the target has no position.
+pub data Exposure { trial: Trial, scene: Scene, overview: survey.Overview, aperture: Aperture? }
+
+pub fn Rehearsal.try_angle(self, angle: Angle) -> Exposure {
+  claim result.trial.on_sensor + result.trial.lost == @total_charge
+  claim result.trial.peak <= @camera.sensor.capacity
 
   layers = @camera.layers(@blur, angle)
   (target, far_target) = @place([@target], angle)
   (neighbors, far_neighbors) = @place(@neighbors, angle)
-  whole = survey.survey(Scene.new(@camera.sensor, layers, neighbors + target))
+  scene = Scene.new(@camera.sensor, layers, neighbors + target)
+  whole = survey.survey(scene, overview_side)
 
   lost = whole.lost + far_target + far_neighbors
   if whole.on_sensor + lost != @total_charge { panic("some charge isn't accounted for") }
   if whole.peak > @camera.sensor.capacity { panic("a pixel ended above capacity") }
 
-  reading = @read_target(layers, target, neighbors)
-  Trial { angle, reading, on_sensor: whole.on_sensor, lost, peak: whole.peak }
+  aperture = target.first().map(source => Aperture { center: source.position, radius: @radius })
+  var reading: Reading? = none
+  if aperture is some(circle) and circle.is_on(@camera.sensor) {
+    reading = Reading {
+      signal: circle.measure(Scene.new(@camera.sensor, layers, target)),
+      unwanted: circle.measure(Scene.new(@camera.sensor, layers, neighbors)),
+    }
+  }
+
+  trial = Trial { angle, reading, on_sensor: whole.on_sensor, lost, peak: whole.peak }
+  Exposure { trial, scene, overview: take whole.overview, aperture }
 }
 
 // Returns the stars that have a position, and the charge of those that are too far away for one.
@@ -86,15 +101,6 @@ fn Rehearsal.place(self, lights: [Light], angle: Angle) -> (List<Source>, Charge
   }
 
   (sources, far_charge)
-}
-
-fn Rehearsal.read_target(self, layers: [Layer], target: [Source], neighbors: [Source]) -> Reading? {
-  aperture = Aperture { center: (try target.first()).position, radius: @radius }
-  if not aperture.is_on(@camera.sensor) { return none }
-  Reading {
-    signal: aperture.measure(Scene.new(@camera.sensor, layers, target)),
-    unwanted: aperture.measure(Scene.new(@camera.sensor, layers, neighbors)),
-  }
 }
 
 pub data Recommendation { angle: Angle, reading: Reading }

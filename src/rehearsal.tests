@@ -3,37 +3,38 @@ import ./blur
 // A pixel is 3.6 arcseconds, or a thousandth of a degree. A star of magnitude 20 gives 100
 // electrons.
 const plain_camera = "width 101\nheight 61\ncapacity 1000\nscale 3.6\nzero_point 25\n"
-const no_spikes = "supports none"
+pub const no_spikes = "supports none"
 const one_spike = "supports 0\nspike_light 0.5\nspike_length 90\nspike_width 1\nspike_falloff 50"
 
-fn star(east: Int, north: Int, magnitude: F64) -> Star {
+pub fn star(east: Int, north: Int, magnitude: F64) -> Star {
   direction = Direction { ra: 10.0 + F64(east) / 1000.0, dec: F64(north) / 1000.0 }
   Star { name: "at {east} {north}", direction, magnitude }
 }
 
 // The first star is the target.
-fn rehearse(spikes: Str, stars: [Star]) -> Rehearsal {
+pub fn rehearse(spikes: Str, stars: [Star]) -> Rehearsal {
   request = Request { target: 0, axis: Direction { ra: 10.0, dec: 0.0 }, seconds: 1.0, radius: 16 }
   Rehearsal(camera.parse(plain_camera + spikes), blur.parse("0 1\n0.5 0"), stars, request)
 }
 
-fn degrees(n: Int) -> Angle { Angle { hundredths: 100 * n } }
+pub fn degrees(n: Int) -> Angle { Angle { hundredths: 100 * n } }
 
 test "a target's own charge isn't unwanted, even when it spills" {
-  expect rehearse(no_spikes, [star(0, 0, 20.0)]).try_angle(degrees(0)).reading
+  expect rehearse(no_spikes, [star(0, 0, 20.0)]).try_angle(degrees(0)).trial.reading
     == Reading { signal: 100, unwanted: 0 }
-  expect rehearse(no_spikes, [star(0, 0, 15.0)]).try_angle(degrees(0)).reading
+  expect rehearse(no_spikes, [star(0, 0, 15.0)]).try_angle(degrees(0)).trial.reading
     == Reading { signal: 5000, unwanted: 0 }
 }
 
 test "a saturated target doesn't hide a neighbor" {
-  expect rehearse(no_spikes, [star(0, 0, 15.0), star(0, 1, 20.0)]).try_angle(degrees(0)).reading
+  expect rehearse(no_spikes, [star(0, 0, 15.0), star(0, 1, 20.0)])
+      .try_angle(degrees(0)).trial.reading
     == Reading { signal: 5000, unwanted: 100 }
 }
 
 test "a neighbor's spill covers the target until the camera turns" {
   rehearsal = rehearse(no_spikes, [star(0, 0, 20.0), star(0, 20, 12.5)])
-  expect rehearsal.try_angle(degrees(0)) == Trial {
+  expect rehearsal.try_angle(degrees(0)).trial == Trial {
     angle: degrees(0),
     reading: Reading { signal: 100, unwanted: 5000 },
     on_sensor: 60_600,
@@ -41,26 +42,26 @@ test "a neighbor's spill covers the target until the camera turns" {
     peak: 1000,
   }
 
-  expect rehearsal.try_angle(degrees(90)).reading == Reading { signal: 100, unwanted: 0 }
+  expect rehearsal.try_angle(degrees(90)).trial.reading == Reading { signal: 100, unwanted: 0 }
 }
 
 test "a spike counts even if its star is off the sensor" {
   rehearsal = rehearse(one_spike, [star(0, 0, 20.0), star(70, 0, 15.0)])
 
   // Five pixels, each with 5,000 × (1 - (70/90)²) / (1 + (70/50)²) of 83.6 parts.
-  expect rehearsal.try_angle(degrees(0)).reading?.unwanted == 40
-  expect rehearsal.try_angle(degrees(20)).reading?.unwanted == 0
+  expect rehearsal.try_angle(degrees(0)).trial.reading?.unwanted == 40
+  expect rehearsal.try_angle(degrees(20)).trial.reading?.unwanted == 0
 }
 
 test "a target has no reading at an angle that takes it off the sensor" {
   rehearsal = rehearse(no_spikes, [star(40, 0, 20.0)])
-  expect rehearsal.try_angle(degrees(0)).reading is not none
-  expect rehearsal.try_angle(degrees(90)).reading is none
+  expect rehearsal.try_angle(degrees(0)).trial.reading is not none
+  expect rehearsal.try_angle(degrees(90)).trial.reading is none
 }
 
 test "stars behind the telescope, or nearly, are lost" {
   far = [star(180_000, 0, 20.0), star(90_000, 0, 20.0), star(0, -90_000, 20.0)]
-  expect rehearse(no_spikes, far).try_angle(degrees(0))
+  expect rehearse(no_spikes, far).try_angle(degrees(0)).trial
     == Trial { angle: degrees(0), reading: none, on_sensor: 0, lost: 300, peak: 0 }
 }
 
@@ -74,7 +75,7 @@ test "an exposure with too much charge is refused" {
 test "any field's charge is accounted for" (stars: List<(i8, i8, u8)>, angle: Angle) {
   field = stars.first_items(6).map(((east, north, tenths)) => star(east, north, F64(tenths) / 10.0))
   rehearsal = rehearse(one_spike, field + [star(0, 0, 20.0)])
-  trial = rehearsal.try_angle(angle)
+  trial = rehearsal.try_angle(angle).trial
   expect trial.on_sensor + trial.lost == rehearsal.total_charge and trial.peak <= 1000
 }
 

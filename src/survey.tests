@@ -10,7 +10,17 @@ test "it agrees with the plain exposure, over several strips" {
 
   (columns, lost) = plain.exposed(chip, sensor.spiky(), sources)
   pixels = columns.flat_map(column => column).map(pixel => Charge(pixel))
-  found = survey(Scene.new(chip, sensor.spiky(), sources))
+  found = survey(Scene.new(chip, sensor.spiky(), sources), each(150, 22, 2))
   expect found.on_sensor == pixels.sum() and found.lost == Charge(lost)
   expect found.peak == pixels.max()
+
+  size = found.overview.block_size
+  var blocks = List.filled(150.ceil_div(size), List.filled(21.ceil_div(size), Charge(0)))
+  for x, column in columns {
+    for y, pixel in column {
+      blocks[x / size][y / size] = max(blocks[x / size][y / size], Charge(pixel))
+    }
+  }
+
+  expect [1, 7, 75].has(size) and found.overview.columns == blocks
 }
