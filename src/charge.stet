@@ -21,10 +21,14 @@ pub type StarCharge = u64 where it <= max_charge
 pub inline fn share(charge: StarCharge, fraction: Fraction) -> Charge {
   claim result == (charge * fraction + whole / 2) / whole
 
-  // Both products are of 32-bit numbers, which vectors can multiply.
-  high = u64(u32(charge >> fraction_bits))
-  low = charge & (whole - 1)
-  high * u64(fraction) + ((low * u64(fraction) + whole / 2) >> fraction_bits)
+  (charge >> fraction_bits) * u64(fraction) + small_share(u32(charge & (whole - 1)), fraction)
+}
+
+// The same for a charge that fits in 32 bits, as most do. It takes half the multiplications.
+pub inline fn small_share(charge: u32, fraction: Fraction) -> Charge {
+  claim result == (charge * fraction + whole / 2) / whole
+
+  (u64(charge) * u64(fraction) + whole / 2) >> fraction_bits
 }
 
 // The parts start at nothing and end at the whole charge, and none of them is negative.

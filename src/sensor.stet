@@ -1,7 +1,7 @@
 // Deposits stars on the sensor. Charge only spills along columns, so any strip of columns can be
 // exposed by itself, and the whole sensor is never in memory.
 import parallel
-import ./charge { Charge, Fraction, StarCharge, share }
+import ./charge { Charge, Fraction, StarCharge, share, small_share }
 import ./spill
 import ./stamp { Position, Stamp, StampSet }
 
@@ -19,7 +19,7 @@ pub data Source { position: Position, charge: StarCharge }
 // light between two fractions, and the next layer starts where it ends.
 pub data Layer { stamps: Frozen<StampSet>, from: Fraction, to: Fraction } where from <= to
 
-fn Layer.charge_of(self, source: Source) -> StarCharge {
+inline fn Layer.charge_of(self, source: Source) -> StarCharge {
   StarCharge(share(source.charge, @to) - share(source.charge, @from))
 }
 
@@ -67,11 +67,7 @@ fn Scene.expose(self, left: Int, right: Int) -> Strip {
   var lost: Charge = 0
   for layer in @layers {
     reach = layer.stamps.reach
-    for source in @sources_between(left - reach, right + reach) {
-      stamp = layer.stamps.stamp_at(source.position)
-      (column, row) = (source.position.column() - left, source.position.row())
-      lost += deposit(edit columns, stamp, column, row, layer.charge_of(source))
-    }
+    lost += deposit_layer(edit columns, left, layer, @sources_between(left - reach, right + reach))
   }
 
   for edit column in columns { lost += spill.spill(edit column, @sensor.capacity) }
@@ -100,32 +96,87 @@ fn Scene.sources_between(self, left: Int, right: Int) -> [Source] {
   @sources[start..end]
 }
 
-// Adds the part of a stamp that's over these columns, for a star in the given pixel. Returns the
-// charge that fell above or below them.
-simd fn deposit(
+// Adds one layer of every star to the columns that start at `left`. Returns the charge that fell
+// above or below them.
+simd fn deposit_layer(
+  edit columns: [List<Charge>],
+  left: Int,
+  layer: Layer,
+  sources: [Source],
+) -> Charge {
+  var lost: Charge = 0
+  for source in sources {
+    stamp = layer.stamps.stamp_at(source.position)
+    (column, row) = (source.position.column() - left, source.position.row())
+    lost += deposit(edit columns, stamp, column, row, layer.charge_of(source))
+  }
+
+  lost
+}
+
+// Most stars are faint, and have no whole unit of charge in most of their stamp. So this skips any
+// strip or column across which the star's share doesn't grow.
+inline fn deposit(
   edit columns: [List<Charge>],
   stamp: Stamp,
   column: Int,
   row: Int,
   total: StarCharge,
 ) -> Charge {
-  var lost: Charge = 0
+  var given = share(total, stamp.light_left_of(-column)), lost: Charge = 0
+  given_at_end = share(total, stamp.light_left_of(columns.size - column))
   first_column = column + stamp.left
-  for at in max(first_column, 0)..min(first_column + stamp.runs.size, columns.size) {
+  var at = max(first_column, 0)
+  while given < given_at_end {
     run = stamp.runs[at - first_column]
-    light_before = stamp.light_before[run.first_cell..run.first_cell + run.size + 1]
-    edit pixels = columns[at]
-    top = row + run.top
-
-    // The cells from `start` up to `end` are on the sensor.
-    start = (-top).clamp(0, run.size)
-    end = (pixels.size - top).clamp(0, run.size)
-    lost += share(total, light_before[start]) - share(total, light_before[0])
-    lost += share(total, light_before[run.size]) - share(total, light_before[end])
-    for k in start..end {
-      pixels[top + k] += share(total, light_before[k + 1]) - share(total, light_before[k])
+    given_after = share(total, run.light_after)
+    if given_after > given {
+      light_before = stamp.light_before[run.first_cell..][..Int(run.size) + 1]
+      lost += deposit_run(edit columns[at], row + run.top, light_before, total)
+      given = given_after
     }
+
+    at += 1
   }
 
   lost
+}
+
+// The run's first cell is in row `top`. Returns the charge of the cells that miss the column.
+inline fn deposit_run(
+  edit pixels: [Charge],
+  top: Int,
+  light_before: [Fraction],
+  total: StarCharge,
+) -> Charge {
+  size = light_before.size - 1
+  if 0 <= top and top + size <= pixels.size {
+    add_cells(edit pixels[top..top + size], light_before, total)
+    return 0
+  }
+
+  (start, end) = ((-top).clamp(0, size), (pixels.size - top).clamp(0, size))
+  if start < end {
+    add_cells(edit pixels[top + start..top + end], light_before[start..end + 1], total)
+  }
+
+  above = share(total, light_before[start]) - share(total, light_before[0])
+  below = share(total, light_before[size]) - share(total, light_before[end])
+  above + below
+}
+
+inline fn add_cells(edit pixels: [Charge], light_before: [Fraction], total: StarCharge) {
+  require light_before.size == pixels.size + 1
+
+  // Shares only grow, and a whole scene has at most max_charge, so nothing here wraps. The guards
+  // of the plain operators would keep the loop from being vectorized.
+  if u32.of(total) is some(small) {
+    for k in 0..pixels.size {
+      pixels[k] +%= small_share(small, light_before[k + 1]) -% small_share(small, light_before[k])
+    }
+  } else {
+    for k in 0..pixels.size {
+      pixels[k] +%= share(total, light_before[k + 1]) -% share(total, light_before[k])
+    }
+  }
 }

@@ -13,8 +13,13 @@ pub fn spill(edit column: [Charge], capacity: Charge) -> Charge {
   claim if result > 0 { column[0] == capacity or column[column.size - 1] == capacity }
   claim if every pixel in old column { pixel <= capacity } { column == old column }
 
+  if not has_overfull(column, capacity) { return 0 }
   past_bottom = spill_down(edit column, capacity)
   past_bottom + spill_up(edit column, capacity)
+}
+
+simd fn has_overfull(column: [Charge], capacity: Charge) -> Bool {
+  column.any(pixel => pixel > capacity)
 }
 
 // Leaves the half that will go up in the pixel that it came from.

@@ -17,8 +17,8 @@ pub fn nearest_step(pixels: F64) -> i32? {
 }
 
 // A stamp's cells in one column. The first is `top` rows below the star's pixel, and is cell number
-// `first_cell` of the stamp.
-pub data Run { top: i32, first_cell: u32, size: u32 }
+// `first_cell` of the stamp. `light_after` is the light in this run and all earlier ones.
+pub data Run { top: i32, first_cell: u32, size: u32, light_after: Fraction }
 
 pub type Stamp {
   pub readonly left: i32,  // The first run is this many columns to the right of the star's pixel.
@@ -63,10 +63,10 @@ pub inline fn StampSet.stamp_at(self, position: Position) -> read Stamp {
 }
 
 // Returns the fraction of the light that's to the left of a column, counting from the star's.
-pub fn Stamp.light_left_of(self, column: Int) -> Fraction {
+pub inline fn Stamp.light_left_of(self, column: Int) -> Fraction {
   if column <= @left { return 0 }
-  run = @runs.get(column - @left) else return charge.whole
-  @light_before[run.first_cell]
+  run = @runs.get(column - @left - 1) else return charge.whole
+  run.light_after
 }
 
 // The center of the star's own pixel is at (center_x, center_y) from the star.
@@ -93,16 +93,14 @@ fn Stamp.draw(
     }
 
     size = totals.size - 1 - first_cell
-    runs.push(Run { top: i32(top), first_cell: u32(first_cell), size: u32(size) })
+    runs.push(Run { top: i32(top), first_cell: u32(first_cell), size: u32(size), light_after: 0 })
   }
 
   first_lit = runs.find_where(run => run.size > 0) else fail NoLight {}
   while runs.last()?.size == 0 { _ = runs.pop() }
-  Stamp {
-    left: i32(first_column + first_lit),
-    runs: runs.split_off(first_lit),
-    light_before: totals.map(before => charge.nearest_fraction(before / total)),
-  }
+  light_before = totals.map(before => charge.nearest_fraction(before / total))
+  for edit run in runs { run.light_after = light_before[run.first_cell + run.size] }
+  Stamp { left: i32(first_column + first_lit), runs: runs.split_off(first_lit), light_before }
 }
 
 fn whole_pixels(distance: F64) -> Int {
