@@ -20,3 +20,25 @@
 5. My target's own light never counts as contamination, and a neighbor's blur, spikes and spill
    always do, even if the neighbor is off the sensor.
 6. A star lands where the sky and the angle put it, to a fraction of a pixel.
+
+## Other rules
+- Of angles that tie, the first that was tried is recommended.
+- An angle has at most two decimal places. One that's repeated, even a whole turn later, is tried once.
+- The target's name has to be in the star list exactly once. Other names may repeat.
+- A star gives `seconds × 10^(0.4 × (zero_point − magnitude))` electrons, rounded to a whole number.
+  There's no noise, sky background or dark current.
+- Every listed star counts toward the total, so one that misses the sensor is lost whole.
+- Positions and the circle's radius are rounded to an eighth of a pixel. A pixel is in the circle if
+  its center is.
+- A pixel's part of a blur or a spike is rounded to 2^-31 of that shape's light, so the faint wings
+  of a star with far more than 2 billion electrons are grainy.
+- Each support draws one spike through the star, at right angles to itself. The supports share
+  `spike_light` equally, and the blur gets the rest. With `supports none`, the spike settings are
+  ignored.
+- An odd unit of excess spills down. Charge that's going down settles before any goes up.
+- In the picture of a sensor that's over 1024 pixels on a side, each dot shows the fullest of a
+  square of pixels.
+- A run replaces the previews of the angles that it tries, and leaves other files alone.
+- The spec gives no limits. These keep the arithmetic exact and the stamps in memory: 65,536 pixels
+  on a side or in a spike's length or falloff, 64 in its width, 512 in the blur's radius, and 2^62
+  electrons in an exposure. The longest and widest spike takes 4.6 GB for each support.

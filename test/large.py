@@ -1,0 +1,37 @@
+#!/usr/bin/env python3
+# Runs the built program on a million stars, and on the largest sensor with nearly the most charge.
+import os, pathlib, random, subprocess
+
+example = pathlib.Path(__file__).resolve().parent.parent / "example"
+
+
+def check(side, magnitudes, angles):
+    camera = (example / "camera.txt").read_text()
+    camera = camera.replace("width 1024", f"width {side}").replace("height 640", f"height {side}")
+    pathlib.Path("camera").write_text(camera)
+
+    # The field is a little wider than the sensor.
+    reach = 0.6 * side * 0.2 / 3600
+    with open("stars", "w") as stars:
+        for index, magnitude in enumerate(magnitudes):
+            ra, dec = (random.uniform(-reach, reach) if index else 0 for _ in range(2))
+            print(f"s{index},{10 + ra:.6f},{dec:.6f},{magnitude}", file=stars)
+
+    *table, _, total_line, verdict = subprocess.check_output(
+        [os.environ["PROGRAM"], "stars", "--camera", "camera", "--blur", example / "blur.txt",
+         "--target", "s0", "--seconds", "1", "--angles", ",".join(angles), "--out", "previews"],
+        text=True,
+    ).splitlines()
+
+    total = sum(round(10 ** (0.4 * (24 - magnitude))) for magnitude in magnitudes)
+    assert total_line == f"The stars give {total} electrons in all.", (total, total_line)
+    rows = [[int(cell) for cell in line.split()] for line in table[1:]]
+    assert [str(row[0]) for row in rows] == angles
+    for _, _, _, on_sensor, lost, peak in rows:
+        assert on_sensor + lost == total and lost > 0 and peak == 100_000, table
+    assert verdict.startswith(f"Recommended angle: {min(rows, key=lambda row: row[1])[0]} "), verdict
+
+
+random.seed(1)
+check(4096, [19] + random.choices([19, 16.5, 14, 6.5], [900, 90, 9, 1], k=1_000_000), ["0", "30"])
+check(65_536, [19] + [-11] * 46_000, ["20"])
