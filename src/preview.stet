@@ -1,5 +1,4 @@
 // Draws an exposure: the whole sensor on the left, and a close-up of the target on the right.
-import arrays
 import parallel
 import ./aperture { Aperture }
 import ./charge { Charge }
@@ -24,8 +23,10 @@ const palette: List<Color> = List.filled_by(shade_count, shade => shade_color(sh
 // Goes from black through blue to white.
 fn shade_color(shade: Int) -> Color {
   level = F64(shade) / F64(shade_count - 1)
-  arrays.map([1.5, 1.1, 0.7], curve => u8((255.0 * level.pow(curve)).to_int_clamped(0, 255)))
+  [channel(level.pow(1.5)), channel(level.pow(1.1)), channel(level.pow(0.7))]
 }
+
+fn channel(level: F64) -> u8 { u8((255.0 * level).to_int_clamped(0, 255)) }
 
 pub fn png_file(exposure: Exposure) -> List<u8> { png.encode(draw(exposure), palette) }
 
