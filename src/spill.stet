@@ -47,6 +47,9 @@ fn spill_down(edit column: [Charge], capacity: Charge) -> Charge {
 
 fn spill_up(edit column: [Charge], capacity: Charge) -> Charge {
   claim if result > 0 { column.size > 0 and column[0] == capacity }
+  claim every row in 0..column.size {
+    if (old column)[row] >= capacity { column[row] == capacity }
+  }
 
   var moving: Charge = 0
   for row in reverse 0..column.size {
