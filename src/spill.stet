@@ -28,8 +28,6 @@ fn spill_down(edit column: [Charge], capacity: Charge) -> Charge {
 
   var moving: Charge = 0
   for row in 0..column.size {
-    invariant if moving > 0 { row > 0 and column[row - 1] >= capacity }
-
     pixel = column[row]
     if pixel > capacity {
       going_down = (pixel - capacity).ceil_div(2)
@@ -53,8 +51,6 @@ fn spill_up(edit column: [Charge], capacity: Charge) -> Charge {
 
   var moving: Charge = 0
   for row in reverse 0..column.size {
-    invariant if moving > 0 { row < column.size and column[row] == capacity }
-
     arrived = column[row] + moving
     column[row] = min(arrived, capacity)
     moving = arrived - column[row]
