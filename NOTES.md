@@ -35,6 +35,16 @@
 - Each support draws one spike through the star, at right angles to itself. The supports share
   `spike_light` equally, and the blur gets the rest. With `supports none`, the spike settings are
   ignored.
+- A spike's brightness is taken once in each pixel, at its center. If that's `a` pixels from the star
+  along the spike, and `c` across it, the brightness is
+  `(1 − |c| / spike_width) × (1 − (a / spike_length)²) / (1 + (a / spike_falloff)²)`. It's dark from
+  `spike_width` across, and from `spike_length` along.
+- The blur's brightness in a pixel is the sum of the profile at 16 points: a grid at 1/8, 3/8, 5/8 and
+  7/8 of the pixel's width and height. The profile is dark at its last radius, as well as past it.
+- A pixel's part of a blur or a spike is its brightness over that of all the shape's pixels, on the
+  sensor or off it. So no light is lost where a shape ends.
+- A profile is refused as too narrow if it lights none of those points for a star at some eighth of a
+  pixel. That happens if it's dark from a radius of √2/8 pixels, about 0.177, or is only a thin ring.
 - An odd unit of excess spills down. Charge that's going down settles before any goes up.
 - In the picture of a sensor that's over 1024 pixels on a side, each dot shows the fullest of a
   square of pixels.

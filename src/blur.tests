@@ -33,3 +33,27 @@ test "a bad profile is refused, with its line" {
   expect parse("0 1\n513 0") fails Mistake { line: 2, .. }
   expect parse(each("", "0 1", "0 0\n1 0", "0 1\n0.01 0")) fails Mistake { line: none, .. }
 }
+
+// The disk covers all 16 points of the star's own pixel, and two in each pixel beside it.
+test "a pixel is sampled on a grid of four by four points" {
+  cells = stamp.cells_at(parse("0 1\n0.7 1"), stamp.Position { x: 4, y: 4 })
+  expect cells.map(cell => (cell.column, cell.row, (cell.light * 24.0).to_fixed(6))) == [
+    (-1, 0, "2.000000"),
+    (0, -1, "2.000000"),
+    (0, 0, "16.000000"),
+    (0, 1, "2.000000"),
+    (1, 0, "2.000000"),
+  ]
+}
+
+test "a profile is dark at its last radius" {
+  // The star is on one of the points, and the nearest four are exactly 0.25 away.
+  expect stamp.cells_at(parse("0 1\n0.25 1"), stamp.Position { x: 1, y: 1 })
+    == [stamp.Cell { column: 0, row: 0, light: 1.0 }]
+}
+
+test "a profile that can miss every point is too narrow" {
+  expect parse("0 1\n0.177 0") succeeds
+  narrow = each("0 1\n0.176 1", "0 1\n0.01 0\n3 0", "0 0\n0.3 0\n0.31 1\n0.32 0")
+  expect parse(narrow) fails Mistake { line: none, message: "the profile is too narrow to sample" }
+}

@@ -45,3 +45,43 @@ test "the smallest shape has light at every position" {
   set = Shape { length: 1.0, width: 1.0, falloff: 1.0 }.draw(each(0.0, 30.0, 45.0, 90.0))
   expect stamp.cells_at(set, stamp.Position { x: 0, y: 0 }).sum(cell => cell.light) == 1.0
 }
+
+type Tenths = Int where 10 <= it <= 60
+
+test "each pixel gets the part that the formula in NOTES.md gives it" (
+  length: Tenths,
+  width: Tenths,
+  falloff: Tenths,
+  degrees: i16,
+  x: u8,
+  y: u8,
+) {
+  drawn = Shape {
+    length: F64(length) / 10.0,
+    width: F64(width) / 10.0,
+    falloff: F64(falloff) / 10.0,
+  }
+
+  position = stamp.Position { x: i32(x % 8), y: i32(y % 8) }
+  support = F64(degrees % 360)
+  var brightnesses = Map<(Int, Int), F64>()
+  for column in -10..=10 {
+    for row in -10..=10 {
+      right = F64(column) + 0.5 - F64(position.x) / 8.0
+      up = F64(position.y) / 8.0 - F64(row) - 0.5
+      (distance, turn) = (right.hypot(up), up.atan2(right) - support.to_radians())
+      (along, across) = ((distance * turn.cos()).abs(), (distance * turn.sin()).abs())
+      if along < drawn.length and across < drawn.width {
+        fading = (1.0 - (along / drawn.length).powi(2)) / (1.0 + (along / drawn.falloff).powi(2))
+        brightnesses[(column, row)] = (1.0 - across / drawn.width) * fading
+      }
+    }
+  }
+
+  cells = stamp.cells_at(drawn.draw(support), position)
+  parts = Map.of(cells, cell => ((cell.column, cell.row), cell.light))
+  total = brightnesses.values().sum()
+  for pixel in parts.keys() + brightnesses.keys() {
+    expect (parts.get(pixel) else 0.0).is_near((brightnesses.get(pixel) else 0.0) / total, 1e-9)
+  }
+}
