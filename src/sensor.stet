@@ -70,7 +70,11 @@ fn Scene.expose(self, left: Int, right: Int) -> Strip {
     lost += deposit_layer(edit columns, left, layer, @sources_between(left - reach, right + reach))
   }
 
-  for edit column in columns { lost += spill.spill(edit column, @sensor.capacity) }
+  for edit column in columns {
+    run_off = spill.spill(edit column, @sensor.capacity)
+    lost += run_off.top + run_off.bottom
+  }
+
   Strip { left, columns, lost }
 }
 

@@ -2,8 +2,8 @@ import ./plain
 
 fn spilled(column: [Charge], capacity: Charge) -> (List<Charge>, Charge) {
   var pixels = copy column
-  lost = spill(edit pixels, capacity)
-  (pixels, lost)
+  run_off = spill(edit pixels, capacity)
+  (pixels, run_off.top + run_off.bottom)
 }
 
 test "the excess goes both ways, and an odd unit goes down" {
@@ -25,4 +25,18 @@ test "it matches moving one unit at a time" (column: List<u8>, capacity: u8) {
   (pixels, lost) = spilled(column.map(pixel => Charge(pixel)), capacity)
   expect (pixels.map(pixel => Int(pixel)), Int(lost))
     == plain.spilled(column.map(pixel => Int(pixel)), capacity)
+}
+
+test "what runs off is counted at its own end" {
+  var column: List<Charge> = [21, 10, 7]
+  expect spill(edit column, 10) == RunOff { top: 5, bottom: 3 }
+}
+
+test "charge stops at the first pixel with room, and crosses the full ones before it" {
+  expect spilled([0, 4, 10, 16, 10, 10, 9, 0, 0], 10) == ([0, 7, 10, 10, 10, 10, 10, 2, 0], 0)
+}
+
+test "charge that's going down takes the room first" {
+  var column: List<Charge> = [14, 8, 14]
+  expect spill(edit column, 10) == RunOff { top: 4, bottom: 2 }
 }

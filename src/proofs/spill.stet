@@ -1,0 +1,34 @@
+// Lemmas about the charge that crosses from one row to the next.
+part of spill
+
+proof fn nothing_goes_down(column: [Int], capacity: Int, to: Int) {
+  require 0 <= to <= column.size, every row in 0..to { column[row] <= capacity }
+  claim every row in 0..=to { going_down(column, capacity, row) == 0 }
+}
+
+proof fn nothing_goes_up(column: [Int], capacity: Int, from: Int) {
+  require 0 <= from <= column.size, every row in from..column.size { column[row] <= capacity }
+  decreases column.size - from
+  claim every row in from..=column.size { going_up(column, capacity, row) == 0 }
+
+  if from < column.size { nothing_goes_up(column, capacity, from + 1) }
+}
+
+// The charge above any row changes by just what crosses into that row and out of it.
+proof fn flows_balance(before: [Int], after: [Int], capacity: Int) {
+  require after.size == before.size
+  require every row in 0..after.size { after[row] == settled(before, capacity, row) }
+  claim every row in 0..after.size + 1 {
+    going_up(before, capacity, 0) + after[..row].sum() + going_down(before, capacity, row)
+      == before[..row].sum() + going_up(before, capacity, row)
+  }
+
+  claim every row in 0..before.size {
+    if is_only_overfull(before, capacity, row) {
+      going_down(before, capacity, row) == 0 and going_up(before, capacity, row + 1) == 0
+    }
+  } by {
+    nothing_goes_down(before, capacity, row)
+    nothing_goes_up(before, capacity, row + 1)
+  }
+}
