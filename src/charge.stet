@@ -1,4 +1,5 @@
 // Whole units of charge, and how to divide them without losing any.
+part proofs/charge
 
 // A number of electrons.
 pub type Charge = u64
@@ -41,4 +42,37 @@ pub proof fn shares_add_up(charge: StarCharge, earlier: Fraction, later: Fractio
 // Returns the fraction that's nearest to a number from 0 to 1.
 pub fn nearest_fraction(part: F64) -> Fraction {
   Fraction((part * F64(whole)).round().to_int(0, whole) else panic("a part is from 0 to 1"))
+}
+
+// Turns running totals of light into fractions of the last, which is all of it.
+pub fn running_fractions(totals: [F64]) -> List<Fraction> {
+  require totals.first() == 0.0
+  require totals.last() is some(last) and 0.0 < last and last.is_finite()
+  proved require is_rising(totals)
+  claim result.size == totals.size and result[0] == 0 and result[result.size - 1] == whole
+  claim never_shrinks(result)
+
+  total = totals[totals.size - 1]
+  proof ends_are_exact(total)
+  fractions = totals.map(before => nearest_fraction(before / total))
+  prove every j in 0..totals.size {
+    every i in 0..j { fractions[i] <= fractions[j] }
+  } by {
+    rounding_keeps_order(totals[i], totals[j], total)
+  }
+
+  fractions
+}
+
+// No total is below an earlier one, and none is NaN.
+pub spec fn is_rising(totals: [F64]) -> Bool {
+  every j in 0..totals.size {
+    every i in 0..j + 1 { totals[i] <= totals[j] }
+  }
+}
+
+pub spec fn never_shrinks(fractions: [Fraction]) -> Bool {
+  every j in 0..fractions.size {
+    every i in 0..j { fractions[i] <= fractions[j] }
+  }
 }

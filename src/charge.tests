@@ -9,3 +9,8 @@ test "the largest charge is shared exactly" {
   expect share(max_charge - 1, whole) == max_charge - 1
   expect share(max_charge, 1) == 1 << 31
 }
+
+test "running totals become fractions from nothing to the whole, at any scale" {
+  unit = each(5e-324, 1.0, 1e307)
+  expect running_fractions([0.0, unit, unit, 4.0 * unit]) == [0, whole / 4, whole / 4, whole]
+}

@@ -20,6 +20,20 @@ pub fn nearest_step(pixels: F64) -> i32? {
 // `first_cell` of the stamp. `light_after` is the light in this run and all earlier ones.
 pub data Run { top: i32, first_cell: u32, size: u32, light_after: Fraction }
 
+// The number of the cell after a run's last.
+pub spec fn Run.end(self) -> Int { @first_cell + @size }
+
+// Each run's cells follow those of the one before, and together they're all of the cells.
+spec fn cover_cells(runs: [Run], cell_count: Int) -> Bool {
+  (every run in runs { run.end() <= cell_count })
+    and (every i in 1..runs.size { runs[i].first_cell == runs[i - 1].end() })
+    and if runs.size == 0 {
+      cell_count == 0
+    } else {
+      runs[0].first_cell == 0 and runs[runs.size - 1].end() == cell_count
+    }
+}
+
 pub type Stamp {
   pub readonly left: i32,  // The first run is this many columns to the right of the star's pixel.
   pub readonly runs: List<Run>,
@@ -27,10 +41,21 @@ pub type Stamp {
   // For each cell, the fraction of the light that's in earlier cells. The whole comes last.
   pub readonly light_before: List<Fraction>,
 }
+  // The cells have all of the light between them, and none has less than nothing.
+  claim @light_before.size > 0 and charge.never_shrinks(@light_before)
+  claim @light_before[0] == 0 and @light_before[@light_before.size - 1] == charge.whole
+  claim cover_cells(@runs, @light_before.size - 1)
+  claim every run in @runs { @light_before.get(run.end()) == run.light_after }
 
 // One shape's stamps, for each position inside a pixel. None has a cell that's more than `reach`
 // columns from the star's.
 pub type StampSet { stamps: List<Stamp>, pub readonly reach: Int }
+  claim @stamps.size == steps_per_pixel * steps_per_pixel
+  claim every stamp in @stamps {
+    -@reach <= stamp.left and stamp.left + stamp.runs.size <= @reach
+  }
+
+type Brightness = F64 where it >= 0.0
 
 // The shape has no light at some position, so there's nowhere to put a star's charge.
 pub data NoLight {}
@@ -80,6 +105,9 @@ fn Stamp.draw(
   var runs = List<Run>(), totals: List<F64> = [0.0], total = 0.0
   first_column = whole_pixels(-radius - center_x)
   for column in first_column..=whole_pixels(radius - center_x) {
+    invariant totals.size > 0 and cover_cells(runs, totals.size - 1)
+    invariant charge.is_rising(totals) and totals[0] == 0.0 and totals[totals.size - 1] == total
+
     x = center_x + F64(column)
     (low, high) = rows(x)
     var top = whole_pixels(low - center_y), end = whole_pixels(high - center_y) + 1
@@ -88,7 +116,10 @@ fn Stamp.draw(
 
     first_cell = totals.size - 1
     for row in top..end {
-      total += light(x, center_y + F64(row))
+      invariant charge.is_rising(totals) and totals[0] == 0.0 and totals[totals.size - 1] == total
+      invariant totals.size > first_cell
+
+      total += Brightness(light(x, center_y + F64(row)))
       totals.push(total)
     }
 
@@ -97,8 +128,15 @@ fn Stamp.draw(
   }
 
   first_lit = runs.find_where(run => run.size > 0) else fail NoLight {}
-  while runs.last()?.size == 0 { _ = runs.pop() }
-  light_before = totals.map(before => charge.nearest_fraction(before / total))
+  prove every i in 0..first_lit + 1 { runs[i].first_cell == 0 }
+  while runs.last()?.size == 0 {
+    invariant cover_cells(runs, totals.size - 1)
+    invariant first_lit < runs.size and runs[first_lit].size > 0 and runs[first_lit].first_cell == 0
+
+    _ = runs.pop()
+  }
+
+  light_before = charge.running_fractions(totals)
   for edit run in runs { run.light_after = light_before[run.first_cell + run.size] }
   Stamp { left: i32(first_column + first_lit), runs: runs.split_off(first_lit), light_before }
 }
