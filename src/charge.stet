@@ -15,28 +15,34 @@ pub const max_charge = 1 << 62
 
 pub type StarCharge = u64 where it <= max_charge
 
-// Returns that fraction of the charge, rounded to the nearest unit.
+// That fraction of the charge, rounded to the nearest unit.
+pub spec fn exact_share(charge: Int, fraction: Int) -> Int {
+  opaque
+  (charge * fraction + whole / 2) / whole
+}
+
+// Works out `exact_share` in 64 bits.
 //
 // To divide a charge among many places, keep a running total of their fractions, and give each
 // place the amount by which the share grows there. The roundings then cancel, and the parts add up.
 pub inline fn share(charge: StarCharge, fraction: Fraction) -> Charge {
-  claim result == (charge * fraction + whole / 2) / whole
+  claim result == exact_share(charge, fraction)
 
   (charge >> fraction_bits) * u64(fraction) + small_share(u32(charge & (whole - 1)), fraction)
 }
 
 // The same for a charge that fits in 32 bits, as most do. It takes half the multiplications.
 pub inline fn small_share(charge: u32, fraction: Fraction) -> Charge {
-  claim result == (charge * fraction + whole / 2) / whole
+  claim result == exact_share(charge, fraction)
 
   (u64(charge) * u64(fraction) + whole / 2) >> fraction_bits
 }
 
 // The parts start at nothing and end at the whole charge, and none of them is negative.
-pub proof fn shares_add_up(charge: StarCharge, earlier: Fraction, later: Fraction) {
-  require earlier <= later
-  claim share(charge, 0) == 0 and share(charge, whole) == charge
-  claim share(charge, earlier) <= share(charge, later)
+pub proof fn shares_add_up(charge: Int, earlier: Fraction, later: Fraction) {
+  require charge >= 0, earlier <= later
+  claim exact_share(charge, 0) == 0 and exact_share(charge, whole) == charge
+  claim 0 <= exact_share(charge, earlier) <= exact_share(charge, later) <= charge
 }
 
 // Returns the fraction that's nearest to a number from 0 to 1.

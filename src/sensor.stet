@@ -1,9 +1,9 @@
 // Deposits stars on the sensor. Charge only spills along columns, so any strip of columns can be
 // exposed by itself, and the whole sensor is never in memory.
 import parallel
-import ./charge { Charge, Fraction, StarCharge, share, small_share }
+import ./charge { Charge, Fraction, StarCharge, exact_share, share, small_share }
 import ./spill
-import ./stamp { Position, Stamp, StampSet }
+import ./stamp { Position, Stamp, StampSet, charge_grows, none_between }
 
 pub const max_side = 65_536
 
@@ -20,7 +20,37 @@ pub data Source { position: Position, charge: StarCharge }
 pub data Layer { stamps: Frozen<StampSet>, from: Fraction, to: Fraction } where from <= to
 
 inline fn Layer.charge_of(self, source: Source) -> StarCharge {
+  claim result == @part_of(source)
+
   StarCharge(share(source.charge, @to) - share(source.charge, @from))
+}
+
+spec fn Layer.part_of(self, source: Source) -> Int {
+  claim result >= 0 by { charge.shares_add_up(source.charge, @from, @to) }
+
+  exact_share(source.charge, @to) - exact_share(source.charge, @from)
+}
+
+// How much of this layer of a star falls to the left of one of the sensor's columns.
+spec fn Layer.charge_left_of(self, source: Source, column: Int) -> Int {
+  stamp = @stamps.stamp_at(source.position)
+  stamp.charge_left_of(@part_of(source), column - source.position.column())
+}
+
+// How much of it falls in the columns from `left` up to `right`, or above or below them.
+spec fn Layer.charge_between(self, source: Source, left: Int, right: Int) -> Int {
+  claim if left <= right { 0 <= result <= @part_of(source) } by {
+    column = source.position.column()
+    charge_grows(@stamps.stamp_at(source.position), @part_of(source), left - column, right - column)
+  }
+
+  @charge_left_of(source, right) - @charge_left_of(source, left)
+}
+
+// How much of it falls on one of the sensor's pixels.
+spec fn Layer.charge_on(self, source: Source, column: Int, row: Int) -> Int {
+  stamp = @stamps.stamp_at(source.position)
+  stamp.charge_on(@part_of(source), column - source.position.column(), row - source.position.row())
 }
 
 // Stars on the plane of a sensor, ordered from left to right.
@@ -108,14 +138,45 @@ simd fn deposit_layer(
   layer: Layer,
   sources: [Source],
 ) -> Charge {
+  proved require charge_in(columns) + sources.sum(source => layer.part_of(source))
+    <= charge.max_charge
+  claim have_same_shape(columns, old columns)
+  claim every x, pixels in columns {
+    every y, pixel in pixels {
+      pixel == (old columns)[x][y] + sources.sum(source => layer.charge_on(source, left + x, y))
+    }
+  }
+
+  claim charge_in(columns) + result - charge_in(old columns)
+    == sources.sum(source => layer.charge_between(source, left, left + columns.size))
+
   var lost: Charge = 0
-  for source in sources {
+  for at, source in sources {
+    invariant have_same_shape(columns, old columns)
+    invariant every x, pixels in columns {
+      every y, pixel in pixels {
+        pixel == (old columns)[x][y] + sources[..at].sum(done => layer.charge_on(done, left + x, y))
+      }
+    }
+
+    invariant charge_in(columns) + lost - charge_in(old columns)
+      == sources[..at].sum(done => layer.charge_between(done, left, left + columns.size))
+    invariant charge_in(columns) + sources[at..].sum(next => layer.part_of(next))
+      <= charge.max_charge
+
+    prove layer.charge_between(source, left, left + columns.size) <= layer.part_of(source)
     stamp = layer.stamps.stamp_at(source.position)
     (column, row) = (source.position.column() - left, source.position.row())
     lost += deposit(edit columns, stamp, column, row, layer.charge_of(source))
   }
 
   lost
+}
+
+pub spec fn charge_in(columns: [List<Charge>]) -> Int { columns.sum(pixels => pixels.sum()) }
+
+spec fn have_same_shape(columns: [List<Charge>], others: [List<Charge>]) -> Bool {
+  columns.size == others.size and every x in 0..columns.size { columns[x].size == others[x].size }
 }
 
 // Most stars are faint, and have no whole unit of charge in most of their stamp. So this skips any
@@ -127,23 +188,73 @@ inline fn deposit(
   row: Int,
   total: StarCharge,
 ) -> Charge {
+  proved require charge_in(columns) + total <= charge.max_charge
+  claim have_same_shape(columns, old columns)
+  claim every x, pixels in columns {
+    every y, pixel in pixels {
+      pixel == (old columns)[x][y] + stamp.charge_on(total, x - column, y - row)
+    }
+  }
+
+  claim charge_in(columns) + result - charge_in(old columns)
+    == stamp.charge_left_of(total, columns.size - column) - stamp.charge_left_of(total, -column)
+
   var given = share(total, stamp.light_left_of(-column)), lost: Charge = 0
   given_at_end = share(total, stamp.light_left_of(columns.size - column))
   first_column = column + stamp.left
   var at = max(first_column, 0)
+  proof charge_grows(stamp, total, -column, columns.size - column)
   while given < given_at_end {
+    invariant at >= max(first_column, 0) and have_same_shape(columns, old columns)
+    invariant given == stamp.charge_left_of(total, at - column) and given <= given_at_end
+    invariant charge_in(columns) + lost - charge_in(old columns)
+      == given - stamp.charge_left_of(total, -column)
+    invariant every x, pixels in columns {
+      every y, pixel in pixels {
+        pixel - (old columns)[x][y]
+          == if x < at { stamp.charge_on(total, x - column, y - row) } else { 0 }
+      }
+    }
+
+    prove at < columns.size by {
+      if at >= columns.size {
+        charge_grows(stamp, total, columns.size - column, at - column)
+      }
+    }
+
+    proof charge_grows(stamp, total, at - column, at + 1 - column)
+    proof charge_grows(stamp, total, at + 1 - column, columns.size - column)
     run = stamp.runs[at - first_column]
     given_after = share(total, run.light_after)
     if given_after > given {
       light_before = stamp.light_before[run.first_cell..][..Int(run.size) + 1]
       lost += deposit_run(edit columns[at], row + run.top, light_before, total)
       given = given_after
+    } else {
+      prove every y in 0..columns[at].size {
+        stamp.charge_on(total, at - column, y - row) == 0
+      } by {
+        none_between(stamp, total, at - column, at + 1 - column, at - column, y - row)
+      }
     }
 
     at += 1
   }
 
+  prove every x in at..columns.size {
+    every y in 0..columns[x].size { stamp.charge_on(total, x - column, y - row) == 0 }
+  } by {
+    none_between(stamp, total, at - column, columns.size - column, x - column, y - row)
+  }
+
   lost
+}
+
+// The star's share where one of a run's cells starts. It doesn't change beyond the run's ends.
+spec fn given_before(light_before: [Fraction], total: Int, cell: Int) -> Int {
+  require light_before.size > 0
+
+  exact_share(total, light_before[cell.clamp(0, light_before.size - 1)])
 }
 
 // The run's first cell is in row `top`. Returns the charge of the cells that miss the column.
@@ -153,6 +264,16 @@ inline fn deposit_run(
   light_before: [Fraction],
   total: StarCharge,
 ) -> Charge {
+  proved require light_before.size > 0 and charge.never_shrinks(light_before)
+  proved require pixels.sum() + total <= charge.max_charge
+  claim every y, pixel in pixels {
+    pixel - (old pixels)[y]
+      == given_before(light_before, total, y + 1 - top) - given_before(light_before, total, y - top)
+  }
+
+  claim pixels.sum() + result - (old pixels).sum()
+    == given_before(light_before, total, light_before.size) - given_before(light_before, total, 0)
+
   size = light_before.size - 1
   if 0 <= top and top + size <= pixels.size {
     add_cells(edit pixels[top..top + size], light_before, total)
@@ -171,6 +292,21 @@ inline fn deposit_run(
 
 inline fn add_cells(edit pixels: [Charge], light_before: [Fraction], total: StarCharge) {
   require light_before.size == pixels.size + 1
+  proved require charge.never_shrinks(light_before)
+  proved require every pixel in pixels { pixel <= charge.max_charge }
+  claim every k, pixel in pixels {
+    pixel - (old pixels)[k]
+      == exact_share(total, light_before[k + 1]) - exact_share(total, light_before[k])
+  }
+
+  claim pixels.sum() - (old pixels).sum()
+    == exact_share(total, light_before[pixels.size]) - exact_share(total, light_before[0])
+
+  prove every k in 0..pixels.size {
+    0 <= exact_share(total, light_before[k]) <= exact_share(total, light_before[k + 1]) <= total
+  } by {
+    charge.shares_add_up(total, light_before[k], light_before[k + 1])
+  }
 
   // Shares only grow, and a whole scene has at most max_charge, so nothing here wraps. The guards
   // of the plain operators would keep the loop from being vectorized.
@@ -182,5 +318,10 @@ inline fn add_cells(edit pixels: [Charge], light_before: [Fraction], total: Star
     for k in 0..pixels.size {
       pixels[k] +%= share(total, light_before[k + 1]) -% share(total, light_before[k])
     }
+  }
+
+  prove every k in 0..pixels.size + 1 {
+    pixels[..k].sum() - (old pixels)[..k].sum()
+      == exact_share(total, light_before[k]) - exact_share(total, light_before[0])
   }
 }

@@ -1,7 +1,9 @@
 // A stamp says how a star's charge is divided among the pixels around it. Stamps are worked out
 // once, for each eighth of a pixel in both directions, so depositing a star takes only integers.
+part proofs/stamp
+
 import parallel
-import ./charge { Fraction }
+import ./charge { Fraction, exact_share }
 
 pub const steps_per_pixel = 8
 
@@ -89,9 +91,37 @@ pub inline fn StampSet.stamp_at(self, position: Position) -> read Stamp {
 
 // Returns the fraction of the light that's to the left of a column, counting from the star's.
 pub inline fn Stamp.light_left_of(self, column: Int) -> Fraction {
+  claim result == @light_before[@cells_left_of(column)]
+
   if column <= @left { return 0 }
   run = @runs.get(column - @left - 1) else return charge.whole
   run.light_after
+}
+
+pub spec fn Stamp.cells_left_of(self, column: Int) -> Int {
+  claim 0 <= result < @light_before.size
+
+  index = min(column - @left, @runs.size)
+  if index <= 0 { 0 } else { @runs[index - 1].end() }
+}
+
+// Counts the cells to the left of a pixel, and those above it in its own column.
+pub spec fn Stamp.cells_before(self, column: Int, row: Int) -> Int {
+  claim @cells_left_of(column) <= result <= @cells_left_of(column + 1)
+
+  run = @runs.get(column - @left) else return @cells_left_of(column)
+  run.first_cell + (row - run.top).clamp(0, run.size)
+}
+
+// How much of a star's charge falls to the left of a column.
+pub spec fn Stamp.charge_left_of(self, total: Int, column: Int) -> Int {
+  exact_share(total, @light_before[@cells_left_of(column)])
+}
+
+// How much of it falls on one pixel, which is what its share grows by there.
+pub spec fn Stamp.charge_on(self, total: Int, column: Int, row: Int) -> Int {
+  exact_share(total, @light_before[@cells_before(column, row + 1)])
+    - exact_share(total, @light_before[@cells_before(column, row)])
 }
 
 // The center of the star's own pixel is at (center_x, center_y) from the star.
