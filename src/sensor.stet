@@ -1,5 +1,7 @@
 // Deposits stars on the sensor. Charge only spills along columns, so any strip of columns can be
 // exposed by itself, and the whole sensor is never in memory.
+part proofs/sensor
+
 import parallel
 import ./charge { Charge, Fraction, StarCharge, exact_share, share, small_share }
 import ./spill
@@ -53,16 +55,90 @@ spec fn Layer.charge_on(self, source: Source, column: Int, row: Int) -> Int {
   stamp.charge_on(@part_of(source), column - source.position.column(), row - source.position.row())
 }
 
+// The same four amounts, added up over some stars.
+spec fn Layer.part_of_all(self, sources: [Source]) -> Int {
+  claim result >= 0
+
+  sources.sum(source => @part_of(source))
+}
+
+spec fn Layer.all_left_of(self, sources: [Source], column: Int) -> Int {
+  sources.sum(source => @charge_left_of(source, column))
+}
+
+spec fn Layer.all_between(self, sources: [Source], left: Int, right: Int) -> Int {
+  sources.sum(source => @charge_between(source, left, right))
+}
+
+spec fn Layer.all_on(self, sources: [Source], column: Int, row: Int) -> Int {
+  sources.sum(source => @charge_on(source, column, row))
+}
+
+// Between them, the layers have all of a star's light, and none of it twice.
+pub spec fn divide_light(layers: [Layer]) -> Bool {
+  layers.size > 0
+    and layers[0].from == 0
+    and layers[layers.size - 1].to == charge.whole
+    and every i in 1..layers.size { layers[i - 1].to == layers[i].from }
+}
+
+pub spec fn total_of(sources: [Source]) -> Int { sources.sum(source => source.charge) }
+
 // Stars on the plane of a sensor, ordered from left to right.
-pub type Scene { pub readonly sensor: Sensor, layers: List<Layer>, sources: List<Source> }
+pub type Scene {
+  pub readonly sensor: Sensor,
+  pub readonly layers: List<Layer>,
+  pub readonly sources: List<Source>,
+}
+  claim divide_light(@layers) and total_of(@sources) <= charge.max_charge
+  claim @sources.sorted((a, b) => a.position.column() < b.position.column())
 
 pub fn Scene.new(sensor: Sensor, take layers: List<Layer>, take sources: List<Source>) -> Scene {
   require layers.first()?.from == 0 and layers.last()?.to == charge.whole
   require every i in 1..layers.size { layers[i - 1].to == layers[i].from }
   require sources.sum(source => source.charge) <= charge.max_charge
+  claim result.sensor == sensor and identical(result.layers, old layers)
+  claim is_permutation(result.sources, old sources)
+  claim total_of(result.sources) == total_of(old sources)
 
   sources.sort_by_int(source => source.position.column())
   Scene { sensor, layers, sources }
+}
+
+// All that falls to the left of a column, on the sensor or off it.
+pub spec fn Scene.charge_left_of(self, column: Int) -> Int {
+  @layers.sum(layer => layer.all_left_of(@sources, column))
+}
+
+// All that falls on a pixel, from every layer of every star.
+spec fn Scene.charge_on(self, column: Int, row: Int) -> Int {
+  @layers.sum(layer => layer.all_on(@sources, column, row))
+}
+
+spec fn Scene.before_spilling(self, column: Int) -> List<Int> {
+  range_list(0, @sensor.height).map(row => @charge_on(column, row))
+}
+
+// What a column of the sensor holds at the end of the exposure. It knows nothing of strips.
+pub spec fn Scene.exposed_column(self, column: Int) -> List<Int> {
+  fallen = @before_spilling(column)
+  range_list(0, fallen.size).map(row => spill.settled(fallen, @sensor.capacity, row))
+}
+
+// The strip is the columns from `left` up to `right`. Each unit that fell between those two edges
+// is in one of its pixels or is counted as lost, and no pixel is above capacity.
+pub spec fn Scene.has_strip(self, strip: Strip, left: Int, right: Int) -> Bool {
+  strip.left == left
+    and strip.columns.size == right - left
+    and (every x, pixels in strip.columns { pixels == @exposed_column(left + x) })
+    and charge_in(strip.columns) + strip.lost == @charge_left_of(right) - @charge_left_of(left)
+    and is_within(strip.columns, @sensor.capacity)
+}
+
+pub spec fn is_within(columns: [List<Charge>], limit: Int) -> Bool {
+  every pixels in columns {
+    every pixel in pixels { pixel <= limit }
+  }
 }
 
 // Some adjacent columns at the end of an exposure.
@@ -92,41 +168,119 @@ pub fn Scene.map_strips<T: Owned>(
 
 fn Scene.expose(self, left: Int, right: Int) -> Strip {
   require 0 <= left <= right <= @sensor.width
+  claim @has_strip(result, left, right)
 
   var columns = List.filled(right - left, List.filled(@sensor.height, Charge(0)))
-  var lost: Charge = 0
-  for layer in @layers {
-    reach = layer.stamps.reach
-    lost += deposit_layer(edit columns, left, layer, @sources_between(left - reach, right + reach))
-  }
-
-  for edit column in columns {
-    run_off = spill.spill(edit column, @sensor.capacity)
-    lost += run_off.top + run_off.bottom
-  }
-
-  Strip { left, columns, lost }
+  missed = @deposit_all(edit columns, left)
+  spec fallen = columns
+  prove every x, pixels in fallen { pixels == @before_spilling(left + x) }
+  spilled = spill_all(edit columns, @sensor.capacity)
+  Strip { left, columns, lost: missed + spilled }
 }
 
-// Returns the charge that falls to the left or the right of the sensor, which no strip counts.
-pub fn Scene.lost_past_sides(self) -> Charge {
+// Fills the columns that start at `left`. Returns the charge that fell above or below them.
+fn Scene.deposit_all(self, edit columns: [List<Charge>], left: Int) -> Charge {
+  proved require is_within(columns, 0)
+  claim have_same_shape(columns, old columns)
+  claim every x, pixels in columns {
+    every y, pixel in pixels { pixel == @charge_on(left + x, y) }
+  }
+
+  claim charge_in(columns) + result == @charge_left_of(left + columns.size) - @charge_left_of(left)
+
+  right = left + columns.size
+  proof layers_add_up(@layers, @sources)
+  prove every pixels in columns { pixels.sum() == 0 }
   var lost: Charge = 0
-  for layer in @layers {
-    for source in @sources {
-      stamp = layer.stamps.stamp_at(source.position)
-      total = layer.charge_of(source)
-      column = source.position.column()
-      lost += share(total, stamp.light_left_of(-column))
-      lost += total - share(total, stamp.light_left_of(@sensor.width - column))
+  for at, layer in @layers {
+    invariant have_same_shape(columns, old columns)
+    invariant every x, pixels in columns {
+      every y, pixel in pixels {
+        pixel == @layers[..at].sum(done => done.all_on(@sources, left + x, y))
+      }
     }
+
+    invariant charge_in(columns) + lost
+      == @layers[..at].sum(done => done.all_left_of(@sources, right))
+        - @layers[..at].sum(done => done.all_left_of(@sources, left))
+    invariant charge_in(columns) + @layers[at..].sum(next => next.part_of_all(@sources))
+      <= charge.max_charge
+
+    proof between_edges(layer, @sources, left, right)
+    prove @layers[at + 1..].sum(next => next.part_of_all(@sources)) >= 0
+    nearby = @sources_in_reach(layer, left, right)
+    lost += deposit_layer(edit columns, left, layer, nearby)
   }
 
   lost
 }
 
-fn Scene.sources_between(self, left: Int, right: Int) -> [Source] {
-  start = @sources.partition_point(source => source.position.column() < left)
-  end = @sources.partition_point(source => source.position.column() < right)
+// Returns the charge that ran off the columns' ends.
+fn spill_all(edit columns: [List<Charge>], capacity: Charge) -> Charge {
+  claim have_same_shape(columns, old columns) and is_within(columns, capacity)
+  claim charge_in(columns) + result == charge_in(old columns)
+  claim every x, pixels in columns {
+    every y, pixel in pixels { pixel == spill.settled((old columns)[x], capacity, y) }
+  }
+
+  var lost: Charge = 0
+  for x in 0..columns.size {
+    run_off = spill.spill(edit columns[x], capacity)
+    lost += run_off.top + run_off.bottom
+  }
+
+  lost
+}
+
+// Returns the charge that falls to the left or the right of the sensor, which no strip counts.
+pub fn Scene.lost_past_sides(self) -> Charge {
+  claim result == @charge_left_of(0) + total_of(@sources) - @charge_left_of(@sensor.width)
+
+  proof layers_add_up(@layers, @sources)
+  var lost: Charge = 0
+  for at, layer in @layers {
+    invariant lost
+      == @layers[..at].sum(done => done.all_left_of(@sources, 0))
+        + @layers[..at].sum(done => done.part_of_all(@sources))
+        - @layers[..at].sum(done => done.all_left_of(@sources, @sensor.width))
+
+    lost += layer.lost_past_sides(@sources, @sensor.width)
+  }
+
+  lost
+}
+
+fn Layer.lost_past_sides(self, sources: [Source], width: Side) -> Charge {
+  claim result == @all_left_of(sources, 0) + @part_of_all(sources) - @all_left_of(sources, width)
+
+  var lost: Charge = 0
+  for source in sources {
+    stamp = @stamps.stamp_at(source.position)
+    total = @charge_of(source)
+    column = source.position.column()
+    lost += share(total, stamp.light_left_of(-column))
+    lost += total - share(total, stamp.light_left_of(width - column))
+  }
+
+  lost
+}
+
+// The stars that are left out give nothing to the columns from `left` up to `right`.
+fn Scene.sources_in_reach(self, layer: Layer, left: Int, right: Int) -> [Source] {
+  proved require left <= right
+  claim layer.part_of_all(result) <= layer.part_of_all(@sources)
+  claim layer.all_between(result, left, right) == layer.all_between(@sources, left, right)
+  claim every column in left..right {
+    every row: Int {
+      layer.all_on(result, column, row) == layer.all_on(@sources, column, row)
+    }
+  }
+
+  reach = layer.stamps.reach
+  start = @sources.partition_point(source => source.position.column() < left - reach)
+  end = @sources.partition_point(source => source.position.column() < right + reach)
+  proof out_of_reach(layer, @sources[..start], left, right)
+  proof out_of_reach(layer, @sources[end..], left, right)
   @sources[start..end]
 }
 
@@ -138,31 +292,29 @@ simd fn deposit_layer(
   layer: Layer,
   sources: [Source],
 ) -> Charge {
-  proved require charge_in(columns) + sources.sum(source => layer.part_of(source))
-    <= charge.max_charge
+  proved require charge_in(columns) + layer.part_of_all(sources) <= charge.max_charge
   claim have_same_shape(columns, old columns)
   claim every x, pixels in columns {
     every y, pixel in pixels {
-      pixel == (old columns)[x][y] + sources.sum(source => layer.charge_on(source, left + x, y))
+      pixel == (old columns)[x][y] + layer.all_on(sources, left + x, y)
     }
   }
 
   claim charge_in(columns) + result - charge_in(old columns)
-    == sources.sum(source => layer.charge_between(source, left, left + columns.size))
+    == layer.all_between(sources, left, left + columns.size)
 
   var lost: Charge = 0
   for at, source in sources {
     invariant have_same_shape(columns, old columns)
     invariant every x, pixels in columns {
       every y, pixel in pixels {
-        pixel == (old columns)[x][y] + sources[..at].sum(done => layer.charge_on(done, left + x, y))
+        pixel == (old columns)[x][y] + layer.all_on(sources[..at], left + x, y)
       }
     }
 
     invariant charge_in(columns) + lost - charge_in(old columns)
-      == sources[..at].sum(done => layer.charge_between(done, left, left + columns.size))
-    invariant charge_in(columns) + sources[at..].sum(next => layer.part_of(next))
-      <= charge.max_charge
+      == layer.all_between(sources[..at], left, left + columns.size)
+    invariant charge_in(columns) + layer.part_of_all(sources[at..]) <= charge.max_charge
 
     prove layer.charge_between(source, left, left + columns.size) <= layer.part_of(source)
     stamp = layer.stamps.stamp_at(source.position)

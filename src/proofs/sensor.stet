@@ -1,0 +1,51 @@
+// Lemmas about sums over layers and stars.
+part of sensor
+
+// The first few layers have each star's share up to where they end.
+proof fn first_layers_add_up(layers: [Layer], sources: [Source], count: Int) {
+  require divide_light(layers), 1 <= count <= layers.size
+  decreases count
+  claim layers[..count].sum(layer => layer.part_of_all(sources))
+    == sources.sum(source => exact_share(source.charge, layers[count - 1].to))
+
+  last = layers[count - 1]
+  prove last.part_of_all(sources)
+    == sources.sum(source => exact_share(source.charge, last.to))
+      - sources.sum(source => exact_share(source.charge, last.from))
+  if count > 1 {
+    first_layers_add_up(layers, sources, count - 1)
+  } else {
+    prove every source in sources { exact_share(source.charge, last.from) == 0 }
+  }
+}
+
+proof fn layers_add_up(layers: [Layer], sources: [Source]) {
+  require divide_light(layers)
+  claim layers.sum(layer => layer.part_of_all(sources)) == total_of(sources)
+
+  first_layers_add_up(layers, sources, layers.size)
+  prove every source in sources { exact_share(source.charge, charge.whole) == source.charge }
+}
+
+proof fn between_edges(layer: Layer, sources: [Source], left: Int, right: Int) {
+  require left <= right
+  claim layer.all_between(sources, left, right)
+    == layer.all_left_of(sources, right) - layer.all_left_of(sources, left)
+  claim layer.all_between(sources, left, right) <= layer.part_of_all(sources)
+}
+
+proof fn out_of_reach(layer: Layer, sources: [Source], left: Int, right: Int) {
+  require left <= right
+  require every source in sources {
+    not (left - layer.stamps.reach <= source.position.column() < right + layer.stamps.reach)
+  }
+
+  claim layer.all_between(sources, left, right) == 0
+  claim every column in left..right {
+    every row: Int { layer.all_on(sources, column, row) == 0 }
+  } by {
+    prove every source in sources { layer.charge_on(source, column, row) == 0 }
+  }
+
+  prove every source in sources { layer.charge_between(source, left, right) == 0 }
+}
