@@ -47,6 +47,8 @@ pub inline fn Camera.position_of(self, offset: Offset, angle: Angle) -> Position
 
 // Gives each support's spike an equal part of the spikes' light, and the blur the rest.
 pub fn Camera.layers(self, blur: Frozen<StampSet>, angle: Angle) -> List<Layer> {
+  claim sensor.divide_light(result)
+
   var layers = List<Layer>(), from: charge.Fraction = 0
   if @spikes is some(spikes) {
     turn = match spikes.frame {

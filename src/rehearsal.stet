@@ -3,7 +3,7 @@ import ./angle { Angle }
 import ./aperture { Aperture, Radius }
 import ./camera { Camera }
 import ./charge { Charge, StarCharge }
-import ./sensor { Scene, Source }
+import ./sensor { Scene, Source, total_of }
 import ./sky { Direction, Offset, Star }
 import ./stamp { StampSet }
 import ./survey
@@ -22,6 +22,7 @@ pub type Rehearsal {
   neighbors: List<Light>,
   pub readonly total_charge: StarCharge,
 }
+  claim @total_charge == @target.charge + @neighbors.sum(light => light.charge)
 
 // `target` is a position in the star list.
 pub data Request { target: Int, axis: Direction, seconds: F64, radius: Radius }
@@ -35,13 +36,24 @@ pub fn Rehearsal.new(
   stars: [Star],
   request: Request,
 ) -> Rehearsal {
+  require 0 <= request.target < stars.size
+
+  // Every listed star counts toward the total, once.
+  claim if succeeds {
+    result.total_charge
+      == stars.sum(star => (old camera).charge_of(star.magnitude, request.seconds) else 0)
+  }
+
   var lights = List<Light>(), total_charge: StarCharge = 0
   for star in stars {
+    invariant total_charge == lights.sum(light => light.charge)
+
     own = camera.charge_of(star.magnitude, request.seconds) else fail TooBright { name: star.name }
     total_charge = StarCharge.of(Charge(total_charge) + own) else fail TooBright { name: star.name }
     lights.push(Light { offset: star.direction.offset_from(request.axis), charge: own })
   }
 
+  proof sum_swapped_out(lights, request.target, light => light.charge)
   target = lights.swap_remove(request.target)
   Rehearsal {
     camera,
@@ -63,6 +75,7 @@ pub data Trial { angle: Angle, reading: Reading?, on_sensor: Charge, lost: Charg
 pub data Exposure { trial: Trial, scene: Scene, overview: survey.Overview, aperture: Aperture? }
 
 pub fn Rehearsal.try_angle(self, angle: Angle) -> Exposure {
+  claim result.trial.on_sensor == result.scene.held_between(0, @camera.sensor.width)
   claim result.trial.on_sensor + result.trial.lost == @total_charge
   claim result.trial.peak <= @camera.sensor.capacity
 
@@ -71,10 +84,7 @@ pub fn Rehearsal.try_angle(self, angle: Angle) -> Exposure {
   (neighbors, far_neighbors) = @place(@neighbors, angle)
   scene = Scene.new(@camera.sensor, layers, neighbors + target)
   whole = survey.survey(scene, overview_side)
-
   lost = whole.lost + far_target + far_neighbors
-  if whole.on_sensor + lost != @total_charge { panic("some charge isn't accounted for") }
-  if whole.peak > @camera.sensor.capacity { panic("a pixel ended above capacity") }
 
   aperture = target.first().map(source => Aperture { center: source.position, radius: @radius })
   var reading: Reading? = none
@@ -91,6 +101,8 @@ pub fn Rehearsal.try_angle(self, angle: Angle) -> Exposure {
 
 // Returns the stars that have a position, and the charge of those that are too far away for one.
 fn Rehearsal.place(self, lights: [Light], angle: Angle) -> (List<Source>, Charge) {
+  claim total_of(result.0) + result.1 == lights.sum(light => light.charge)
+
   var sources = List<Source>(), far_charge: Charge = 0
   for light in lights {
     if light.offset is some(offset) and @camera.position_of(offset, angle) is some(position) {

@@ -97,6 +97,7 @@ pub fn Scene.new(sensor: Sensor, take layers: List<Layer>, take sources: List<So
   require layers.first()?.from == 0 and layers.last()?.to == charge.whole
   require every i in 1..layers.size { layers[i - 1].to == layers[i].from }
   require sources.sum(source => source.charge) <= charge.max_charge
+  proved require divide_light(layers) and total_of(sources) <= charge.max_charge
   claim result.sensor == sensor and identical(result.layers, old layers)
   claim is_permutation(result.sources, old sources)
   claim total_of(result.sources) == total_of(old sources)
@@ -125,12 +126,18 @@ pub spec fn Scene.exposed_column(self, column: Int) -> List<Int> {
   range_list(0, fallen.size).map(row => spill.settled(fallen, @sensor.capacity, row))
 }
 
+// All that the columns from `left` up to `right` hold then.
+pub spec fn Scene.held_between(self, left: Int, right: Int) -> Int {
+  range_list(left, right).sum(column => @exposed_column(column).sum())
+}
+
 // The strip is the columns from `left` up to `right`. Each unit that fell between those two edges
 // is in one of its pixels or is counted as lost, and no pixel is above capacity.
 pub spec fn Scene.has_strip(self, strip: Strip, left: Int, right: Int) -> Bool {
   strip.left == left
     and strip.columns.size == right - left
     and (every x, pixels in strip.columns { pixels == @exposed_column(left + x) })
+    and charge_in(strip.columns) == @held_between(left, right)
     and charge_in(strip.columns) + strip.lost == @charge_left_of(right) - @charge_left_of(left)
     and is_within(strip.columns, @sensor.capacity)
 }
@@ -150,6 +157,11 @@ pub type Strip {
   pub readonly lost: Charge,
 }
 
+// The column where a strip starts, and the one before it ends.
+pub spec fn strip_edge(left: Int, right: Int, index: Int) -> Int {
+  min(left + index * strip_width, right)
+}
+
 // Exposes the columns from `left` up to `right` on all cores, and returns what `summarize` makes of
 // each strip of them, in order.
 pub fn Scene.map_strips<T: Owned>(
@@ -159,6 +171,13 @@ pub fn Scene.map_strips<T: Owned>(
   summarize: pure fn(Strip) -> T,
 ) -> List<T> {
   require 0 <= left <= right <= @sensor.width
+  claim strip_edge(left, right, result.size) == right
+  claim every index, summary in result {
+    any strip: Strip {
+      @has_strip(strip, strip_edge(left, right, index), strip_edge(left, right, index + 1))
+        and identical(summary, summarize(strip))
+    }
+  }
 
   parallel.filled_by((right - left).ceil_div(strip_width), index => {
     start = left + index * strip_width
@@ -175,6 +194,7 @@ fn Scene.expose(self, left: Int, right: Int) -> Strip {
   spec fallen = columns
   prove every x, pixels in fallen { pixels == @before_spilling(left + x) }
   spilled = spill_all(edit columns, @sensor.capacity)
+  proof columns_add_up(self, columns, left)
   Strip { left, columns, lost: missed + spilled }
 }
 

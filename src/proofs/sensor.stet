@@ -49,3 +49,10 @@ proof fn out_of_reach(layer: Layer, sources: [Source], left: Int, right: Int) {
 
   prove every source in sources { layer.charge_between(source, left, right) == 0 }
 }
+
+proof fn columns_add_up(scene: Scene, columns: [List<Charge>], left: Int) {
+  require every x, pixels in columns { pixels == scene.exposed_column(left + x) }
+  claim charge_in(columns) == scene.held_between(left, left + columns.size)
+
+  if columns.size > 0 { columns_add_up(scene, columns[..columns.size - 1], left) }
+}
