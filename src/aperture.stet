@@ -13,12 +13,34 @@ pub data Aperture { center: Position, radius: Radius }
 
 // A pixel counts in full if its center is in the circle.
 pub fn Aperture.covers(self, column: Int, row: Int) -> Bool {
+  claim result == @has_point(middle_of(column), middle_of(row))
+
   x = column * steps_per_pixel + steps_per_pixel / 2 - @center.x
   y = row * steps_per_pixel + steps_per_pixel / 2 - @center.y
   x.abs() <= @radius and y.abs() <= @radius and x * x + y * y <= @radius * @radius
 }
 
+// Whether a point of the plane, in steps, is in the circle or on its edge.
+spec fn Aperture.has_point(self, x: Int, y: Int) -> Bool {
+  (x - @center.x) * (x - @center.x) + (y - @center.y) * (y - @center.y) <= @radius * @radius
+}
+
+spec fn middle_of(pixel: Int) -> Int { pixel * steps_per_pixel + steps_per_pixel / 2 }
+
+spec fn is_over(sensor: Sensor, x: Int, y: Int) -> Bool {
+  0 <= x <= sensor.width * steps_per_pixel and 0 <= y <= sensor.height * steps_per_pixel
+}
+
 pub fn Aperture.is_on(self, sensor: Sensor) -> Bool {
+  // A circle is on the sensor if every point of it is, and only then.
+  claim result == every x: Int {
+    every y: Int {
+      if @has_point(x, y) { is_over(sensor, x, y) }
+    }
+  }
+
+  prove @has_point(@center.x - @radius, @center.y) and @has_point(@center.x + @radius, @center.y)
+  prove @has_point(@center.x, @center.y - @radius) and @has_point(@center.x, @center.y + @radius)
   @radius <= @center.x <= sensor.width * steps_per_pixel - @radius
     and @radius <= @center.y <= sensor.height * steps_per_pixel - @radius
 }

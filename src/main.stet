@@ -74,6 +74,8 @@ fn prepare(options: Options) -> Rehearsal {
 
 // Saves each angle's preview as it goes. They can be made again, so they aren't synced to the disk.
 fn try_angles(prepared: Rehearsal, angles: [angle.Angle], folder: Path) -> List<Trial> {
+  claim if succeeds { prepared.has_tried(angles, result) }
+
   io.make_folders(folder, durable: false)
   var trials = List<Trial>()
   for next in angles {
@@ -87,6 +89,21 @@ fn try_angles(prepared: Rehearsal, angles: [angle.Angle], folder: Path) -> List<
 
 // Returns whether an angle was recommended.
 fn run(options: Options) -> Bool {
+  // The report has a trial for each angle that was asked for, and recommends the best of those.
+  claim before report.text(total, trials, best) {
+    last angle.parse_list(asked) returned some(angles)
+      and asked == options.angles
+      and last prepare returned prepared
+      and prepared.has_tried(angles, trials)
+      and total == prepared.total_charge
+      and best == rehearsal.recommend(trials)
+  }
+
+  claim if succeeds {
+    last report.text(_, trials, _) returned _
+      and result == any trial in trials { trial.reading is not none }
+  }
+
   angles = angle.parse_list(options.angles) else fail Failure.bad_input(
     "--angles has to be like 0,22.5,90 or 0:180:15, with at most two decimal places"
   )

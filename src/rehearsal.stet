@@ -74,10 +74,27 @@ pub data Trial { angle: Angle, reading: Reading?, on_sensor: Charge, lost: Charg
 // A trial, and what it takes to draw it. The aperture is none if the target has no position.
 pub data Exposure { trial: Trial, scene: Scene, overview: survey.Overview, aperture: Aperture? }
 
+spec fn Rehearsal.keeps_target_on_sensor(self, angle: Angle) -> Bool {
+  @target.offset is some(offset)
+    and @camera.position_of(offset, angle) is some(center)
+    and Aperture { center, radius: @radius }.is_on(@camera.sensor)
+}
+
+spec fn Rehearsal.is_trial_of(self, angle: Angle, trial: Trial) -> Bool {
+  trial.angle == angle
+    and trial.on_sensor + trial.lost == @total_charge
+    and trial.peak <= @camera.sensor.capacity
+    and (trial.reading is not none) == @keeps_target_on_sensor(angle)
+}
+
+// There's one trial for each angle, in the same order.
+pub spec fn Rehearsal.has_tried(self, angles: [Angle], trials: [Trial]) -> Bool {
+  trials.size == angles.size and every at, trial in trials { @is_trial_of(angles[at], trial) }
+}
+
 pub fn Rehearsal.try_angle(self, angle: Angle) -> Exposure {
   claim result.trial.on_sensor == result.scene.held_between(0, @camera.sensor.width)
-  claim result.trial.on_sensor + result.trial.lost == @total_charge
-  claim result.trial.peak <= @camera.sensor.capacity
+  claim @is_trial_of(angle, result.trial)
 
   layers = @camera.layers(@blur, angle)
   (target, far_target) = @place([@target], angle)
@@ -117,11 +134,19 @@ fn Rehearsal.place(self, lights: [Light], angle: Angle) -> (List<Source>, Charge
 
 pub data Recommendation { angle: Angle, reading: Reading }
 
+spec fn beats(best: Recommendation, trials: [Trial]) -> Bool {
+  every trial in trials {
+    if trial.reading is some(other) { best.reading.unwanted < other.unwanted }
+  }
+}
+
 // Of angles that tie, it takes the first.
 pub fn recommend(trials: [Trial]) -> Recommendation? {
   claim (result is none) == every trial in trials { trial.reading is none }
   claim if result is some(best) {
-    any trial in trials { trial.angle == best.angle and trial.reading == best.reading }
+    any at, trial in trials {
+      trial.angle == best.angle and trial.reading == best.reading and beats(best, trials[..at])
+    }
   }
 
   claim if result is some(best) {
