@@ -1,5 +1,6 @@
 // Camera angles. At 0, north is at the top of the sensor and east is at its left. At 90, east is at
 // the top.
+part proofs/angle
 
 const full_turn = 36_000
 
@@ -19,31 +20,97 @@ pub fn Angle.preview_name(self) -> Text {
   "angle-{(@hundredths / 100).zero_pad(3)}{decimals}.png"
 }
 
+// In hundredths of a degree.
+data Range { first: Int, last: Int, step: Int } where first <= last and step > 0
+
+// Where a range is after some steps, within one turn.
+spec fn Range.after(self, steps: Int) -> Int { (@first + @step * steps).floor_mod(full_turn) }
+
+spec fn Range.has(self, angle: Angle) -> Bool {
+  any steps in 0..(@last - @first) / @step + 1 { @after(steps) == angle.hundredths }
+}
+
+spec fn has_no_repeats(angles: [Angle]) -> Bool {
+  every j in 0..angles.size {
+    every i in 0..j { angles[i] != angles[j] }
+  }
+}
+
 // Reads a list such as `0,22.5,90:180:30`, where the last part goes from 90 to 180 in steps of 30.
 // An angle that comes up again, even a whole turn later, is only listed the first time.
 pub fn parse_list(text: Str) -> List<Angle>? {
-  var angles = Set<Angle>()
-  for part in text.split(',') {
-    (first, last, step) = try parse_range(part)
-
-    // After this many steps, a range only repeats itself.
-    for count in 0..full_turn {
-      hundredths = i128(first) + i128(step) * count
-      if hundredths > last { break }
-      angles.add(Angle { hundredths: Int(hundredths.floor_mod(full_turn)) })
+  claim (result is none) == any part in text.split(',') { parse_range(part) is none }
+  claim if result is some(angles) {
+    every angle: Angle {
+      angles.has(angle)
+        == any part in text.split(',') { parse_range(part) is some(range) and range.has(angle) }
     }
+  }
+
+  claim if result is some(angles) { has_no_repeats(angles) }
+
+  parts = text.split(',').list()
+  var ranges = List<Range>()
+  for at, part in parts {
+    invariant ranges.size == at and every i, range in ranges { parse_range(parts[i]) == range }
+
+    ranges.push(try parse_range(part))
+  }
+
+  angles_in(ranges)
+}
+
+fn angles_in(ranges: [Range]) -> List<Angle> {
+  claim every angle: Angle {
+    result.has(angle) == any range in ranges { range.has(angle) }
+  }
+
+  claim has_no_repeats(result)
+
+  var angles = Set<Angle>()
+  for at, range in ranges {
+    invariant every angle: Angle {
+      angles.has(angle) == any done in ranges[..at] { done.has(angle) }
+    }
+
+    range.add_to(edit angles)
   }
 
   angles.keys()
 }
 
+fn Range.add_to(self, edit angles: Set<Angle>) {
+  claim every angle: Angle {
+    angles.has(angle) == ((old angles).has(angle) or @has(angle))
+  }
+
+  // After a full turn's worth of steps, a range only repeats itself.
+  count = Int(min((i128(@last) - @first) / @step + 1, full_turn))
+  for steps in 0..count {
+    invariant every angle: Angle {
+      angles.has(angle)
+        == ((old angles).has(angle) or any done in 0..steps { @after(done) == angle.hundredths })
+    }
+
+    hundredths = i128(@first) + i128(@step) * steps
+    prove hundredths.floor_mod(full_turn) == @after(steps)
+    angles.add(Angle { hundredths: Int(hundredths.floor_mod(full_turn)) })
+  }
+
+  prove every steps in 0..(@last - @first) / @step + 1 {
+    @after(steps) == @after(steps % full_turn)
+  } by {
+    repeats(self, steps)
+  }
+}
+
 // A single angle is a range that ends where it starts.
-fn parse_range(text: Str) -> (Int, Int, Int)? {
+fn parse_range(text: Str) -> Range? {
   var numbers = List<Int>()
   for word in text.split(':') { numbers.push((try Degrees.read(word.trim())).units) }
   match numbers {
-    [only] => (only, only, 1)
-    [first, last, step] if first <= last and step > 0 => (first, last, step)
+    [only] => Range { first: only, last: only, step: 1 }
+    [first, last, step] if first <= last and step > 0 => Range { first, last, step }
     else => none
   }
 }

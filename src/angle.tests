@@ -20,3 +20,22 @@ test "each angle's preview has a name of its own" {
   expect parse_list("7,22.5,22.05")?.map(angle => angle.preview_name())
     == ["angle-007.png", "angle-022.50.png", "angle-022.05.png"]
 }
+
+type StepCount = Int where 0 <= it <= 20
+data AnyRange { first: i32, step: u16, steps: StepCount, past_last: u16 }
+
+fn written(hundredths: Int) -> Text { (F64(hundredths) / 100.0).to_fixed(2) }
+
+test "any ranges give the angles that stepping through them does" (ranges: List<AnyRange>) {
+  var parts: List<Text> = ["0"], expected: List<Int> = [0]
+  for range in ranges {
+    (first, step) = (Int(range.first), Int(range.step) + 1)
+    last = first + step * range.steps + range.past_last % step
+    parts.push("{written(first)}:{written(last)}:{written(step)}")
+    for steps in 0..=range.steps {
+      _ = expected.push_unique((first + step * steps).floor_mod(36_000))
+    }
+  }
+
+  expect parse_list(parts.join(","))?.map(angle => Int(angle.hundredths)) == expected
+}
