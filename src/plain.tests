@@ -1,7 +1,8 @@
 // Slow and obvious versions of the rules, for the tests to compare with. They call none of the code
 // that they check.
 import ./sensor { Layer, Sensor, Source }
-import ./stamp
+import ./sky { Direction }
+import ./stamp { Position }
 
 // Carries the excess away one unit at a time. Returns the column, and how many units were lost.
 pub fn spilled(column: [Int], capacity: Int) -> (List<Int>, Int) {
@@ -49,6 +50,32 @@ pub fn exposed(sensor: Sensor, layers: [Layer], sources: [Source]) -> (List<List
   (columns, missed) = deposited(sensor, layers, sources)
   results = columns.map(column => spilled(column, Int(sensor.capacity)))
   (results.map(result => result.0), missed + results.sum(result => result.1))
+}
+
+// Looks at every pixel of the sensor. The radius is in eighths of a pixel.
+pub fn in_circle(columns: [List<Int>], center: Position, radius: Int) -> Int {
+  var total = 0
+  for x, column in columns {
+    for y, pixel in column {
+      (across, down) = (8 * x + 4 - center.x, 8 * y + 4 - center.y)
+      if across * across + down * down <= radius * radius { total += pixel }
+    }
+  }
+
+  total
+}
+
+// Where a star lands, in pixels from the sensor's middle, to the right and down. This goes by its
+// distance and bearing from the axis, where the program goes by its offsets east and north.
+pub fn landing(star: Direction, axis: Direction, degrees: F64, scale: F64) -> (F64, F64) {
+  (dec, axis_dec, ra) =
+    (star.dec.to_radians(), axis.dec.to_radians(), (star.ra - axis.ra).to_radians())
+  haversine =
+    ((dec - axis_dec) / 2.0).sin().powi(2) + dec.cos() * axis_dec.cos() * (ra / 2.0).sin().powi(2)
+  pixels = (2.0 * haversine.sqrt().asin()).tan().to_degrees() * 3600.0 / scale
+  northward = (dec - axis_dec).sin() + 2.0 * axis_dec.sin() * dec.cos() * (ra / 2.0).sin().powi(2)
+  from_top = (dec.cos() * ra.sin()).atan2(northward) - degrees.to_radians()
+  (-pixels * from_top.sin(), -pixels * from_top.cos())
 }
 
 fn part_of(charge: Int, fraction: Int) -> Int { Int((i128(charge) * fraction + (1 << 30)) >> 31) }

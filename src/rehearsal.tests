@@ -1,4 +1,7 @@
+import random
 import ./blur
+import ./plain
+import ./stamp { Position }
 
 // A pixel is 3.6 arcseconds, or a thousandth of a degree. A star of magnitude 20 gives 100
 // electrons.
@@ -77,6 +80,114 @@ test "any field's charge is accounted for" (stars: List<(i8, i8, u8)>, angle: An
   rehearsal = rehearse(one_spike, field + [star(0, 0, 20.0)])
   trial = rehearsal.try_angle(angle).trial
   expect trial.on_sensor + trial.lost == rehearsal.total_charge and trial.peak <= 1000
+}
+
+// All that a user gives the program, but for the blur.
+data Field { camera: Camera, stars: List<Star>, request: Request, angle: Angle }
+
+fn between(edit rng: random.Rng, low: F64, high: F64) -> F64 { low + (high - low) * rng.float() }
+
+// A star within some pixels of a direction, with from 1 to 4,000 electrons.
+fn draw_star(edit rng: random.Rng, near: Direction, pixels: F64) -> Star {
+  east = between(edit rng, -pixels, pixels) / 1000.0 / near.dec.to_radians().cos()
+  north = between(edit rng, -pixels, pixels) / 1000.0
+  direction = Direction { ra: (near.ra + east + 360.0) % 360.0, dec: near.dec + north }
+  Star { name: "", direction, magnitude: between(edit rng, 16.0, 25.0) }
+}
+
+// A crowded field on a small sensor of up to three strips. The target is anywhere in the list.
+fn draw_field(seed: u64) -> Field {
+  var rng = random.new(seed)
+  supports = ["none", "0", "20 110", "0 120 240"][rng.below(4)]
+  settings = """
+    width {10 + rng.below(70)}
+    height {10 + rng.below(20)}
+    capacity {[5, 40, 5000][rng.below(3)]}
+    scale 3.6
+    zero_point 25
+    supports {supports}
+    supports_turn_with {["camera", "sky"][rng.below(2)]}
+    spike_light 0.4
+    spike_length 12
+    spike_width 1
+    spike_falloff 6
+    """
+  axis = Direction { ra: [0.0, 123.0][rng.below(2)], dec: between(edit rng, -80.0, 80.0) }
+  target = draw_star(edit rng, axis, 8.0)
+  var stars = List<Star>()
+  for _ in 0..rng.below(7) { stars.push(draw_star(edit rng, target.direction, 12.0)) }
+  at = rng.below(stars.size + 1)
+  stars.insert(at, target)
+  Field {
+    camera: camera.parse(settings),
+    stars,
+    request: Request { target: at, axis, seconds: 1.0, radius: Radius(8 + rng.below(30)) },
+    angle: Angle { hundredths: rng.below(36_000) },
+  }
+}
+
+fn Field.plain_source(self, star: Star) -> Source {
+  (right, down) = plain.landing(star.direction, @request.axis, @angle.degrees(), @camera.scale)
+  x = ((F64(@camera.sensor.width) / 2.0 + right) * 8.0).round().to_int() else panic("it's near")
+  y = ((F64(@camera.sensor.height) / 2.0 + down) * 8.0).round().to_int() else panic("it's near")
+  electrons = F64(100).pow((25.0 - star.magnitude) / 5.0).round().to_int() else panic("it's faint")
+  Source { position: Position { x: i32(x), y: i32(y) }, charge: StarCharge(electrons) }
+}
+
+// Exposes the whole sensor three times: with all the stars, the target alone, and the others.
+fn Field.plain_trial(self, layers: [sensor.Layer]) -> Trial {
+  (chip, radius) = (@camera.sensor, @request.radius)
+  var others = @stars.map(star => @plain_source(star))
+  (columns, lost) = plain.exposed(chip, layers, others)
+  target = others.remove(@request.target)
+  (x, y) = (Int(target.position.x), Int(target.position.y))
+  var reading: Reading? = none
+  if min(min(x, 8 * chip.width - x), min(y, 8 * chip.height - y)) >= radius {
+    signal = plain.in_circle(plain.exposed(chip, layers, [target]).0, target.position, radius)
+    unwanted = plain.in_circle(plain.exposed(chip, layers, others).0, target.position, radius)
+    reading = Reading { signal: Charge(signal), unwanted: Charge(unwanted) }
+  }
+
+  pixels = columns.flat_map(column => column).map(pixel => Charge(pixel))
+  peak = pixels.max() else panic("a sensor has a pixel")
+  Trial { angle: @angle, reading, on_sensor: pixels.sum(), lost: Charge(lost), peak }
+}
+
+// Returns the program's trial, and the plain one.
+fn Field.trials(self) -> (Trial, Trial) {
+  stamps = blur.parse("0 9\n1 3\n2 0")
+  plain_trial = @plain_trial(@camera.layers(Frozen.of(stamps), @angle))
+  (Rehearsal(@camera, stamps, @stars, @request).try_angle(@angle).trial, plain_trial)
+}
+
+test "any field's trial matches the plain one, with both of its readings" (seed: u64) {
+  (trial, plain_trial) = draw_field(seed).trials()
+  expect trial == plain_trial
+}
+
+test "a target's brightness doesn't change its unwanted charge" (seed: u64) {
+  var field = draw_field(seed)
+  before = field.trials().0.reading?.unwanted
+  field.stars[field.request.target].magnitude = each(15.0, 40.0)
+  expect field.trials().0.reading?.unwanted == before
+}
+
+// Fields with no reading, or with nothing in the circle, would agree whatever the program did.
+test "the drawn fields have each kind of reading" {
+  var kinds = Set<Text>()
+  for seed in 0..30 {
+    field = draw_field(u64(seed))
+    (trial, plain_trial) = field.trials()
+    expect trial == plain_trial
+    _ = kinds.add(match trial.reading {
+      none => "off the sensor"
+      some(reading) if reading.unwanted == 0 => "clean"
+      some(_) if trial.peak == field.camera.sensor.capacity => "contaminated, with spill"
+      some(_) => "contaminated"
+    })
+  }
+
+  expect kinds.size == 4
 }
 
 // The angle of each trial is its position in the list.
