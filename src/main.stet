@@ -75,6 +75,9 @@ fn prepare(options: Options) -> Rehearsal {
 // Saves each angle's preview as it goes. They can be made again, so they aren't synced to the disk.
 fn try_angles(prepared: Rehearsal, angles: [angle.Angle], folder: Path) -> List<Trial> {
   claim if succeeds { prepared.has_tried(angles, result) }
+  claim if succeeds {
+    every at, trial in result { trial == prepared.try_angle(angles[at]).trial }
+  }
 
   io.make_folders(folder, durable: false)
   var trials = List<Trial>()
@@ -95,6 +98,8 @@ fn run(options: Options) -> Bool {
       and asked == options.angles
       and last prepare returned prepared
       and prepared.has_tried(angles, trials)
+      and last try_angles returned made
+      and made == trials
       and total == prepared.total_charge
       and best == rehearsal.recommend(trials)
   }

@@ -30,6 +30,13 @@ pub data Request { target: Int, axis: Direction, seconds: F64, radius: Radius }
 // With this star, the exposure has more charge than can be counted.
 pub data TooBright { name: Text }
 
+spec fn light_of(star: Star, camera: Camera, request: Request) -> Light {
+  Light {
+    offset: star.direction.offset_from(request.axis),
+    charge: camera.charge_of(star.magnitude, request.seconds) else 0,
+  }
+}
+
 pub fn Rehearsal.new(
   take camera: Camera,
   take blur: StampSet,
@@ -38,16 +45,36 @@ pub fn Rehearsal.new(
 ) -> Rehearsal {
   require 0 <= request.target < stars.size
 
-  // Every listed star counts toward the total, once.
+  // Every listed star counts toward the total, and a list is only refused if that's too large.
+  spec listed = stars.map(star => light_of(star, old camera, request))
+  spec total = listed.sum(light => light.charge)
+  claim if succeeds { result.total_charge == total }
+  claim fails
+    == (total > charge.max_charge or any star in stars {
+      (old camera).charge_of(star.magnitude, request.seconds) is none
+    })
+
+  // The target is the star that was asked for, and its neighbors are all of the others.
   claim if succeeds {
-    result.total_charge
-      == stars.sum(star => (old camera).charge_of(star.magnitude, request.seconds) else 0)
+    identical(result.target, listed[request.target])
+      and identical(result.neighbors, listed.swap_removed(request.target))
+  }
+
+  claim if succeeds {
+    identical(result.camera, old camera)
+      and identical(result.blur, Frozen.of(old blur))
+      and result.radius == request.radius
   }
 
   var lights = List<Light>(), total_charge: StarCharge = 0
-  for star in stars {
+  for at, star in stars {
+    invariant identical(lights, listed[..at])
     invariant total_charge == lights.sum(light => light.charge)
 
+    prove total
+      == lights.sum(light => light.charge)
+        + listed[at].charge
+        + listed[at + 1..].sum(light => light.charge)
     own = camera.charge_of(star.magnitude, request.seconds) else fail TooBright { name: star.name }
     total_charge = StarCharge.of(Charge(total_charge) + own) else fail TooBright { name: star.name }
     lights.push(Light { offset: star.direction.offset_from(request.axis), charge: own })
@@ -74,12 +101,20 @@ pub data Trial { angle: Angle, reading: Reading?, on_sensor: Charge, lost: Charg
 // A trial, and what it takes to draw it. The aperture is none if the target has no position.
 pub data Exposure { trial: Trial, scene: Scene, overview: survey.Overview, aperture: Aperture? }
 
-spec fn Rehearsal.keeps_target_on_sensor(self, angle: Angle) -> Bool {
-  @target.offset is some(offset)
-    and @camera.position_of(offset, angle) is some(center)
-    and Aperture { center, radius: @radius }.is_on(@camera.sensor)
+spec fn Rehearsal.source_of(self, light: Light, angle: Angle) -> Source? {
+  Source { position: try @camera.position_of(try light.offset, angle), charge: light.charge }
 }
 
+spec fn Rehearsal.aperture_at(self, angle: Angle) -> Aperture? {
+  Aperture { center: (try @source_of(@target, angle)).position, radius: @radius }
+}
+
+spec fn Rehearsal.keeps_target_on_sensor(self, angle: Angle) -> Bool {
+  @aperture_at(angle) is some(circle) and circle.is_on(@camera.sensor)
+}
+
+// All of the charge is accounted for, no pixel is above capacity, and there's a reading just if the
+// target is on the sensor.
 spec fn Rehearsal.is_trial_of(self, angle: Angle, trial: Trial) -> Bool {
   trial.angle == angle
     and trial.on_sensor + trial.lost == @total_charge
@@ -92,9 +127,32 @@ pub spec fn Rehearsal.has_tried(self, angles: [Angle], trials: [Trial]) -> Bool 
   trials.size == angles.size and every at, trial in trials { @is_trial_of(angles[at], trial) }
 }
 
+// The scene has each of these stars that has a position, on the sensor or off it, and no other.
+spec fn Rehearsal.shows(self, scene: Scene, lights: [Light], angle: Angle) -> Bool {
+  scene.sensor == @camera.sensor
+    and is_permutation(scene.sources, lights.filter_map(light => @source_of(light, angle)))
+}
+
+// The amount is the charge in the aperture, when just these stars go through the exposure's optics.
+spec fn Rehearsal.measures(self, exposure: Exposure, lights: [Light], amount: Int) -> Bool {
+  exposure.aperture is some(circle) and any scene: Scene {
+    @shows(scene, lights, exposure.trial.angle)
+      and identical(scene.layers, exposure.scene.layers)
+      and amount == circle.charge_in(scene)
+  }
+}
+
 pub fn Rehearsal.try_angle(self, angle: Angle) -> Exposure {
   claim result.trial.on_sensor == result.scene.held_between(0, @camera.sensor.width)
   claim @is_trial_of(angle, result.trial)
+  claim @shows(result.scene, @neighbors + [@target], angle)
+  claim identical(result.scene.layers, @camera.layers(@blur, angle))
+  claim result.aperture == @aperture_at(angle)
+
+  // The target's own light is never unwanted, and every neighbor's always is.
+  claim if result.trial.reading is some(reading) {
+    @measures(result, [@target], reading.signal) and @measures(result, @neighbors, reading.unwanted)
+  }
 
   layers = @camera.layers(@blur, angle)
   (target, far_target) = @place([@target], angle)
@@ -118,6 +176,7 @@ pub fn Rehearsal.try_angle(self, angle: Angle) -> Exposure {
 
 // Returns the stars that have a position, and the charge of those that are too far away for one.
 fn Rehearsal.place(self, lights: [Light], angle: Angle) -> (List<Source>, Charge) {
+  claim result.0 == lights.filter_map(light => @source_of(light, angle))
   claim total_of(result.0) + result.1 == lights.sum(light => light.charge)
 
   var sources = List<Source>(), far_charge: Charge = 0
