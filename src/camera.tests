@@ -1,3 +1,6 @@
+import random
+import ./plain
+
 const without_spikes = """
   width 100
   height 60
@@ -59,6 +62,26 @@ test "east is at the left at 0 degrees, and at the top at 90" {
   expect camera.position_of(offset, degrees(0)) == Position { x: 238, y: 160 }
   expect camera.position_of(offset, degrees(90)) == Position { x: 480, y: 78 }
   expect camera.position_of(Offset { east: 1e12, north: 0.0 }, degrees(0)) is none
+}
+
+// Across a narrow field, the sky is too flat to tell one projection from another.
+test "a star lands within a sixteenth of a pixel of its place, even in a wide field" (
+  seed: u64,
+  angle: Angle,
+) {
+  var rng = random.new(seed)
+  camera = parse(without_spikes.replace("0.5", "{0.5 + 20.0 * rng.float()}"))
+  axis = sky.Direction { ra: 360.0 * rng.float(), dec: 180.0 * rng.float() - 90.0 }
+  star = sky.Direction {
+    ra: (axis.ra + 320.0 + 80.0 * rng.float()) % 360.0,
+    dec: (axis.dec + 60.0 * rng.float() - 30.0).clamp(-90.0, 90.0),
+  }
+
+  offset = star.offset_from(axis) else panic("it's in front of the telescope")
+  position = camera.position_of(offset, angle) else panic("it's within 2^28 pixels")
+  (right, down) = plain.landing(star, axis, angle.degrees(), camera.scale)
+  expect (F64(position.x) / 8.0).is_near(50.0 + right, 1.0 / 16.0 + 1e-6)
+  expect (F64(position.y) / 8.0).is_near(30.0 + down, 1.0 / 16.0 + 1e-6)
 }
 
 test "the spikes share their light equally, and the blur has the rest" {
