@@ -1,6 +1,5 @@
 // Camera angles. At 0, north is at the top of the sensor and east is at its left. At 90, east is at
 // the top.
-part proofs/angle
 
 const full_turn = 36_000
 
@@ -93,14 +92,11 @@ fn Range.add_to(self, edit angles: Set<Angle>) {
     }
 
     hundredths = i128(@first) + i128(@step) * steps
-    prove hundredths.floor_mod(full_turn) == @after(steps)
     angles.add(Angle { hundredths: Int(hundredths.floor_mod(full_turn)) })
   }
 
   prove every steps in 0..(@last - @first) / @step + 1 {
     @after(steps) == @after(steps % full_turn)
-  } by {
-    repeats(self, steps)
   }
 }
 

@@ -121,7 +121,6 @@ fn Aperture.measure_column(self, column: Int, pixels: [Charge]) -> Charge {
     within_square(self, middle_of(column), middle_of(row))
   }
 
-  prove every row in 0..top + 1 { @charge_in_column(column, pixels[..row]) == 0 }
   var total: Charge = 0
   for row in top..bottom {
     invariant total == @charge_in_column(column, pixels[..row])

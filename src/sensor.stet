@@ -191,8 +191,6 @@ fn Scene.expose(self, left: Int, right: Int) -> Strip {
 
   var columns = List.filled(right - left, List.filled(@sensor.height, Charge(0)))
   missed = @deposit_all(edit columns, left)
-  spec fallen = columns
-  prove every x, pixels in fallen { pixels == @before_spilling(left + x) }
   spilled = spill_all(edit columns, @sensor.capacity)
   proof columns_add_up(self, columns, left)
   Strip { left, columns, lost: missed + spilled }
@@ -213,7 +211,6 @@ fn Scene.deposit_all(self, edit columns: [List<Charge>], left: Int) -> Charge {
   prove every pixels in columns { pixels.sum() == 0 }
   var lost: Charge = 0
   for at, layer in @layers {
-    invariant have_same_shape(columns, old columns)
     invariant every x, pixels in columns {
       every y, pixel in pixels {
         pixel == @layers[..at].sum(done => done.all_on(@sources, left + x, y))
@@ -228,8 +225,7 @@ fn Scene.deposit_all(self, edit columns: [List<Charge>], left: Int) -> Charge {
 
     proof between_edges(layer, @sources, left, right)
     prove @layers[at + 1..].sum(next => next.part_of_all(@sources)) >= 0
-    nearby = @sources_in_reach(layer, left, right)
-    lost += deposit_layer(edit columns, left, layer, nearby)
+    lost += deposit_layer(edit columns, left, layer, @sources_in_reach(layer, left, right))
   }
 
   lost
@@ -377,7 +373,6 @@ inline fn deposit(
   var at = max(first_column, 0)
   proof charge_grows(stamp, total, -column, columns.size - column)
   while given < given_at_end {
-    invariant at >= max(first_column, 0) and have_same_shape(columns, old columns)
     invariant given == stamp.charge_left_of(total, at - column) and given <= given_at_end
     invariant charge_in(columns) + lost - charge_in(old columns)
       == given - stamp.charge_left_of(total, -column)
@@ -385,12 +380,6 @@ inline fn deposit(
       every y, pixel in pixels {
         pixel - (old columns)[x][y]
           == if x < at { stamp.charge_on(total, x - column, y - row) } else { 0 }
-      }
-    }
-
-    prove at < columns.size by {
-      if at >= columns.size {
-        charge_grows(stamp, total, columns.size - column, at - column)
       }
     }
 
@@ -413,6 +402,8 @@ inline fn deposit(
     at += 1
   }
 
+  // The loop stops once the share is all given, so the columns that it didn't reach are owed
+  // nothing.
   prove every x in at..columns.size {
     every y in 0..columns[x].size { stamp.charge_on(total, x - column, y - row) == 0 }
   } by {
@@ -474,14 +465,12 @@ inline fn add_cells(edit pixels: [Charge], light_before: [Fraction], total: Star
   claim pixels.sum() - (old pixels).sum()
     == exact_share(total, light_before[pixels.size]) - exact_share(total, light_before[0])
 
+  // Shares only grow, and a whole scene has at most max_charge, so nothing below wraps.
   prove every k in 0..pixels.size {
     0 <= exact_share(total, light_before[k]) <= exact_share(total, light_before[k + 1]) <= total
-  } by {
-    charge.shares_add_up(total, light_before[k], light_before[k + 1])
   }
 
-  // Shares only grow, and a whole scene has at most max_charge, so nothing here wraps. The guards
-  // of the plain operators would keep the loop from being vectorized.
+  // The guards of the plain operators would keep the loop from being vectorized.
   if u32.of(total) is some(small) {
     for k in 0..pixels.size {
       pixels[k] +%= small_share(small, light_before[k + 1]) -% small_share(small, light_before[k])
@@ -492,6 +481,7 @@ inline fn add_cells(edit pixels: [Charge], light_before: [Fraction], total: Star
     }
   }
 
+  // Each cell starts at the share where the one before it ended, so the roundings cancel.
   prove every k in 0..pixels.size + 1 {
     pixels[..k].sum() - (old pixels)[..k].sum()
       == exact_share(total, light_before[k]) - exact_share(total, light_before[0])

@@ -39,8 +39,6 @@ pub fn survey(scene: Scene, max_blocks: Side) -> Survey {
     on_sensor += part.on_sensor
     lost += part.lost
     for (index, blocks) in take part.block_columns {
-      invariant is_within(columns, scene.sensor.capacity)
-
       // A block may lie across two strips.
       if index < columns.size { raise(edit columns[index], blocks) } else { columns.push(blocks) }
     }

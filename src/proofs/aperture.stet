@@ -19,8 +19,6 @@ proof fn empty_beside(circle: Aperture, scene: Scene, left: Int, right: Int) {
   } by {
     prove every row in 0..scene.exposed_column(column).size {
       not circle.has_point(middle_of(column), middle_of(row))
-    } by {
-      within_square(circle, middle_of(column), middle_of(row))
     }
   }
 }

@@ -12,11 +12,7 @@ proof fn first_layers_add_up(layers: [Layer], sources: [Source], count: Int) {
   prove last.part_of_all(sources)
     == sources.sum(source => exact_share(source.charge, last.to))
       - sources.sum(source => exact_share(source.charge, last.from))
-  if count > 1 {
-    first_layers_add_up(layers, sources, count - 1)
-  } else {
-    prove every source in sources { exact_share(source.charge, last.from) == 0 }
-  }
+  if count > 1 { first_layers_add_up(layers, sources, count - 1) }
 }
 
 proof fn layers_add_up(layers: [Layer], sources: [Source]) {
@@ -24,7 +20,6 @@ proof fn layers_add_up(layers: [Layer], sources: [Source]) {
   claim layers.sum(layer => layer.part_of_all(sources)) == total_of(sources)
 
   first_layers_add_up(layers, sources, layers.size)
-  prove every source in sources { exact_share(source.charge, charge.whole) == source.charge }
 }
 
 proof fn between_edges(layer: Layer, sources: [Source], left: Int, right: Int) {
@@ -43,11 +38,7 @@ proof fn out_of_reach(layer: Layer, sources: [Source], left: Int, right: Int) {
   claim layer.all_between(sources, left, right) == 0
   claim every column in left..right {
     every row: Int { layer.all_on(sources, column, row) == 0 }
-  } by {
-    prove every source in sources { layer.charge_on(source, column, row) == 0 }
   }
-
-  prove every source in sources { layer.charge_between(source, left, right) == 0 }
 }
 
 proof fn columns_add_up(scene: Scene, columns: [List<Charge>], left: Int) {

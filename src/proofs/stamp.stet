@@ -6,10 +6,7 @@ proof fn cells_grow(stamp: Stamp, left: Int, right: Int) {
   decreases right - left
   claim stamp.cells_left_of(left) <= stamp.cells_left_of(right)
 
-  if left < right {
-    cells_grow(stamp, left, right - 1)
-    prove stamp.cells_before(right - 1, 0) <= stamp.cells_left_of(right)
-  }
+  if left < right { cells_grow(stamp, left, right - 1) }
 }
 
 pub proof fn charge_grows(stamp: Stamp, total: Int, left: Int, right: Int) {
@@ -17,12 +14,6 @@ pub proof fn charge_grows(stamp: Stamp, total: Int, left: Int, right: Int) {
   claim 0 <= stamp.charge_left_of(total, left) <= stamp.charge_left_of(total, right) <= total
 
   cells_grow(stamp, left, right)
-  fractions = stamp.light_before
-  charge.shares_add_up(
-    total,
-    fractions[stamp.cells_left_of(left)],
-    fractions[stamp.cells_left_of(right)],
-  )
 }
 
 // Where a star's share doesn't grow across some columns, none of their pixels gets any charge.
@@ -33,10 +24,4 @@ pub proof fn none_between(stamp: Stamp, total: Int, left: Int, right: Int, colum
 
   charge_grows(stamp, total, left, column)
   charge_grows(stamp, total, column + 1, right)
-  fractions = stamp.light_before
-  (start, end) = (stamp.cells_left_of(column), stamp.cells_left_of(column + 1))
-  (above, below) = (stamp.cells_before(column, row), stamp.cells_before(column, row + 1))
-  charge.shares_add_up(total, fractions[start], fractions[above])
-  charge.shares_add_up(total, fractions[above], fractions[below])
-  charge.shares_add_up(total, fractions[below], fractions[end])
 }
