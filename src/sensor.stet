@@ -1,6 +1,6 @@
 // Deposits stars on the sensor. Charge only spills along columns, so any strip of columns can be
 // exposed by itself, and the whole sensor is never in memory.
-part proofs/sensor
+part deposit, model, proofs/sensor
 
 import parallel
 import ./charge { Charge, Fraction, StarCharge, exact_share, share, small_share }
@@ -27,63 +27,6 @@ inline fn Layer.charge_of(self, source: Source) -> StarCharge {
   StarCharge(share(source.charge, @to) - share(source.charge, @from))
 }
 
-spec fn Layer.part_of(self, source: Source) -> Int {
-  claim result >= 0 by { charge.shares_add_up(source.charge, @from, @to) }
-
-  exact_share(source.charge, @to) - exact_share(source.charge, @from)
-}
-
-// How much of this layer of a star falls to the left of one of the sensor's columns.
-spec fn Layer.charge_left_of(self, source: Source, column: Int) -> Int {
-  stamp = @stamps.stamp_at(source.position)
-  stamp.charge_left_of(@part_of(source), column - source.position.column())
-}
-
-// How much of it falls in the columns from `left` up to `right`, or above or below them.
-spec fn Layer.charge_between(self, source: Source, left: Int, right: Int) -> Int {
-  claim if left <= right { 0 <= result <= @part_of(source) } by {
-    column = source.position.column()
-    charge_grows(@stamps.stamp_at(source.position), @part_of(source), left - column, right - column)
-  }
-
-  @charge_left_of(source, right) - @charge_left_of(source, left)
-}
-
-// How much of it falls on one of the sensor's pixels.
-spec fn Layer.charge_on(self, source: Source, column: Int, row: Int) -> Int {
-  stamp = @stamps.stamp_at(source.position)
-  stamp.charge_on(@part_of(source), column - source.position.column(), row - source.position.row())
-}
-
-// The same four amounts, added up over some stars.
-spec fn Layer.part_of_all(self, sources: [Source]) -> Int {
-  claim result >= 0
-
-  sources.sum(source => @part_of(source))
-}
-
-spec fn Layer.all_left_of(self, sources: [Source], column: Int) -> Int {
-  sources.sum(source => @charge_left_of(source, column))
-}
-
-spec fn Layer.all_between(self, sources: [Source], left: Int, right: Int) -> Int {
-  sources.sum(source => @charge_between(source, left, right))
-}
-
-spec fn Layer.all_on(self, sources: [Source], column: Int, row: Int) -> Int {
-  sources.sum(source => @charge_on(source, column, row))
-}
-
-// Between them, the layers have all of a star's light, and none of it twice.
-pub spec fn divide_light(layers: [Layer]) -> Bool {
-  layers.size > 0
-    and layers[0].from == 0
-    and layers[layers.size - 1].to == charge.whole
-    and every i in 1..layers.size { layers[i - 1].to == layers[i].from }
-}
-
-pub spec fn total_of(sources: [Source]) -> Int { sources.sum(source => source.charge) }
-
 // Stars on the plane of a sensor, ordered from left to right.
 pub type Scene {
   pub readonly sensor: Sensor,
@@ -104,48 +47,6 @@ pub fn Scene.new(sensor: Sensor, take layers: List<Layer>, take sources: List<So
 
   sources.sort_by_int(source => source.position.column())
   Scene { sensor, layers, sources }
-}
-
-// All that falls to the left of a column, on the sensor or off it.
-pub spec fn Scene.charge_left_of(self, column: Int) -> Int {
-  @layers.sum(layer => layer.all_left_of(@sources, column))
-}
-
-// All that falls on a pixel, from every layer of every star.
-spec fn Scene.charge_on(self, column: Int, row: Int) -> Int {
-  @layers.sum(layer => layer.all_on(@sources, column, row))
-}
-
-spec fn Scene.before_spilling(self, column: Int) -> List<Int> {
-  range_list(0, @sensor.height).map(row => @charge_on(column, row))
-}
-
-// What a column of the sensor holds at the end of the exposure. It knows nothing of strips.
-pub spec fn Scene.exposed_column(self, column: Int) -> List<Int> {
-  fallen = @before_spilling(column)
-  range_list(0, fallen.size).map(row => spill.settled(fallen, @sensor.capacity, row))
-}
-
-// All that the columns from `left` up to `right` hold then.
-pub spec fn Scene.held_between(self, left: Int, right: Int) -> Int {
-  range_list(left, right).sum(column => @exposed_column(column).sum())
-}
-
-// The strip is the columns from `left` up to `right`. Each unit that fell between those two edges
-// is in one of its pixels or is counted as lost, and no pixel is above capacity.
-pub spec fn Scene.has_strip(self, strip: Strip, left: Int, right: Int) -> Bool {
-  strip.left == left
-    and strip.columns.size == right - left
-    and (every x, pixels in strip.columns { pixels == @exposed_column(left + x) })
-    and charge_in(strip.columns) == @held_between(left, right)
-    and charge_in(strip.columns) + strip.lost == @charge_left_of(right) - @charge_left_of(left)
-    and is_within(strip.columns, @sensor.capacity)
-}
-
-pub spec fn is_within(columns: [List<Charge>], limit: Int) -> Bool {
-  every pixels in columns {
-    every pixel in pixels { pixel <= limit }
-  }
 }
 
 // Some adjacent columns at the end of an exposure.
@@ -298,192 +199,4 @@ fn Scene.sources_in_reach(self, layer: Layer, left: Int, right: Int) -> [Source]
   proof out_of_reach(layer, @sources[..start], left, right)
   proof out_of_reach(layer, @sources[end..], left, right)
   @sources[start..end]
-}
-
-// Adds one layer of every star to the columns that start at `left`. Returns the charge that fell
-// above or below them.
-simd fn deposit_layer(
-  edit columns: [List<Charge>],
-  left: Int,
-  layer: Layer,
-  sources: [Source],
-) -> Charge {
-  proved require charge_in(columns) + layer.part_of_all(sources) <= charge.max_charge
-  claim have_same_shape(columns, old columns)
-  claim every x, pixels in columns {
-    every y, pixel in pixels {
-      pixel == (old columns)[x][y] + layer.all_on(sources, left + x, y)
-    }
-  }
-
-  claim charge_in(columns) + result - charge_in(old columns)
-    == layer.all_between(sources, left, left + columns.size)
-
-  var lost: Charge = 0
-  for at, source in sources {
-    invariant have_same_shape(columns, old columns)
-    invariant every x, pixels in columns {
-      every y, pixel in pixels {
-        pixel == (old columns)[x][y] + layer.all_on(sources[..at], left + x, y)
-      }
-    }
-
-    invariant charge_in(columns) + lost - charge_in(old columns)
-      == layer.all_between(sources[..at], left, left + columns.size)
-    invariant charge_in(columns) + layer.part_of_all(sources[at..]) <= charge.max_charge
-
-    prove layer.charge_between(source, left, left + columns.size) <= layer.part_of(source)
-    stamp = layer.stamps.stamp_at(source.position)
-    (column, row) = (source.position.column() - left, source.position.row())
-    lost += deposit(edit columns, stamp, column, row, layer.charge_of(source))
-  }
-
-  lost
-}
-
-pub spec fn charge_in(columns: [List<Charge>]) -> Int { columns.sum(pixels => pixels.sum()) }
-
-spec fn have_same_shape(columns: [List<Charge>], others: [List<Charge>]) -> Bool {
-  columns.size == others.size and every x in 0..columns.size { columns[x].size == others[x].size }
-}
-
-// Most stars are faint, and have no whole unit of charge in most of their stamp. So this skips any
-// strip or column across which the star's share doesn't grow.
-inline fn deposit(
-  edit columns: [List<Charge>],
-  stamp: Stamp,
-  column: Int,
-  row: Int,
-  total: StarCharge,
-) -> Charge {
-  proved require charge_in(columns) + total <= charge.max_charge
-  claim have_same_shape(columns, old columns)
-  claim every x, pixels in columns {
-    every y, pixel in pixels {
-      pixel == (old columns)[x][y] + stamp.charge_on(total, x - column, y - row)
-    }
-  }
-
-  claim charge_in(columns) + result - charge_in(old columns)
-    == stamp.charge_left_of(total, columns.size - column) - stamp.charge_left_of(total, -column)
-
-  var given = share(total, stamp.light_left_of(-column)), lost: Charge = 0
-  given_at_end = share(total, stamp.light_left_of(columns.size - column))
-  first_column = column + stamp.left
-  var at = max(first_column, 0)
-  proof charge_grows(stamp, total, -column, columns.size - column)
-  while given < given_at_end {
-    invariant given == stamp.charge_left_of(total, at - column) and given <= given_at_end
-    invariant charge_in(columns) + lost - charge_in(old columns)
-      == given - stamp.charge_left_of(total, -column)
-    invariant every x, pixels in columns {
-      every y, pixel in pixels {
-        pixel - (old columns)[x][y]
-          == if x < at { stamp.charge_on(total, x - column, y - row) } else { 0 }
-      }
-    }
-
-    proof charge_grows(stamp, total, at - column, at + 1 - column)
-    proof charge_grows(stamp, total, at + 1 - column, columns.size - column)
-    run = stamp.runs[at - first_column]
-    given_after = share(total, run.light_after)
-    if given_after > given {
-      light_before = stamp.light_before[run.first_cell..][..Int(run.size) + 1]
-      lost += deposit_run(edit columns[at], row + run.top, light_before, total)
-      given = given_after
-    } else {
-      prove every y in 0..columns[at].size {
-        stamp.charge_on(total, at - column, y - row) == 0
-      } by {
-        none_between(stamp, total, at - column, at + 1 - column, at - column, y - row)
-      }
-    }
-
-    at += 1
-  }
-
-  // The loop stops once the share is all given, so the columns that it didn't reach are owed
-  // nothing.
-  prove every x in at..columns.size {
-    every y in 0..columns[x].size { stamp.charge_on(total, x - column, y - row) == 0 }
-  } by {
-    none_between(stamp, total, at - column, columns.size - column, x - column, y - row)
-  }
-
-  lost
-}
-
-// The star's share where one of a run's cells starts. It doesn't change beyond the run's ends.
-spec fn given_before(light_before: [Fraction], total: Int, cell: Int) -> Int {
-  require light_before.size > 0
-
-  exact_share(total, light_before[cell.clamp(0, light_before.size - 1)])
-}
-
-// The run's first cell is in row `top`. Returns the charge of the cells that miss the column.
-inline fn deposit_run(
-  edit pixels: [Charge],
-  top: Int,
-  light_before: [Fraction],
-  total: StarCharge,
-) -> Charge {
-  proved require light_before.size > 0 and charge.never_shrinks(light_before)
-  proved require pixels.sum() + total <= charge.max_charge
-  claim every y, pixel in pixels {
-    pixel - (old pixels)[y]
-      == given_before(light_before, total, y + 1 - top) - given_before(light_before, total, y - top)
-  }
-
-  claim pixels.sum() + result - (old pixels).sum()
-    == given_before(light_before, total, light_before.size) - given_before(light_before, total, 0)
-
-  size = light_before.size - 1
-  if 0 <= top and top + size <= pixels.size {
-    add_cells(edit pixels[top..top + size], light_before, total)
-    return 0
-  }
-
-  (start, end) = ((-top).clamp(0, size), (pixels.size - top).clamp(0, size))
-  if start < end {
-    add_cells(edit pixels[top + start..top + end], light_before[start..end + 1], total)
-  }
-
-  above = share(total, light_before[start]) - share(total, light_before[0])
-  below = share(total, light_before[size]) - share(total, light_before[end])
-  above + below
-}
-
-inline fn add_cells(edit pixels: [Charge], light_before: [Fraction], total: StarCharge) {
-  require light_before.size == pixels.size + 1
-  proved require charge.never_shrinks(light_before)
-  proved require every pixel in pixels { pixel <= charge.max_charge }
-  claim every k, pixel in pixels {
-    pixel - (old pixels)[k]
-      == exact_share(total, light_before[k + 1]) - exact_share(total, light_before[k])
-  }
-
-  claim pixels.sum() - (old pixels).sum()
-    == exact_share(total, light_before[pixels.size]) - exact_share(total, light_before[0])
-
-  // Shares only grow, and a whole scene has at most max_charge, so nothing below wraps.
-  prove every k in 0..pixels.size {
-    0 <= exact_share(total, light_before[k]) <= exact_share(total, light_before[k + 1]) <= total
-  }
-
-  // The guards of the plain operators would keep the loop from being vectorized.
-  if u32.of(total) is some(small) {
-    for k in 0..pixels.size {
-      pixels[k] +%= small_share(small, light_before[k + 1]) -% small_share(small, light_before[k])
-    }
-  } else {
-    for k in 0..pixels.size {
-      pixels[k] +%= share(total, light_before[k + 1]) -% share(total, light_before[k])
-    }
-  }
-
-  // Each cell starts at the share where the one before it ended, so the roundings cancel.
-  prove every k in 0..pixels.size + 1 {
-    pixels[..k].sum() - (old pixels)[..k].sum()
-      == exact_share(total, light_before[k]) - exact_share(total, light_before[0])
-  }
 }
