@@ -44,22 +44,42 @@ With the example's optics on a sensor of 4096 by 4096, an angle takes about 0.02
 stars, 0.1 s for 100,000 and 0.6 s for a million, on four cores.
 
 ## How sure it is
-**Proved**
-- Spilling a column leaves no pixel above capacity, and each unit is still in the column or is
-  counted as lost. No pixel gives up charge that it had room for, and a column with no overfull pixel
-  is left alone.
-- A share of a star's charge is rounded to the nearest electron. Shares never shrink as their fraction
-  grows, and go from nothing to the whole charge.
-- Given the readings of the angles tried, the recommended one has the least unwanted charge of those
-  that have a reading, and there's a recommendation unless none has. Taking them is only tested.
-- If the target's circle counts as on the sensor, so is every pixel in it.
+**Proved,** for every input. The proofs start from each star's charge and place on the sensor, and
+from the stamps. Working those out takes floats, and is only tested.
+- Every unit of the listed stars' charge is in a pixel or is counted as lost. `on_sensor` is the sum
+  of the pixels, and `lost` is the rest. No pixel ends above capacity, and nor does `peak`.
+- Each pixel gets just what the stamps of every star's blur and spikes give it, even from a star
+  that's off the sensor, and whichever strip it's in. [src/model.stet](src/model.stet) says what that
+  is. The blur and the spikes have all of a star's charge between them, and no pixel's part is
+  negative.
+- A pixel's excess spills along its own column, half down and half up, with an odd unit going down.
+  No pixel gives up charge that it had room for, nothing passes a pixel that ends with room, and a
+  column with no overfull pixel is left alone.
+- `unwanted` is the charge in the pixels whose centers are in the target's circle, when all the other
+  stars are exposed without the target. `signal` is the same for the target alone. A star is only left
+  out, and lost whole, if it was given no place on the sensor's plane.
+- An angle has those two readings if every point of the circle is on the sensor, and only then.
+- Each angle in the ranges of `--angles` is tried once, and no other is. Reading a range's numbers,
+  and the order of the angles, are only tested.
+- The recommended angle has the least unwanted charge of those that have a reading, and of any that
+  tie it's the first that was tried. There's a recommendation unless none has a reading.
+- Those trials and that recommendation are what the report is made from. Its text is only tested.
 
-**Checked at every angle of every run,** which stops with a panic if either fails
-- The charge on the sensor and the charge counted as lost add up to the stars' total.
-- The fullest pixel isn't above capacity.
+The proofs are about runs that finish. They don't rule out a panic, or running out of memory.
+
+**Checked as it runs,** which stops with a panic if one fails
+- No running total overflows, and no index is out of range.
+- A shape's brightness is never negative or NaN, and its total is finite and above zero.
+- No spike's or blur's part of the light is negative.
 
 **Only tested**
-- Depositing stars, and where spilled charge ends up. They're compared with the slow versions in
-  src/plain.tests.
-- Reading the inputs, placing stars on the sensor, the shapes of the stamps, and adding up the circle.
-- The report and the pictures.
+- Reading the options and the files, and turning a magnitude into electrons.
+- Where a star lands, and that it has no place only if it's behind the telescope or very far off.
+  Drawn stars, across a wide field, are compared with another formula for the projection.
+- The shapes of the stamps, whose formulas are in NOTES.md, and how the spikes turn and share their
+  light.
+- That `peak` is the fullest pixel.
+- The report's text, the exit codes and the pictures.
+
+The tests also compare whole trials of drawn fields, with both readings, against the slow versions in
+src/plain.tests. Those use the program's stamps, but none of its other code.
