@@ -78,6 +78,7 @@ The proofs are about runs that finish. They don't rule out a panic, or running o
   Drawn stars, across a wide field, are compared with another formula for the projection.
 - The shapes of the stamps, whose formulas are in NOTES.md, and how the spikes turn and share their
   light.
+- Which pixel a star is in, and which stamp its place in that pixel picks.
 - That `peak` is the fullest pixel.
 - The report's text, the exit codes and the pictures.
 

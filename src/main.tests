@@ -40,6 +40,33 @@ test "a cleaner angle isn't recommended if it takes the target off the sensor" w
   })
 }
 
+test "the telescope points at the target, wherever that is in the list" with scenarios {
+  with_tool(() => {
+    listed_first = run_command("{command} --angles 0,90")
+    write_file("stars", "bright, 10, 0.02, 12.5\nfaint, 10, 0, 20\n")
+    expect run_command("{command} --angles 0,90") == listed_first
+  })
+}
+
+// The spill fills the target's column, so each of the circle's rows has 1,000 unwanted electrons.
+test "the circle has the radius that's asked for, and has to fit on the sensor" with scenarios {
+  with_tool(() => {
+    for (radius, unwanted) in [("1", 3000), ("10", 21_000)] {
+      expect run_command("{command} --angles 0 --aperture {radius}").stdout
+        .ends_with("({unwanted} unwanted electrons, 100 from the target)\n")
+    }
+
+    expect run_command("{command} --angles 0 --aperture 30.5").exit_code == 0
+    expect run_command("{command} --angles 0 --aperture 30.625").exit_code == 1
+  })
+}
+
+test "of angles that tie, the first that's listed is recommended" with scenarios {
+  with_tool(() => {
+    expect run_command("{command} --angles 0,270,90").stdout.contains("Recommended angle: 270 (0 ")
+  })
+}
+
 test "it exits with 1 if no angle keeps the target on the sensor" with scenarios {
   with_tool(() => {
     result = run_command("{command} --center 10.04,0 --angles 90,270")
