@@ -15,9 +15,9 @@ pub fn star(east: Int, north: Int, magnitude: F64) -> Star {
 }
 
 // The first star is the target.
-pub fn rehearse(spikes: Str, stars: [Star]) -> Rehearsal {
+pub fn rehearse(spikes: Str, stars: [Star], profile: Str = "0 1\n0.5 0") -> Rehearsal {
   request = Request { target: 0, axis: Direction { ra: 10.0, dec: 0.0 }, seconds: 1.0, radius: 16 }
-  Rehearsal(camera.parse(plain_camera + spikes), blur.parse("0 1\n0.5 0"), stars, request)
+  Rehearsal(camera.parse(plain_camera + spikes), blur.parse(profile), stars, request)
 }
 
 pub fn degrees(n: Int) -> Angle { Angle { hundredths: 100 * n } }
@@ -54,6 +54,14 @@ test "a spike counts even if its star is off the sensor" {
   // Five pixels, each with 5,000 × (1 - (70/90)²) / (1 + (70/50)²) of 83.6 parts.
   expect rehearsal.try_angle(degrees(0)).trial.reading?.unwanted == 40
   expect rehearsal.try_angle(degrees(20)).trial.reading?.unwanted == 0
+}
+
+// The neighbor has 10^12 electrons. Its core lights the 16 points of its own pixel, and each point
+// of its halo gets 10^-11 of what one of those does. So each of the circle's 13 pixels gets 10.
+test "a very bright neighbor's faint halo counts" {
+  profile = "0 1\n0.55 1\n0.6 1e-11\n12 1e-11"
+  rehearsal = rehearse(no_spikes, [star(0, 0, 20.0), star(8, 0, -5.0)], profile)
+  expect rehearsal.try_angle(degrees(each(0, 180))).trial.reading?.unwanted == 130
 }
 
 test "a target has no reading at an angle that takes it off the sensor" {
