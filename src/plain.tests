@@ -52,6 +52,32 @@ pub fn exposed(sensor: Sensor, layers: [Layer], sources: [Source]) -> (List<List
   (results.map(result => result.0), missed + results.sum(result => result.1))
 }
 
+// The part of a star's light that NOTES.md's rule for a blur gives each pixel, with no stamps and
+// no rounding. The profile is a brightness at each whole radius, and is dark from the one after
+// those.
+pub fn blur_parts(profile: [F64], star: Position) -> Map<(Int, Int), F64> {
+  var parts = Map<(Int, Int), F64>(), total = 0.0
+  (middle_column, middle_row) = (Int(star.x).floor_div(8), Int(star.y).floor_div(8))
+  for column in middle_column - profile.size..=middle_column + profile.size {
+    for row in middle_row - profile.size..=middle_row + profile.size {
+      var light = 0.0
+      for point in 0..16 {
+        (x, y) = (8 * column + 1 + 2 * (point % 4), 8 * row + 1 + 2 * (point / 4))
+        radius = F64(x - star.x).hypot(F64(y - star.y)) / 8.0
+        for at, brightness in profile {
+          light += brightness * max(1.0 - (radius - F64(at)).abs(), 0.0)
+        }
+      }
+
+      parts[(column, row)] = light
+      total += light
+    }
+  }
+
+  for _, edit part in parts { part /= total }
+  parts
+}
+
 // Looks at every pixel of the sensor. The radius is in eighths of a pixel.
 pub fn in_circle(columns: [List<Int>], center: Position, radius: Int) -> Int {
   var total = 0

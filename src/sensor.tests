@@ -1,3 +1,4 @@
+import random
 import ./blur
 import ./plain
 import ./spike
@@ -81,4 +82,28 @@ test "huge charges match the plain deposit" (width: Small, height: Small, stars:
   sensor = Sensor { width, height, capacity: charge.max_charge }
   (layers, sources) = (spiky(), sources_of(stars, 51))
   expect exposed(Scene.new(sensor, layers, sources), 7) == plain.deposited(sensor, layers, sources)
+}
+
+// The brightnesses are at radii 0, 1, 2 and so on.
+fn blur_of(profile: [F64]) -> Frozen<StampSet> {
+  var text = ""
+  for radius, brightness in profile { text.add("{radius} {brightness}\n") }
+  Frozen.of(blur.parse("{text}{profile.size} 0"))
+}
+
+// The brightest stars have 2^48 electrons, and the faintest wings are 10^-15 of the peak.
+test "each pixel is within about an electron of its part of a star, however bright" (seed: u64) {
+  var rng = random.new(seed)
+  profile = [1.0, F64(10).pow(-5.0 * rng.float()), F64(10).pow(-15.0 * rng.float())]
+  star = Source {
+    position: Position { x: i32(rng.between(24, 39)), y: i32(rng.between(24, 39)) },
+    charge: StarCharge(rng.below(1 << rng.between(0, 48))),
+  }
+
+  layers = [Layer { stamps: blur_of(profile), from: 0, to: charge.whole }]
+  sensor = Sensor { width: 8, height: 8, capacity: charge.max_charge }
+  (columns, _) = exposed(Scene.new(sensor, layers, [star]), 8)
+  for (column, row), part in plain.blur_parts(profile, star.position) {
+    expect F64(columns[column][row]).is_near(part * F64(star.charge), 1.5)
+  }
 }

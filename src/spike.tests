@@ -82,6 +82,6 @@ test "each pixel gets the part that the formula in NOTES.md gives it" (
   parts = Map.of(cells, cell => ((cell.column, cell.row), cell.light))
   total = brightnesses.values().sum()
   for pixel in parts.keys() + brightnesses.keys() {
-    expect (parts.get(pixel) else 0.0).is_near((brightnesses.get(pixel) else 0.0) / total, 1e-9)
+    expect (parts.get(pixel) else 0.0).is_near((brightnesses.get(pixel) else 0.0) / total, 1e-14)
   }
 }
