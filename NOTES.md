@@ -30,8 +30,8 @@
 - Every listed star counts toward the total, so one that misses the sensor is lost whole.
 - Positions and the circle's radius are rounded to an eighth of a pixel. A pixel is in the circle if
   its center is.
-- A pixel's part of a blur or a spike is rounded to 2^-31 of that shape's light, so the faint wings
-  of a star with far more than 2 billion electrons are grainy.
+- A pixel's part of a blur or a spike is kept to about 2^-52 of that shape's light. That's finer
+  than an electron for a star of up to 10^15, and about a thousand at the limit of 2^62.
 - Each support draws one spike through the star, at right angles to itself. The supports share
   `spike_light` equally, and the blur gets the rest. With `supports none`, the spike settings are
   ignored.
@@ -51,4 +51,4 @@
 - A run replaces the previews of the angles that it tries, and leaves other files alone.
 - The spec gives no limits. These keep the arithmetic exact and the stamps in memory: 65,536 pixels
   on a side or in a spike's length or falloff, 64 in its width, 512 in the blur's radius, and 2^62
-  electrons in an exposure. The longest and widest spike takes 4.6 GB for each support.
+  electrons in an exposure. The longest and widest spike takes 9 GB for each support.

@@ -12,9 +12,9 @@ That prints:
 
     angle  unwanted  signal  on_sensor       lost    peak
         0   2600001     776  430362426   36513480  100000
-       45       776     772  365423232  101452674  100000
-       60         0     764  332912202  133963704  100000
-      105       off     off  292130750  174745156  100000
+       45       776     772  365423229  101452677  100000
+       60         0     764  332912201  133963705  100000
+      105       off     off  292130752  174745154  100000
 
     The stars give 466875906 electrons in all.
     Recommended angle: 60 (0 unwanted electrons, 764 from the target)

@@ -2,7 +2,7 @@
 import ./input { Mistake }
 import ./stamp { StampSet }
 
-// The stamps for this radius take about 200 MB.
+// The stamps for this radius take about 400 MB.
 const max_radius = 512.0
 
 // The profile is sampled on a grid of this many points across each pixel.

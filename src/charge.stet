@@ -4,10 +4,11 @@ part proofs/charge
 // A number of electrons.
 pub type Charge = u64
 
-// A part of a whole, in units of 2^-31.
-pub type Fraction = u32 where it <= whole
+// A part of a whole, in units of 2^-52. That's about as fine as the floats that it's made from, and
+// a unit is less than an electron of any but the very brightest stars.
+pub type Fraction = u64 where it <= whole
 
-const fraction_bits = 31
+const fraction_bits = 52
 pub const whole = 1 << fraction_bits
 
 // The most charge in one exposure. No pixel or total can be larger, so none of them overflows.
@@ -21,21 +22,25 @@ pub spec fn exact_share(charge: Int, fraction: Int) -> Int {
   (charge * fraction + whole / 2) / whole
 }
 
-// Works out `exact_share` in 64 bits.
+// Works out `exact_share`.
 //
 // To divide a charge among many places, keep a running total of their fractions, and give each
 // place the amount by which the share grows there. The roundings then cancel, and the parts add up.
 pub inline fn share(charge: StarCharge, fraction: Fraction) -> Charge {
   claim result == exact_share(charge, fraction)
 
-  (charge >> fraction_bits) * u64(fraction) + small_share(u32(charge & (whole - 1)), fraction)
+  Charge((i128(charge) * fraction + whole / 2) >> fraction_bits)
 }
 
-// The same for a charge that fits in 32 bits, as most do. It takes half the multiplications.
+// The same for a charge that fits in 32 bits, as most do. It multiplies by half of the
+// fraction's bits at a time, which vector instructions can do.
 pub inline fn small_share(charge: u32, fraction: Fraction) -> Charge {
   claim result == exact_share(charge, fraction)
 
-  (u64(charge) * u64(fraction) + whole / 2) >> fraction_bits
+  half_bits = fraction_bits / 2
+  (high, low) = (u32(fraction >> half_bits), u32(fraction & ((1 << half_bits) - 1)))
+  carried = (u64(charge) * u64(low) + whole / 2) >> half_bits
+  (u64(charge) * u64(high) + carried) >> half_bits
 }
 
 // The parts start at nothing and end at the whole charge, and none of them is negative.

@@ -7,7 +7,7 @@ test "a share is rounded to the nearest unit" {
 test "the largest charge is shared exactly" {
   expect share(max_charge, whole) == max_charge
   expect share(max_charge - 1, whole) == max_charge - 1
-  expect share(max_charge, 1) == 1 << 31
+  expect share(max_charge, 1) == 1 << 10
 }
 
 test "running totals become fractions from nothing to the whole, at any scale" {

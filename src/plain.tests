@@ -30,7 +30,7 @@ pub fn deposited(sensor: Sensor, layers: [Layer], sources: [Source]) -> (List<Li
       total = part_of(Int(source.charge), layer.to) - part_of(Int(source.charge), layer.from)
       var light = 0, given = 0
       for cell in stamp.cells_at(layer.stamps, source.position) {
-        light += cell.light.ldexp(31).to_int() else panic("a fraction is finite")
+        light += cell.light.ldexp(52).to_int() else panic("a fraction is finite")
         amount = part_of(total, light) - given
         given += amount
         if 0 <= cell.column < sensor.width and 0 <= cell.row < sensor.height {
@@ -104,4 +104,4 @@ pub fn landing(star: Direction, axis: Direction, degrees: F64, scale: F64) -> (F
   (-pixels * from_top.sin(), -pixels * from_top.cos())
 }
 
-fn part_of(charge: Int, fraction: Int) -> Int { Int((i128(charge) * fraction + (1 << 30)) >> 31) }
+fn part_of(charge: Int, fraction: i128) -> Int { Int((i128(charge) * fraction + (1 << 51)) >> 52) }

@@ -11,9 +11,9 @@ pub fn sharp() -> List<Layer> {
 pub fn spiky() -> List<Layer> {
   shape = spike.Shape { length: 11.0, width: 1.0, falloff: 3.0 }
   [
-    Layer { stamps: Frozen.of(blur.parse("0 9\n1 3\n2.5 0")), from: 0, to: 1 << 30 },
-    Layer { stamps: Frozen.of(shape.draw(30.0)), from: 1 << 30, to: 1_500_000_001 },
-    Layer { stamps: Frozen.of(shape.draw(88.0)), from: 1_500_000_001, to: charge.whole },
+    Layer { stamps: Frozen.of(blur.parse("0 9\n1 3\n2.5 0")), from: 0, to: 1 << 51 },
+    Layer { stamps: Frozen.of(shape.draw(30.0)), from: 1 << 51, to: 3_000_000_000_000_001 },
+    Layer { stamps: Frozen.of(shape.draw(88.0)), from: 3_000_000_000_000_001, to: charge.whole },
   ]
 }
 
