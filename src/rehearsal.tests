@@ -64,6 +64,19 @@ test "a very bright neighbor's faint halo counts" {
   expect rehearsal.try_angle(degrees(each(0, 180))).trial.reading?.unwanted == 130
 }
 
+// Each neighbor is on the line between two columns, and has an odd number of electrons. Between
+// them, their halos put less than a thousandth of one in the circle.
+test "faint neighbors leave no ghost at the edge of their blur" {
+  neighbors = List.filled_by(20, i => Star {
+    name: "faint",
+    direction: Direction { ra: 10.0005, dec: 0.007 },
+    magnitude: 25.0 - 2.5 * F64(2 * i + 1).log10(),
+  })
+
+  rehearsal = rehearse(no_spikes, [star(0, 0, 20.0)] + neighbors, "0 1\n1 1e-8\n8 1e-8")
+  expect rehearsal.try_angle(degrees(0)).trial.reading?.unwanted == 0
+}
+
 test "a target has no reading at an angle that takes it off the sensor" {
   rehearsal = rehearse(no_spikes, [star(40, 0, 20.0)])
   expect rehearsal.try_angle(degrees(0)).trial.reading is not none
