@@ -107,3 +107,36 @@ test "each pixel is within about an electron of its part of a star, however brig
     expect F64(columns[column][row]).is_near(part * F64(star.charge), 1.5)
   }
 }
+
+// Each star's part of a pixel is rounded up or down. If that's fair, the errors of many stars
+// mostly cancel, and what's left is no more than the noise of counting that many electrons.
+test "a crowd of faint stars puts its charge where its light falls" (seed: u64) {
+  var rng = random.new(seed)
+  core = [1.0, F64(10).pow(-3.0 * rng.float()), F64(10).pow(-8.0 * rng.float())]
+  ring = [0.0, 0.0, 1.0]
+  ring_light = 0.1 * rng.float()
+  split = charge.nearest_fraction(ring_light)
+  layers = [
+    Layer { stamps: blur_of(ring), from: 0, to: split },
+    Layer { stamps: blur_of(core), from: split, to: charge.whole },
+  ]
+
+  // At each of some places, there's a star of every charge up to `most`.
+  (places, most) = (rng.sample(List.filled_by(256, i => i), 64), rng.between(1, 30))
+  var stars = List<Source>(), expected = Map<(Int, Int), F64>()
+  for place in places {
+    position = Position { x: i32(24 + place % 16), y: i32(24 + place / 16) }
+    for amount in 1..=most { stars.push(Source { position, charge: StarCharge(amount) }) }
+    for (profile, light) in [(ring, ring_light), (core, 1.0 - ring_light)] {
+      for pixel, part in plain.blur_parts(profile, position) {
+        expected.get_or_insert(pixel, 0.0) += part * light * F64(most * (most + 1) / 2)
+      }
+    }
+  }
+
+  sensor = Sensor { width: 8, height: 8, capacity: charge.max_charge }
+  (columns, _) = exposed(Scene.new(sensor, layers, stars), 8)
+  for (column, row), amount in expected {
+    expect F64(columns[column][row]).is_near(amount, 6.0 + 6.0 * amount.sqrt())
+  }
+}
