@@ -26,7 +26,11 @@
 - An angle has at most two decimal places. One that's repeated, even a whole turn later, is tried once.
 - The target's name has to be in the star list exactly once. Other names may repeat.
 - A star gives `seconds × 10^(0.4 × (zero_point − magnitude))` electrons, rounded to a whole number.
-  There's no noise, sky background or dark current.
+  There's no photon or read noise, sky background or dark current.
+- A pixel's part of a star is rounded up or down to whole electrons, so that it's right on average.
+  Which way looks random, but depends only on the star's charge and its place on the sensor. So the
+  same input gives the same report, and angles with equal light can differ by a few electrons, or by
+  about the square root of the reading if it's from a crowd of faint stars.
 - Every listed star counts toward the total, so one that misses the sensor is lost whole.
 - Positions and the circle's radius are rounded to an eighth of a pixel. A pixel is in the circle if
   its center is.

@@ -11,13 +11,13 @@ draws the spikes of the mirror supports, and spills overfull pixels along their 
 That prints:
 
     angle  unwanted  signal  on_sensor       lost    peak
-        0   2600001     776  430362426   36513480  100000
-       45       776     772  365423229  101452677  100000
-       60         0     764  332912201  133963705  100000
-      105       off     off  292130752  174745154  100000
+        0   2600000     773  430362433   36513473  100000
+       45       778     772  365423239  101452667  100000
+       60         0     765  332912201  133963705  100000
+      105       off     off  292130748  174745158  100000
 
     The stars give 466875906 electrons in all.
-    Recommended angle: 60 (0 unwanted electrons, 764 from the target)
+    Recommended angle: 60 (0 unwanted electrons, 765 from the target)
 
 At 0° a bright star's spill runs through the target, and at 45° a spike does. At 105° the target is
 off the sensor. `unwanted` is the other stars' charge in a circle around the target, and `signal` is
@@ -78,9 +78,12 @@ The proofs are about runs that finish. They don't rule out a panic, or running o
   Drawn stars, across a wide field, are compared with another formula for the projection.
 - The shapes of the stamps, whose formulas are in NOTES.md, and how the spikes turn and share their
   light.
+- That rounding to whole electrons is fair, so that a crowd of faint stars puts its charge where its
+  light falls.
 - Which pixel a star is in, and which stamp its place in that pixel picks.
 - That `peak` is the fullest pixel.
 - The report's text, the exit codes and the pictures.
 
 The tests also compare whole trials of drawn fields, with both readings, against the slow versions in
-src/plain.tests. Those use the program's stamps, but none of its other code.
+src/plain.tests. Those use the program's stamps and its choice of how each star rounds, but none of its
+other code. Drawn blurs, of bright stars and of faint crowds, are compared with their unrounded light.

@@ -16,38 +16,45 @@ pub const max_charge = 1 << 62
 
 pub type StarCharge = u64 where it <= max_charge
 
-// That fraction of the charge, rounded to the nearest unit.
-pub spec fn exact_share(charge: Int, fraction: Int) -> Int {
+// A part of one electron, in the same units as a Fraction.
+pub type Dither = u64 where it < whole
+
+// A charge that's to be divided. The dither is added to each share before that's rounded down. So
+// if the dither is picked at random, a share that's 0.3 over a whole number goes up 3 times in 10.
+pub data Supply { total: StarCharge, dither: Dither }
+
+// That fraction of the supply, in whole units.
+pub spec fn exact_share(supply: Supply, fraction: Int) -> Int {
   opaque
-  (charge * fraction + whole / 2) / whole
+  (supply.total * fraction + supply.dither) / whole
 }
 
 // Works out `exact_share`.
 //
 // To divide a charge among many places, keep a running total of their fractions, and give each
 // place the amount by which the share grows there. The roundings then cancel, and the parts add up.
-pub inline fn share(charge: StarCharge, fraction: Fraction) -> Charge {
-  claim result == exact_share(charge, fraction)
+pub inline fn share(supply: Supply, fraction: Fraction) -> Charge {
+  claim result == exact_share(supply, fraction)
 
-  Charge((i128(charge) * fraction + whole / 2) >> fraction_bits)
+  Charge((i128(supply.total) * fraction + supply.dither) >> fraction_bits)
 }
 
-// The same for a charge that fits in 32 bits, as most do. It multiplies by half of the
-// fraction's bits at a time, which vector instructions can do.
-pub inline fn small_share(charge: u32, fraction: Fraction) -> Charge {
-  claim result == exact_share(charge, fraction)
+// The same for a charge that fits in 32 bits, as most do. It multiplies by half of the fraction's
+// bits at a time, which vector instructions can do.
+pub inline fn small_share(total: u32, dither: Dither, fraction: Fraction) -> Charge {
+  claim result == exact_share(Supply { total, dither }, fraction)
 
   half_bits = fraction_bits / 2
   (high, low) = (u32(fraction >> half_bits), u32(fraction & ((1 << half_bits) - 1)))
-  carried = (u64(charge) * u64(low) + whole / 2) >> half_bits
-  (u64(charge) * u64(high) + carried) >> half_bits
+  carried = (u64(total) * u64(low) + dither) >> half_bits
+  (u64(total) * u64(high) + carried) >> half_bits
 }
 
 // The parts start at nothing and end at the whole charge, and none of them is negative.
-pub proof fn shares_add_up(charge: Int, earlier: Fraction, later: Fraction) {
-  require charge >= 0, earlier <= later
-  claim exact_share(charge, 0) == 0 and exact_share(charge, whole) == charge
-  claim 0 <= exact_share(charge, earlier) <= exact_share(charge, later) <= charge
+pub proof fn shares_add_up(supply: Supply, earlier: Fraction, later: Fraction) {
+  require earlier <= later
+  claim exact_share(supply, 0) == 0 and exact_share(supply, whole) == supply.total
+  claim 0 <= exact_share(supply, earlier) <= exact_share(supply, later) <= supply.total
 }
 
 // Returns the fraction that's nearest to a number from 0 to 1.

@@ -1,13 +1,19 @@
-test "a share is rounded to the nearest unit" {
-  expect share(10, nearest_fraction(0.24)) == 2
-  expect share(10, nearest_fraction(0.26)) == 3
-  expect share(1, whole / 2) == 1
+test "a share goes up for as many of the dithers as it's over a whole number" {
+  shares = List.filled_by(10, tenths => {
+    share(
+      Supply { total: 10, dither: Dither(whole * (2 * tenths + 1) / 20) },
+      nearest_fraction(0.23),
+    )
+  })
+
+  expect shares == [2, 2, 2, 2, 2, 2, 2, 3, 3, 3]
 }
 
 test "the largest charge is shared exactly" {
-  expect share(max_charge, whole) == max_charge
-  expect share(max_charge - 1, whole) == max_charge - 1
-  expect share(max_charge, 1) == 1 << 10
+  dither = each(Dither(0), whole - 1)
+  expect share(Supply { total: max_charge, dither }, whole) == max_charge
+  expect share(Supply { total: max_charge - 1, dither }, whole) == max_charge - 1
+  expect share(Supply { total: max_charge, dither }, 1) == 1 << 10
 }
 
 test "running totals become fractions from nothing to the whole, at any scale" {

@@ -36,7 +36,7 @@ simd fn deposit_layer(
     prove layer.charge_between(source, left, left + columns.size) <= layer.part_of(source)
     stamp = layer.stamps.stamp_at(source.position)
     (column, row) = (source.position.column() - left, source.position.row())
-    lost += deposit(edit columns, stamp, column, row, layer.charge_of(source))
+    lost += deposit(edit columns, stamp, column, row, layer.supply_of(source))
   }
 
   lost
@@ -49,48 +49,48 @@ inline fn deposit(
   stamp: Stamp,
   column: Int,
   row: Int,
-  total: StarCharge,
+  supply: Supply,
 ) -> Charge {
-  proved require charge_in(columns) + total <= charge.max_charge
+  proved require charge_in(columns) + supply.total <= charge.max_charge
   claim have_same_shape(columns, old columns)
   claim every x, pixels in columns {
     every y, pixel in pixels {
-      pixel == (old columns)[x][y] + stamp.charge_on(total, x - column, y - row)
+      pixel == (old columns)[x][y] + stamp.charge_on(supply, x - column, y - row)
     }
   }
 
   claim charge_in(columns) + result - charge_in(old columns)
-    == stamp.charge_left_of(total, columns.size - column) - stamp.charge_left_of(total, -column)
+    == stamp.charge_left_of(supply, columns.size - column) - stamp.charge_left_of(supply, -column)
 
-  var given = share(total, stamp.light_left_of(-column)), lost: Charge = 0
-  given_at_end = share(total, stamp.light_left_of(columns.size - column))
+  var given = share(supply, stamp.light_left_of(-column)), lost: Charge = 0
+  given_at_end = share(supply, stamp.light_left_of(columns.size - column))
   first_column = column + stamp.left
   var at = max(first_column, 0)
-  proof charge_grows(stamp, total, -column, columns.size - column)
+  proof charge_grows(stamp, supply, -column, columns.size - column)
   while given < given_at_end {
-    invariant given == stamp.charge_left_of(total, at - column) and given <= given_at_end
+    invariant given == stamp.charge_left_of(supply, at - column) and given <= given_at_end
     invariant charge_in(columns) + lost - charge_in(old columns)
-      == given - stamp.charge_left_of(total, -column)
+      == given - stamp.charge_left_of(supply, -column)
     invariant every x, pixels in columns {
       every y, pixel in pixels {
         pixel - (old columns)[x][y]
-          == if x < at { stamp.charge_on(total, x - column, y - row) } else { 0 }
+          == if x < at { stamp.charge_on(supply, x - column, y - row) } else { 0 }
       }
     }
 
-    proof charge_grows(stamp, total, at - column, at + 1 - column)
-    proof charge_grows(stamp, total, at + 1 - column, columns.size - column)
+    proof charge_grows(stamp, supply, at - column, at + 1 - column)
+    proof charge_grows(stamp, supply, at + 1 - column, columns.size - column)
     run = stamp.runs[at - first_column]
-    given_after = share(total, run.light_after)
+    given_after = share(supply, run.light_after)
     if given_after > given {
       light_before = stamp.light_before[run.first_cell..][..Int(run.size) + 1]
-      lost += deposit_run(edit columns[at], row + run.top, light_before, total)
+      lost += deposit_run(edit columns[at], row + run.top, light_before, supply)
       given = given_after
     } else {
       prove every y in 0..columns[at].size {
-        stamp.charge_on(total, at - column, y - row) == 0
+        stamp.charge_on(supply, at - column, y - row) == 0
       } by {
-        none_between(stamp, total, at - column, at + 1 - column, at - column, y - row)
+        none_between(stamp, supply, at - column, at + 1 - column, at - column, y - row)
       }
     }
 
@@ -100,19 +100,19 @@ inline fn deposit(
   // The loop stops once the share is all given, so the columns that it didn't reach are owed
   // nothing.
   prove every x in at..columns.size {
-    every y in 0..columns[x].size { stamp.charge_on(total, x - column, y - row) == 0 }
+    every y in 0..columns[x].size { stamp.charge_on(supply, x - column, y - row) == 0 }
   } by {
-    none_between(stamp, total, at - column, columns.size - column, x - column, y - row)
+    none_between(stamp, supply, at - column, columns.size - column, x - column, y - row)
   }
 
   lost
 }
 
 // The star's share where one of a run's cells starts. It doesn't change beyond the run's ends.
-spec fn given_before(light_before: [Fraction], total: Int, cell: Int) -> Int {
+spec fn given_before(light_before: [Fraction], supply: Supply, cell: Int) -> Int {
   require light_before.size > 0
 
-  exact_share(total, light_before[cell.clamp(0, light_before.size - 1)])
+  exact_share(supply, light_before[cell.clamp(0, light_before.size - 1)])
 }
 
 // The run's first cell is in row `top`. Returns the charge of the cells that miss the column.
@@ -120,65 +120,70 @@ inline fn deposit_run(
   edit pixels: [Charge],
   top: Int,
   light_before: [Fraction],
-  total: StarCharge,
+  supply: Supply,
 ) -> Charge {
   proved require light_before.size > 0 and charge.never_shrinks(light_before)
-  proved require pixels.sum() + total <= charge.max_charge
+  proved require pixels.sum() + supply.total <= charge.max_charge
   claim every y, pixel in pixels {
     pixel - (old pixels)[y]
-      == given_before(light_before, total, y + 1 - top) - given_before(light_before, total, y - top)
+      == given_before(light_before, supply, y + 1 - top)
+        - given_before(light_before, supply, y - top)
   }
 
   claim pixels.sum() + result - (old pixels).sum()
-    == given_before(light_before, total, light_before.size) - given_before(light_before, total, 0)
+    == given_before(light_before, supply, light_before.size) - given_before(light_before, supply, 0)
 
   size = light_before.size - 1
   if 0 <= top and top + size <= pixels.size {
-    add_cells(edit pixels[top..top + size], light_before, total)
+    add_cells(edit pixels[top..top + size], light_before, supply)
     return 0
   }
 
   (start, end) = ((-top).clamp(0, size), (pixels.size - top).clamp(0, size))
   if start < end {
-    add_cells(edit pixels[top + start..top + end], light_before[start..end + 1], total)
+    add_cells(edit pixels[top + start..top + end], light_before[start..end + 1], supply)
   }
 
-  above = share(total, light_before[start]) - share(total, light_before[0])
-  below = share(total, light_before[size]) - share(total, light_before[end])
+  above = share(supply, light_before[start]) - share(supply, light_before[0])
+  below = share(supply, light_before[size]) - share(supply, light_before[end])
   above + below
 }
 
-inline fn add_cells(edit pixels: [Charge], light_before: [Fraction], total: StarCharge) {
+inline fn add_cells(edit pixels: [Charge], light_before: [Fraction], supply: Supply) {
   require light_before.size == pixels.size + 1
   proved require charge.never_shrinks(light_before)
   proved require every pixel in pixels { pixel <= charge.max_charge }
   claim every k, pixel in pixels {
     pixel - (old pixels)[k]
-      == exact_share(total, light_before[k + 1]) - exact_share(total, light_before[k])
+      == exact_share(supply, light_before[k + 1]) - exact_share(supply, light_before[k])
   }
 
   claim pixels.sum() - (old pixels).sum()
-    == exact_share(total, light_before[pixels.size]) - exact_share(total, light_before[0])
+    == exact_share(supply, light_before[pixels.size]) - exact_share(supply, light_before[0])
 
   // Shares only grow, and a whole scene has at most max_charge, so nothing below wraps.
   prove every k in 0..pixels.size {
-    0 <= exact_share(total, light_before[k]) <= exact_share(total, light_before[k + 1]) <= total
+    0
+      <= exact_share(supply, light_before[k])
+      <= exact_share(supply, light_before[k + 1])
+      <= supply.total
   }
 
   // The guards of the plain operators would keep the loop from being vectorized.
-  if u32.of(total) is some(small) {
+  if u32.of(supply.total) is some(small) {
     for k in 0..pixels.size {
-      pixels[k] +%= small_share(small, light_before[k + 1]) -% small_share(small, light_before[k])
+      pixels[k] +%= small_share(small, supply.dither, light_before[k + 1])
+        -% small_share(small, supply.dither, light_before[k])
     }
   } else {
     for k in 0..pixels.size {
-      pixels[k] +%= share(total, light_before[k + 1]) -% share(total, light_before[k])
+      pixels[k] +%= share(supply, light_before[k + 1]) -% share(supply, light_before[k])
     }
   }
 
   // Each cell starts at the share where the one before it ended, so the roundings cancel.
   prove every k in 0..pixels.size + 1 {
     pixels[..k].sum() - (old pixels)[..k].sum()
-      == exact_share(total, light_before[k]) - exact_share(total, light_before[0])
+      == exact_share(supply, light_before[k]) - exact_share(supply, light_before[0])
   }
 }

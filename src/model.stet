@@ -4,22 +4,32 @@ part of sensor
 
 // How much of a star's charge is in this layer.
 spec fn Layer.part_of(self, source: Source) -> Int {
-  claim result >= 0 by { charge.shares_add_up(source.charge, @from, @to) }
+  claim result >= 0 by { charge.shares_add_up(source.supply(), @from, @to) }
 
-  exact_share(source.charge, @to) - exact_share(source.charge, @from)
+  exact_share(source.supply(), @to) - exact_share(source.supply(), @from)
+}
+
+// That charge, as the layer's stamp is to divide it.
+spec fn Layer.for_stamp(self, source: Source) -> Supply {
+  Supply { total: StarCharge(@part_of(source)), dither: source.dither(:among_pixels) }
 }
 
 // How much of this layer of a star falls to the left of one of the sensor's columns.
 spec fn Layer.charge_left_of(self, source: Source, column: Int) -> Int {
   stamp = @stamps.stamp_at(source.position)
-  stamp.charge_left_of(@part_of(source), column - source.position.column())
+  stamp.charge_left_of(@for_stamp(source), column - source.position.column())
 }
 
 // How much of it falls in the columns from `left` up to `right`, or above or below them.
 spec fn Layer.charge_between(self, source: Source, left: Int, right: Int) -> Int {
   claim if left <= right { 0 <= result <= @part_of(source) } by {
     column = source.position.column()
-    charge_grows(@stamps.stamp_at(source.position), @part_of(source), left - column, right - column)
+    charge_grows(
+      @stamps.stamp_at(source.position),
+      @for_stamp(source),
+      left - column,
+      right - column,
+    )
   }
 
   @charge_left_of(source, right) - @charge_left_of(source, left)
@@ -28,7 +38,11 @@ spec fn Layer.charge_between(self, source: Source, left: Int, right: Int) -> Int
 // How much of it falls on one of the sensor's pixels.
 spec fn Layer.charge_on(self, source: Source, column: Int, row: Int) -> Int {
   stamp = @stamps.stamp_at(source.position)
-  stamp.charge_on(@part_of(source), column - source.position.column(), row - source.position.row())
+  stamp.charge_on(
+    @for_stamp(source),
+    column - source.position.column(),
+    row - source.position.row(),
+  )
 }
 
 // The same four amounts, added up over some stars.

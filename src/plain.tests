@@ -1,5 +1,5 @@
 // Slow and obvious versions of the rules, for the tests to compare with. They call none of the code
-// that they check.
+// that they check. `deposited` takes the stamps and the dithers as given, and `blur_parts` doesn't.
 import ./sensor { Layer, Sensor, Source }
 import ./sky { Direction }
 import ./stamp { Position }
@@ -27,11 +27,12 @@ pub fn deposited(sensor: Sensor, layers: [Layer], sources: [Source]) -> (List<Li
   var columns = List.filled(sensor.width, List.filled(sensor.height, 0)), lost = 0
   for source in sources {
     for layer in layers {
-      total = part_of(Int(source.charge), layer.to) - part_of(Int(source.charge), layer.from)
+      (all_layers, dither) = (Int(source.charge), source.dither(:among_layers))
+      total = part_of(all_layers, layer.to, dither) - part_of(all_layers, layer.from, dither)
       var light = 0, given = 0
       for cell in stamp.cells_at(layer.stamps, source.position) {
         light += cell.light.ldexp(52).to_int() else panic("a fraction is finite")
-        amount = part_of(total, light) - given
+        amount = part_of(total, light, source.dither(:among_pixels)) - given
         given += amount
         if 0 <= cell.column < sensor.width and 0 <= cell.row < sensor.height {
           columns[cell.column][cell.row] += amount
@@ -104,4 +105,6 @@ pub fn landing(star: Direction, axis: Direction, degrees: F64, scale: F64) -> (F
   (-pixels * from_top.sin(), -pixels * from_top.cos())
 }
 
-fn part_of(charge: Int, fraction: i128) -> Int { Int((i128(charge) * fraction + (1 << 51)) >> 52) }
+fn part_of(charge: Int, fraction: i128, dither: u64) -> Int {
+  Int((i128(charge) * fraction + dither) >> 52)
+}

@@ -51,8 +51,9 @@ test "a neighbor's spill covers the target until the camera turns" {
 test "a spike counts even if its star is off the sensor" {
   rehearsal = rehearse(one_spike, [star(0, 0, 20.0), star(70, 0, 15.0)])
 
-  // Five pixels, each with 5,000 × (1 - (70/90)²) / (1 + (70/50)²) of 83.6 parts.
-  expect rehearsal.try_angle(degrees(0)).trial.reading?.unwanted == 40
+  // Five pixels, each with 5,000 × (1 - (70/90)²) / (1 + (70/50)²) of 83.6 parts. That's 39.95
+  // in all, which this star's dither rounds down.
+  expect rehearsal.try_angle(degrees(0)).trial.reading?.unwanted == 39
   expect rehearsal.try_angle(degrees(20)).trial.reading?.unwanted == 0
 }
 

@@ -3,7 +3,8 @@
 part deposit, model, proofs/sensor
 
 import parallel
-import ./charge { Charge, Fraction, StarCharge, exact_share, share, small_share }
+import splitmix
+import ./charge { Charge, Dither, Fraction, StarCharge, Supply, exact_share, share, small_share }
 import ./spill
 import ./stamp { Position, Stamp, StampSet, charge_grows, none_between }
 
@@ -17,14 +18,34 @@ pub data Sensor { width: Side, height: Side, capacity: Charge }
 
 pub data Source { position: Position, charge: StarCharge }
 
+// A star's charge is divided twice. With one dither for both, a layer that was rounded up would
+// tend to have its extra electron on its left.
+pub type Division = among_layers | among_pixels
+
+// If all stars rounded alike, a crowd's errors would add up, and draw ghosts or hide its wings. So
+// each has dithers of its own. They look random, but depend only on its position and its charge.
+pub inline fn Source.dither(self, division: Division) -> Dither {
+  place = (u64(u32.wrap(@position.x)) << 32) | u64(u32.wrap(@position.y))
+  draw = 2 * u64(@charge) + u64(Int(division))
+  Dither(splitmix.mix(splitmix.mix(place) +% draw *% splitmix.increment) % charge.whole)
+}
+
+inline fn Source.supply(self) -> Supply {
+  Supply { total: @charge, dither: @dither(:among_layers) }
+}
+
 // One shape that every star makes, such as its blur or one spike. It gets the part of each star's
 // light between two fractions, and the next layer starts where it ends.
 pub data Layer { stamps: Frozen<StampSet>, from: Fraction, to: Fraction } where from <= to
 
-inline fn Layer.charge_of(self, source: Source) -> StarCharge {
-  claim result == @part_of(source)
+inline fn Layer.supply_of(self, source: Source) -> Supply {
+  claim result == @for_stamp(source)
 
-  StarCharge(share(source.charge, @to) - share(source.charge, @from))
+  star = source.supply()
+  Supply {
+    total: StarCharge(share(star, @to) - share(star, @from)),
+    dither: source.dither(:among_pixels),
+  }
 }
 
 // Stars on the plane of a sensor, ordered from left to right.
@@ -173,10 +194,10 @@ fn Layer.lost_past_sides(self, sources: [Source], width: Side) -> Charge {
   var lost: Charge = 0
   for source in sources {
     stamp = @stamps.stamp_at(source.position)
-    total = @charge_of(source)
+    supply = @supply_of(source)
     column = source.position.column()
-    lost += share(total, stamp.light_left_of(-column))
-    lost += total - share(total, stamp.light_left_of(width - column))
+    lost += share(supply, stamp.light_left_of(-column))
+    lost += supply.total - share(supply, stamp.light_left_of(width - column))
   }
 
   lost

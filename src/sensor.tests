@@ -140,3 +140,18 @@ test "a crowd of faint stars puts its charge where its light falls" (seed: u64) 
     expect F64(columns[column][row]).is_near(amount, 6.0 + 6.0 * amount.sqrt())
   }
 }
+
+// Each star has one electron, and three quarters of its light is in the first column.
+test "stars that are alike but for their row don't all round the same way" {
+  stars = List.filled_by(2000, row => Source {
+    position: Position { x: 6, y: i32(8 * row + 4) },
+    charge: 1,
+  })
+
+  sensor = Sensor { width: 2, height: 2000, capacity: 1 }
+  (columns, _) = exposed(Scene.new(sensor, sharp(), stars), 2)
+  expect 1400 < columns[0].sum() < 1600
+
+  quarter = Layer { stamps: Frozen.of(stamp.tent()), from: 0, to: charge.whole / 4 }
+  expect 400 < stars.sum(star => Int(quarter.supply_of(star).total)) < 600
+}

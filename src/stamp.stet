@@ -3,7 +3,7 @@
 part proofs/stamp
 
 import parallel
-import ./charge { Fraction, exact_share }
+import ./charge { Fraction, Supply, exact_share }
 
 pub const steps_per_pixel = 8
 
@@ -114,14 +114,14 @@ pub spec fn Stamp.cells_before(self, column: Int, row: Int) -> Int {
 }
 
 // How much of a star's charge falls to the left of a column.
-pub spec fn Stamp.charge_left_of(self, total: Int, column: Int) -> Int {
-  exact_share(total, @light_before[@cells_left_of(column)])
+pub spec fn Stamp.charge_left_of(self, supply: Supply, column: Int) -> Int {
+  exact_share(supply, @light_before[@cells_left_of(column)])
 }
 
 // How much of it falls on one pixel, which is what its share grows by there.
-pub spec fn Stamp.charge_on(self, total: Int, column: Int, row: Int) -> Int {
-  exact_share(total, @light_before[@cells_before(column, row + 1)])
-    - exact_share(total, @light_before[@cells_before(column, row)])
+pub spec fn Stamp.charge_on(self, supply: Supply, column: Int, row: Int) -> Int {
+  exact_share(supply, @light_before[@cells_before(column, row + 1)])
+    - exact_share(supply, @light_before[@cells_before(column, row)])
 }
 
 // The center of the star's own pixel is at (center_x, center_y) from the star.

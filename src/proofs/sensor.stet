@@ -6,12 +6,12 @@ proof fn first_layers_add_up(layers: [Layer], sources: [Source], count: Int) {
   require divide_light(layers), 1 <= count <= layers.size
   decreases count
   claim layers[..count].sum(layer => layer.part_of_all(sources))
-    == sources.sum(source => exact_share(source.charge, layers[count - 1].to))
+    == sources.sum(source => exact_share(source.supply(), layers[count - 1].to))
 
   last = layers[count - 1]
   prove last.part_of_all(sources)
-    == sources.sum(source => exact_share(source.charge, last.to))
-      - sources.sum(source => exact_share(source.charge, last.from))
+    == sources.sum(source => exact_share(source.supply(), last.to))
+      - sources.sum(source => exact_share(source.supply(), last.from))
   if count > 1 { first_layers_add_up(layers, sources, count - 1) }
 }
 

@@ -9,19 +9,29 @@ proof fn cells_grow(stamp: Stamp, left: Int, right: Int) {
   if left < right { cells_grow(stamp, left, right - 1) }
 }
 
-pub proof fn charge_grows(stamp: Stamp, total: Int, left: Int, right: Int) {
-  require total >= 0, left <= right
-  claim 0 <= stamp.charge_left_of(total, left) <= stamp.charge_left_of(total, right) <= total
+pub proof fn charge_grows(stamp: Stamp, supply: Supply, left: Int, right: Int) {
+  require left <= right
+  claim 0
+    <= stamp.charge_left_of(supply, left)
+    <= stamp.charge_left_of(supply, right)
+    <= supply.total
 
   cells_grow(stamp, left, right)
 }
 
 // Where a star's share doesn't grow across some columns, none of their pixels gets any charge.
-pub proof fn none_between(stamp: Stamp, total: Int, left: Int, right: Int, column: Int, row: Int) {
-  require total >= 0, left <= column < right
-  require stamp.charge_left_of(total, left) >= stamp.charge_left_of(total, right)
-  claim stamp.charge_on(total, column, row) == 0
+pub proof fn none_between(
+  stamp: Stamp,
+  supply: Supply,
+  left: Int,
+  right: Int,
+  column: Int,
+  row: Int,
+) {
+  require left <= column < right
+  require stamp.charge_left_of(supply, left) >= stamp.charge_left_of(supply, right)
+  claim stamp.charge_on(supply, column, row) == 0
 
-  charge_grows(stamp, total, left, column)
-  charge_grows(stamp, total, column + 1, right)
+  charge_grows(stamp, supply, left, column)
+  charge_grows(stamp, supply, column + 1, right)
 }
