@@ -51,7 +51,8 @@ from the stamps. Working those out takes floats, and is only tested.
 - Each pixel gets just what the stamps of every star's blur and spikes give it, even from a star
   that's off the sensor, and whichever strip it's in. [src/model.stet](src/model.stet) says what that
   is. The blur and the spikes have all of a star's charge between them, and no pixel's part is
-  negative.
+  negative. Rounding changes a blur's or a spike's charge, and each pixel's part of that, by less than
+  an electron.
 - A pixel's excess spills along its own column, half down and half up, with an odd unit going down.
   No pixel gives up charge that it had room for, nothing passes a pixel that ends with room, and a
   column with no overfull pixel is left alone.

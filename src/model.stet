@@ -9,6 +9,13 @@ spec fn Layer.part_of(self, source: Source) -> Int {
   exact_share(source.supply(), @to) - exact_share(source.supply(), @from)
 }
 
+// Rounding never gives a layer a whole electron more than its light does, or one less.
+pub proof fn layer_is_close(layer: Layer, source: Source) {
+  claim charge.is_rounded_part(layer.part_of(source), source.charge, layer.to - layer.from)
+
+  charge.parts_are_close(source.supply(), layer.from, layer.to)
+}
+
 // That charge, as the layer's stamp is to divide it.
 spec fn Layer.for_stamp(self, source: Source) -> Supply {
   Supply { total: StarCharge(@part_of(source)), dither: source.dither(:among_pixels) }

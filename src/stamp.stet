@@ -124,6 +124,15 @@ pub spec fn Stamp.charge_on(self, supply: Supply, column: Int, row: Int) -> Int 
     - exact_share(supply, @light_before[@cells_before(column, row)])
 }
 
+// Rounding never gives a pixel a whole electron more than its cell's light does, or one less.
+pub proof fn pixel_is_close(stamp: Stamp, supply: Supply, column: Int, row: Int) {
+  spec before = stamp.light_before[stamp.cells_before(column, row)]
+  spec after = stamp.light_before[stamp.cells_before(column, row + 1)]
+  claim charge.is_rounded_part(stamp.charge_on(supply, column, row), supply.total, after - before)
+
+  charge.parts_are_close(supply, before, after)
+}
+
 // The center of the star's own pixel is at (center_x, center_y) from the star.
 fn Stamp.draw(
   center_x: F64,
