@@ -62,20 +62,6 @@ pub spec fn is_rounded_part(charge: Int, total: Int, fraction: Int) -> Bool {
   -whole < charge * whole - total * fraction < whole
 }
 
-pub proof fn parts_are_close(supply: Supply, earlier: Fraction, later: Fraction) {
-  claim is_rounded_part(
-    exact_share(supply, later) - exact_share(supply, earlier),
-    supply.total,
-    later - earlier,
-  )
-
-  prove every fraction in [earlier, later] {
-    0 <= supply.total * fraction + supply.dither - exact_share(supply, fraction) * whole < whole
-  } by {
-    unfold exact_share(supply, fraction)
-  }
-}
-
 // Returns the fraction that's nearest to a number from 0 to 1.
 pub fn nearest_fraction(part: F64) -> Fraction {
   Fraction((part * F64(whole)).round().to_int(0, whole) else panic("a part is from 0 to 1"))

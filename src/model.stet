@@ -12,8 +12,6 @@ spec fn Layer.part_of(self, source: Source) -> Int {
 // Rounding never gives a layer a whole electron more than its light does, or one less.
 pub proof fn layer_is_close(layer: Layer, source: Source) {
   claim charge.is_rounded_part(layer.part_of(source), source.charge, layer.to - layer.from)
-
-  charge.parts_are_close(source.supply(), layer.from, layer.to)
 }
 
 // That charge, as the layer's stamp is to divide it.

@@ -129,8 +129,6 @@ pub proof fn pixel_is_close(stamp: Stamp, supply: Supply, column: Int, row: Int)
   spec before = stamp.light_before[stamp.cells_before(column, row)]
   spec after = stamp.light_before[stamp.cells_before(column, row + 1)]
   claim charge.is_rounded_part(stamp.charge_on(supply, column, row), supply.total, after - before)
-
-  charge.parts_are_close(supply, before, after)
 }
 
 // The center of the star's own pixel is at (center_x, center_y) from the star.

@@ -15,8 +15,6 @@ proof fn rounding_keeps_order(earlier: F64, later: F64, total: F64) {
 
   (low, high) = (earlier / total * F64(whole), later / total * F64(whole))
   prove 0.0 <= earlier / total <= later / total <= 1.0
-  prove 0.0 <= low <= high <= F64(whole)
-  round_keeps_order(0.0, low)
   round_keeps_order(low, high)
   round_keeps_order(high, F64(whole))
 }

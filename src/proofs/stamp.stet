@@ -1,22 +1,12 @@
 // Lemmas about the charge that a stamp puts in each column.
 part of stamp
 
-proof fn cells_grow(stamp: Stamp, left: Int, right: Int) {
-  require left <= right
-  decreases right - left
-  claim stamp.cells_left_of(left) <= stamp.cells_left_of(right)
-
-  if left < right { cells_grow(stamp, left, right - 1) }
-}
-
 pub proof fn charge_grows(stamp: Stamp, supply: Supply, left: Int, right: Int) {
   require left <= right
   claim 0
     <= stamp.charge_left_of(supply, left)
     <= stamp.charge_left_of(supply, right)
     <= supply.total
-
-  cells_grow(stamp, left, right)
 }
 
 // Where a star's share doesn't grow across some columns, none of their pixels gets any charge.
