@@ -41,7 +41,7 @@ In each file, `#` starts a comment. There's one of each in example/.
 | `--aperture` | The circle's radius in pixels. By default, 4 |
 
 With the example's optics on a sensor of 4096 by 4096, an angle takes about 0.02 s for a thousand
-stars, 0.1 s for 100,000 and 0.6 s for a million, on four cores.
+stars, 0.1 s for 100,000 and 0.8 s for a million, on four cores.
 
 ## How sure it is
 **Proved,** for every input. The proofs start from each star's charge and place on the sensor, and
