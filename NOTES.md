@@ -13,8 +13,8 @@
   `--center`, the number of pixels changes with the angle. In a neighbor's smooth halo, an angle can
   win just by measuring fewer. That made a sixth of the reading at radius 4, and half at radius 1.
 - **Should a tie go to the angle with the most room for error?** Here it goes to the first. For the
-  example, pointed at the target and tried at every degree, that's 4°, though 3° has 400,000 unwanted
-  electrons.
+  example, pointed at the target and tried at every degree, that's 4°, though 3° has 400,000
+  unwanted electrons.
 - **Can a star's name start with `#`?** Here that line is a comment, so a neighbor named `#1` is left
   out with no warning. The alternative is to warn of any comment that reads as a star.
 

@@ -51,8 +51,8 @@ from the stamps. Working those out takes floats, and is only tested.
 - Each pixel gets just what the stamps of every star's blur and spikes give it, even from a star
   that's off the sensor, and whichever strip it's in. [src/model.stet](src/model.stet) says what that
   is. The blur and the spikes have all of a star's charge between them, and no pixel's part is
-  negative. Rounding changes a blur's or a spike's charge, and each pixel's part of that, by less than
-  an electron.
+  negative. Rounding changes a blur's or a spike's charge, and each pixel's part of that, by less
+  than an electron.
 - A pixel's excess spills along its own column, half down and half up, with an odd unit going down.
   No pixel gives up charge that it had room for, nothing passes a pixel that ends with room, and a
   column with no overfull pixel is left alone.
@@ -86,5 +86,6 @@ The proofs are about runs that finish. They don't rule out a panic, or running o
 - The report's text, the exit codes and the pictures.
 
 The tests also compare whole trials of drawn fields, with both readings, against the slow versions in
-src/plain.tests. Those use the program's stamps and its choice of how each star rounds, but none of its
-other code. Drawn blurs, of bright stars and of faint crowds, are compared with their unrounded light.
+src/plain.tests. Those use the program's stamps and its choice of how each star rounds, but none of
+its other code. Drawn blurs, of bright stars and of faint crowds, are compared with their unrounded
+light.
