@@ -1,20 +1,9 @@
 # Notes
 
 ## Open questions about the spec
-- **What is "unwanted charge"?** Here it's what the other stars leave in a circle around the target,
-  after spilling, when they're exposed without the target. The other reading, the exposure with
-  everything less the target alone, would call a saturated target perfectly clean.
-- **When is the target "on the sensor"?** Here its whole circle has to be. If only its center had
-  to be, an angle could win by pushing half of the circle over the edge.
-- **Do the spikes turn with the camera?** They do when the whole telescope rolls, and they don't
-  behind an instrument rotator. The camera file says which, and the default is that they do.
-- **Which way does a full pixel spill?** Here half goes each way along its column.
 - **Should a pixel on the circle's edge count in part?** Here it counts whole or not at all, so with
   `--center`, the number of pixels changes with the angle. In a neighbor's smooth halo, an angle can
   win just by measuring fewer. That made a sixth of the reading at radius 4, and half at radius 1.
-- **Should a tie go to the angle with the most room for error?** Here it goes to the first. For the
-  example, pointed at the target and tried at every degree, that's 4°, though 3° has 400,000
-  unwanted electrons.
 - **Can a star's name start with `#`?** Here that line is a comment, so a neighbor named `#1` is left
   out with no warning. The alternative is to warn of any comment that reads as a star.
 
@@ -30,6 +19,11 @@
 6. A star lands where the sky and the angle put it, to a fraction of a pixel.
 
 ## Other rules
+- `unwanted` is what the other stars leave in the circle, after spilling, when they're exposed without
+  the target.
+- The target is on the sensor if its whole circle is.
+- The camera file says whether the spikes turn with the camera. By default, they do.
+- Excess charge spills half each way along its column.
 - Of angles that tie, the first that was tried is recommended.
 - An angle has at most two decimal places. One that's repeated, even a whole turn later, is tried once.
 - The target's name has to be in the star list exactly once. Other names may repeat.
