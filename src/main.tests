@@ -67,6 +67,82 @@ test "of angles that tie, the first that's listed is recommended" with scenarios
   })
 }
 
+// The target is 18 pixels from where `--center 10,0` points, and well inside its neighbor's flat
+// glow.
+const glow_stars = "faint, 10.005, 0, 17\nglare, 10.005, 0.003, 10\n"
+
+// Runs a field in which every star is a flat disk, and a pixel is an arcsecond.
+fn run_in_glow(stars: Str, settings: Str, options: Str) -> CommandResult {
+  write_file("stars", stars)
+  write_file("camera", "scale 1\nzero_point 20\n{settings}")
+  write_file("blur", "0 1\n20 1\n")
+  run_command(command.replace("--seconds 1", "--seconds 100 {options}"))
+}
+
+test "an angle with a spike through the circle doesn't win by measuring less" with scenarios {
+  settings = """
+    width 100
+    height 100
+    capacity 100000
+    supports 0
+    spike_light 0.005
+    spike_length 30
+    spike_width 2
+    spike_falloff 10
+    """
+  report = """
+    angle  unwanted  signal  on_sensor  lost  peak
+        0     39934      66    1001585     0   896
+      100     40629      66    1001585     0   889
+
+    The stars give 1001585 electrons in all.
+    Recommended angle: 0 (39934 unwanted electrons, 66 from the target)
+
+    """
+  with_tool(() => {
+    expect run_in_glow(glow_stars, settings, "--center 10,0 --angles 0,100")
+      == CommandResult { stdout: report }
+  })
+}
+
+test "an even glow reads about the same at every angle" with scenarios {
+  settings = "width 100\nheight 100\ncapacity 100000\nsupports none"
+  report = """
+    angle  unwanted  signal  on_sensor  lost  peak
+        0      2586       5    1001585     0   798
+       10      2588       5    1001585     0   799
+       20      2586       5    1001585     0   798
+       30      2588       4    1001585     0   799
+       40      2591       5    1001585     0   800
+
+    The stars give 1001585 electrons in all.
+    Recommended angle: 0 (2586 unwanted electrons, 5 from the target)
+
+    """
+  with_tool(() => {
+    expect run_in_glow(glow_stars, settings, "--center 10,0 --angles 0:40:10 --aperture 1")
+      == CommandResult { stdout: report }
+  })
+}
+
+test "a circle that touches either side of the sensor is measured whole" with scenarios {
+  settings = "width 45\nheight 40\ncapacity 100000\nsupports none"
+  report = """
+    angle  unwanted  signal  on_sensor    lost  peak
+        0     50477      81     496942  504643   798
+       90       off     off     477017  524568   798
+      180     50477      81     496938  504647   798
+
+    The stars give 1001585 electrons in all.
+    Recommended angle: 0 (50477 unwanted electrons, 81 from the target)
+
+    """
+  with_tool(() => {
+    expect run_in_glow(glow_stars, settings, "--center 10,0 --angles 0,90,180 --aperture 4.5")
+      == CommandResult { stdout: report }
+  })
+}
+
 test "it exits with 1 if no angle keeps the target on the sensor" with scenarios {
   with_tool(() => {
     result = run_command("{command} --center 10.04,0 --angles 90,270")
