@@ -1,9 +1,6 @@
 # Notes
 
 ## Open questions about the spec
-- **Should a pixel on the circle's edge count in part?** Here it counts whole or not at all, so with
-  `--center`, the number of pixels changes with the angle. In a neighbor's smooth halo, an angle can
-  win just by measuring fewer. That made a sixth of the reading at radius 4, and half at radius 1.
 - **Can a star's name start with `#`?** Here that line is a comment, so a neighbor named `#1` is left
   out with no warning. The alternative is to warn of any comment that reads as a star.
 
@@ -17,6 +14,8 @@
 5. My target's own light never counts as contamination, and a neighbor's blur, spikes and spill
    always do, even if the neighbor is off the sensor.
 6. A star lands where the sky and the angle put it, to a fraction of a pixel.
+7. The circle measures the same area at every angle, so equal charge in each of its pixels gives an
+   equal reading.
 
 ## Other rules
 - `unwanted` is what the other stars leave in the circle, after spilling, when they're exposed without
@@ -34,8 +33,7 @@
   same input gives the same report, and angles with equal light can differ by a few electrons, or by
   about the square root of the reading if it's from a crowd of faint stars.
 - Every listed star counts toward the total, so one that misses the sensor is lost whole.
-- Positions and the circle's radius are rounded to an eighth of a pixel. A pixel is in the circle if
-  its center is.
+- Positions and the circle's radius are rounded to an eighth of a pixel.
 - A pixel's part of a blur or a spike is kept to about 2^-52 of that shape's light. That's finer
   than an electron for a star of up to 10^15, and about a thousand at the limit of 2^62.
 - Each support draws one spike through the star, at right angles to itself. The supports share

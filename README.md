@@ -11,17 +11,22 @@ draws the spikes of the mirror supports, and spills overfull pixels along their 
 That prints:
 
     angle  unwanted  signal  on_sensor       lost    peak
-        0   2600000     773  430362433   36513473  100000
-       45       778     772  365423239  101452667  100000
-       60         0     765  332912201  133963705  100000
+        0   2521875     763  430362433   36513473  100000
+       45       789     761  365423239  101452667  100000
+       60         0     762  332912201  133963705  100000
       105       off     off  292130748  174745158  100000
 
     The stars give 466875906 electrons in all.
-    Recommended angle: 60 (0 unwanted electrons, 765 from the target)
+    Recommended angle: 60 (0 unwanted electrons, 762 from the target)
 
 At 0° a bright star's spill runs through the target, and at 45° a spike does. At 105° the target is
 off the sensor. `unwanted` is the other stars' charge in a circle around the target, and `signal` is
 the target's own. `lost` went past an edge, and `peak` is the fullest pixel.
+
+The circle has the same area at every angle, because a pixel on its edge counts in part. Each pixel is
+divided into 8 by 8 squares, and counts for a sixty-fourth of its charge for each square whose center
+is in the circle. The parts are added exactly and rounded once, to the nearest electron, with a half
+going up. The recommendation compares the readings as they're printed.
 
 Each angle gets a picture, such as angle-045.png, with the whole sensor on the left and a close-up
 on the right. The target has a green ring, full pixels are orange, and the scale is logarithmic.
@@ -56,9 +61,9 @@ from the stamps. Working those out takes floats, and is only tested.
 - A pixel's excess spills along its own column, half down and half up, with an odd unit going down.
   No pixel gives up charge that it had room for, nothing passes a pixel that ends with room, and a
   column with no overfull pixel is left alone.
-- `unwanted` is the charge in the pixels whose centers are in the target's circle, when all the other
-  stars are exposed without the target. `signal` is the same for the target alone. A star is only left
-  out, and lost whole, if it was given no place on the sensor's plane.
+- `unwanted` is the charge in the target's circle, counted by squares and rounded as above, when all
+  the other stars are exposed without the target. `signal` is the same for the target alone. A star is
+  only left out, and lost whole, if it was given no place on the sensor's plane.
 - An angle has those two readings if every point of the circle is on the sensor, and only then.
 - Each angle in the ranges of `--angles` is tried once, and no other is. Reading a range's numbers,
   and the order of the angles, are only tested.

@@ -1,25 +1,69 @@
 // The circle around the target in which charge is measured.
+//
+// A pixel is divided into squares that are a step on a side, and counts for each square whose
+// center is in the circle. The circle only moves by whole steps, so it always has the same number
+// of them.
 part proofs/aperture
 
 import ./charge { Charge }
 import ./sensor { Scene, Sensor, Strip, strip_edge }
 import ./stamp { Position, steps_per_pixel }
 
-// In steps. A circle with a radius of one pixel always has a pixel's center in it, and one that's
-// larger than this fits on no sensor.
+const squares_per_pixel = steps_per_pixel * steps_per_pixel
+
+// In sixty-fourths of an electron, which is what a square has of each one in its pixel. The largest
+// exposure has 2^68.
+type Parts = i128
+
+// In steps, from one pixel up. A circle that's larger than this fits on no sensor.
 pub type Radius = Int where steps_per_pixel <= it <= steps_per_pixel * sensor.max_side / 2
 
 pub fn radius_of(pixels: F64) -> Radius? { Radius.of(try stamp.nearest_step(pixels)) }
 
 pub data Aperture { center: Position, radius: Radius }
 
-// A pixel counts in full if its center is in the circle.
-pub fn Aperture.covers(self, column: Int, row: Int) -> Bool {
-  claim result == @has_point(middle_of(column), middle_of(row))
+// How many of a pixel's squares have their centers in the circle.
+fn Aperture.count_squares(self, column: Int, row: Int) -> Int {
+  claim result == @squares_in(column, row)
 
-  x = column * steps_per_pixel + steps_per_pixel / 2 - @center.x
-  y = row * steps_per_pixel + steps_per_pixel / 2 - @center.y
-  x.abs() <= @radius and y.abs() <= @radius and x * x + y * y <= @radius * @radius
+  (left, top) = (column * steps_per_pixel, row * steps_per_pixel)
+  (right, bottom) = (left + steps_per_pixel, top + steps_per_pixel)
+
+  // Only a pixel on the circle's edge needs each of its squares looked at.
+  (near_x, far_x) = nearest_and_farthest(left, right, @center.x)
+  (near_y, far_y) = nearest_and_farthest(top, bottom, @center.y)
+  proof all_or_none(self, left, top, (near_x, near_y), (far_x, far_y))
+  if @covers(far_x, far_y) { return squares_per_pixel }
+  if not @covers(near_x, near_y) { return 0 }
+
+  var count = 0
+  for x in left..right {
+    invariant count == @squares_within(left, x, top, bottom)
+
+    for y in top..bottom {
+      invariant count == @squares_within(left, x, top, bottom) + @squares_down(x, top, y)
+
+      if @covers(x, y) { count += 1 }
+    }
+  }
+
+  count
+}
+
+// Of the squares from `start` up to `end` along one axis, the nearest to the center and the
+// farthest.
+fn nearest_and_farthest(start: Int, end: Int, center: Int) -> (Int, Int) {
+  (center.clamp(start, end - 1), if center - start > end - center { start } else { end - 1 })
+}
+
+// A square is named by its top left corner, and its center is half a step further each way.
+fn Aperture.covers(self, x: Int, y: Int) -> Bool {
+  claim result == @has_square(x, y) by { unfold @has_square(x, y) }
+
+  (across, down) = (x - @center.x, y - @center.y)
+
+  // Adding the halves adds half to this sum of whole numbers, so the center is never on the edge.
+  across * (across + 1) + down * (down + 1) < @radius * @radius
 }
 
 // Whether a point of the plane, in steps, is in the circle or on its edge.
@@ -27,7 +71,28 @@ spec fn Aperture.has_point(self, x: Int, y: Int) -> Bool {
   (x - @center.x) * (x - @center.x) + (y - @center.y) * (y - @center.y) <= @radius * @radius
 }
 
-spec fn middle_of(pixel: Int) -> Int { pixel * steps_per_pixel + steps_per_pixel / 2 }
+// How far a square's center is from the circle's along one axis, in half steps.
+spec fn half_steps(square: Int, center: Int) -> Int { (2 * (square - center) + 1).abs() }
+
+// Whether the circle has the center of the square whose top left corner is that point.
+spec fn Aperture.has_square(self, x: Int, y: Int) -> Bool {
+  opaque
+  (across, down) = (half_steps(x, @center.x), half_steps(y, @center.y))
+  across * across + down * down <= 4 * @radius * @radius
+}
+
+// How many squares the circle has in a line of them, in a rectangle, and in a pixel.
+spec fn Aperture.squares_down(self, x: Int, top: Int, bottom: Int) -> Int {
+  range_list(top, bottom).count(y => @has_square(x, y))
+}
+
+spec fn Aperture.squares_within(self, left: Int, right: Int, top: Int, bottom: Int) -> Int {
+  range_list(left, right).sum(x => @squares_down(x, top, bottom))
+}
+
+spec fn Aperture.squares_in(self, column: Int, row: Int) -> Int {
+  @squares_within(8 * column, 8 * column + 8, 8 * row, 8 * row + 8)
+}
 
 spec fn is_over(sensor: Sensor, x: Int, y: Int) -> Bool {
   0 <= x <= sensor.width * steps_per_pixel and 0 <= y <= sensor.height * steps_per_pixel
@@ -49,27 +114,28 @@ pub fn Aperture.is_on(self, sensor: Sensor) -> Bool {
 
 // An angle can't look clean because some of the target's pixels are past the edge.
 pub proof fn no_pixel_is_cut_off(aperture: Aperture, sensor: Sensor, column: i32, row: i32) {
-  require aperture.is_on(sensor), aperture.covers(column, row)
+  require aperture.is_on(sensor), aperture.squares_in(column, row) > 0
   claim 0 <= column < sensor.width and 0 <= row < sensor.height
+
+  within_span(aperture, column, row)
 }
 
-// The charge in the pixels of one column whose centers are in the circle.
-spec fn Aperture.charge_in_column(self, column: Int, pixels: [Int]) -> Int {
-  range_list(0, pixels.size).sum(row => {
-    if @has_point(middle_of(column), middle_of(row)) { pixels[row] } else { 0 }
-  })
+// Each pixel of one column gives a part for each of its electrons and each square in the circle.
+spec fn Aperture.parts_in_column(self, column: Int, pixels: [Int]) -> Int {
+  range_list(0, pixels.size).sum(row => @squares_in(column, row) * pixels[row])
 }
 
-spec fn Aperture.charge_between(self, scene: Scene, left: Int, right: Int) -> Int {
-  range_list(left, right).sum(column => @charge_in_column(column, scene.exposed_column(column)))
+spec fn Aperture.parts_between(self, scene: Scene, left: Int, right: Int) -> Int {
+  range_list(left, right).sum(column => @parts_in_column(column, scene.exposed_column(column)))
 }
 
-// The charge in the circle, if the whole sensor is exposed and every pixel is looked at.
+// The charge in the circle, if the whole sensor is exposed and every pixel is looked at. It's
+// rounded to the nearest electron, and a half goes up.
 pub spec fn Aperture.charge_in(self, scene: Scene) -> Int {
-  @charge_between(scene, 0, scene.sensor.width)
+  (@parts_between(scene, 0, scene.sensor.width) + 32) / 64
 }
 
-// Exposes just the columns that the circle touches, and adds up the pixels in it.
+// Exposes just the columns that the circle touches, and adds up the parts of their pixels in it.
 pub fn Aperture.measure(self, scene: Scene) -> Charge {
   require @is_on(scene.sensor)
   claim result == @charge_in(scene)
@@ -77,30 +143,30 @@ pub fn Aperture.measure(self, scene: Scene) -> Charge {
   (left, right) = @span(@center.x)
   totals = scene.map_strips(left, right, strip => @measure_strip(strip))
   prove every at, total in totals {
-    total == @charge_between(scene, strip_edge(left, right, at), strip_edge(left, right, at + 1))
+    total == @parts_between(scene, strip_edge(left, right, at), strip_edge(left, right, at + 1))
   }
 
   prove every at in 0..totals.size + 1 {
-    totals[..at].sum() == @charge_between(scene, left, strip_edge(left, right, at))
+    totals[..at].sum() == @parts_between(scene, left, strip_edge(left, right, at))
   }
 
   proof empty_beside(self, scene, 0, left)
   proof empty_beside(self, scene, right, scene.sensor.width)
-  totals.sum()
+  Charge((totals.sum() + squares_per_pixel / 2) / squares_per_pixel)
 }
 
-fn Aperture.measure_strip(self, strip: Strip) -> Charge {
+fn Aperture.measure_strip(self, strip: Strip) -> Parts {
   claim every scene: Scene {
     if scene.has_strip(strip, strip.left, strip.left + strip.columns.size) {
-      result == @charge_between(scene, strip.left, strip.left + strip.columns.size)
+      result == @parts_between(scene, strip.left, strip.left + strip.columns.size)
     }
   }
 
-  var total: Charge = 0
+  var total: Parts = 0
   for at, pixels in strip.columns {
     invariant every scene: Scene {
       if scene.has_strip(strip, strip.left, strip.left + strip.columns.size) {
-        total == @charge_between(scene, strip.left, strip.left + at)
+        total == @parts_between(scene, strip.left, strip.left + at)
       }
     }
 
@@ -110,25 +176,25 @@ fn Aperture.measure_strip(self, strip: Strip) -> Charge {
   total
 }
 
-fn Aperture.measure_column(self, column: Int, pixels: [Charge]) -> Charge {
+fn Aperture.measure_column(self, column: Int, pixels: [Charge]) -> Parts {
   require @radius <= @center.y <= pixels.size * steps_per_pixel - @radius
-  claim result == @charge_in_column(column, pixels)
+  claim result == @parts_in_column(column, pixels)
 
   (top, bottom) = @span(@center.y)
   prove every row in 0..pixels.size {
-    if @has_point(middle_of(column), middle_of(row)) { top <= row < bottom }
+    if @squares_in(column, row) != 0 { top <= row < bottom }
   } by {
-    within_square(self, middle_of(column), middle_of(row))
+    within_span(self, column, row)
   }
 
-  var total: Charge = 0
+  var total: Parts = 0
   for row in top..bottom {
-    invariant total == @charge_in_column(column, pixels[..row])
+    invariant total == @parts_in_column(column, pixels[..row])
 
-    if @covers(column, row) { total += pixels[row] }
+    total += Parts(@count_squares(column, row)) * pixels[row]
   }
 
-  prove every row in bottom..pixels.size + 1 { @charge_in_column(column, pixels[..row]) == total }
+  prove every row in bottom..pixels.size + 1 { @parts_in_column(column, pixels[..row]) == total }
 
   total
 }

@@ -1,4 +1,5 @@
 import random
+import ./plain
 
 const small = Sensor { width: 70, height: 80, capacity: 1000 }
 
@@ -22,15 +23,36 @@ fn evenly_lit(level: charge.StarCharge) -> Scene {
   Scene.new(small, sensor.sharp(), sources)
 }
 
-// These are the counts in Gauss's circle problem. The last circle covers three strips.
-test "it adds up each pixel whose center is in the circle" {
-  scene = evenly_lit(1)
-  for (radius, count) in [(1, 5), (2, 13), (5, 81), (10, 317), (34, 3625)] {
-    expect at(276, 324, radius * 8).measure(scene) == u64(count)
+test "a circle with a radius of one pixel has 208 squares, wherever it falls" {
+  scene = evenly_lit(64)
+  for x in 248..264 {
+    for y in 8..16 { expect at(x, y, 8).measure(scene) == 208 }
   }
 
-  expect at(8, 8, 8).measure(scene) == 4
-  expect at(552, 632, 8).measure(scene) == 4
+  expect at(8, 8, 8).measure(scene) == 208 and at(552, 632, 8).measure(scene) == 208
+}
+
+// Each is near π × (8 × radius)². The last circle covers three strips.
+test "it adds up each square whose center is in the circle" {
+  scene = evenly_lit(64)
+  for (radius, count) in [(2, 812), (5, 5024), (10, 20108), (34, 232440)] {
+    expect at(276, 324, radius * 8).measure(scene) == u64(count)
+  }
+}
+
+// No pixel is wholly in this circle, so rounding each by itself would give something else.
+test "the parts are rounded once, and a half goes up" {
+  for (level, reading) in [(1, 3), (2, 7), (3, 10), (10, 33)] {  // 3.25, 6.5, 9.75 and 32.5
+    expect at(16, 16, 8).measure(evenly_lit(charge.StarCharge(level))) == u64(reading)
+  }
+}
+
+// The circle has all of the pixel, or 52 of its squares.
+test "the parts of the largest exposure are exact" {
+  source = sensor.Source { position: Position { x: 20, y: 20 }, charge: charge.max_charge - 1 }
+  scene = Scene.new(Sensor { ..small, capacity: charge.max_charge }, sensor.sharp(), [source])
+  expect at(20, 20, 8).measure(scene) == charge.max_charge - 1
+  expect at(16, 16, 8).measure(scene) == 52 * (charge.max_charge / 64) - 1
 }
 
 // A circle that's anywhere on the sensor.
@@ -46,4 +68,21 @@ test "equal charge in each pixel gives an equal reading, wherever the circle fal
   radius = Radius(8 + rng.below(273))
   (one, other) = (draw_circle(edit rng, radius), draw_circle(edit rng, radius))
   expect one.measure(scene) == other.measure(scene)
+}
+
+test "any circle's pixels have the plain count of squares, up to the largest" (seed: u64) {
+  var rng = random.new(seed)
+  radius = Radius(8 + rng.below(each(40, 262_137)))
+  circle = at(radius + rng.below(8), radius + rng.below(8), radius)
+
+  // These pixels are around a point on its edge.
+  bearing = F64(rng.below(360)).to_radians()
+  x = ((F64(circle.center.x) + F64(radius) * bearing.cos()) / 8.0).to_int_clamped(0, 65_536)
+  y = ((F64(circle.center.y) + F64(radius) * bearing.sin()) / 8.0).to_int_clamped(0, 65_536)
+  for column in x - 2..=x + 2 {
+    for row in y - 2..=y + 2 {
+      expect circle.count_squares(column, row)
+        == plain.squares_in_circle(column, row, circle.center, radius)
+    }
+  }
 }

@@ -20,7 +20,7 @@ fn refusal(message: Str) -> CommandResult {
 test "it recommends an angle that takes the spill off the target" with scenarios {
   report = """
     angle  unwanted  signal  on_sensor   lost  peak
-        0      9000     100      60600  39500  1000
+        0      8000     100      60600  39500  1000
        90         0     100      61100  39000  1000
 
     The stars give 100100 electrons in all.
@@ -36,7 +36,7 @@ test "a cleaner angle isn't recommended if it takes the target off the sensor" w
   with_tool(() => {
     result = run_command("{command} --center 10.04,0 --angles 90,0")
     expect result.exit_code == 0 and result.stdout.contains("90       off     off")
-    expect result.stdout.ends_with("angle: 0 (9000 unwanted electrons, 100 from the target)\n")
+    expect result.stdout.ends_with("angle: 0 (8000 unwanted electrons, 100 from the target)\n")
   })
 }
 
@@ -48,10 +48,11 @@ test "the telescope points at the target, wherever that is in the list" with sce
   })
 }
 
-// The spill fills the target's column, so each of the circle's rows has 1,000 unwanted electrons.
+// The spill fills the target's column, with 1,000 electrons a pixel. The smaller circle has 124 of
+// that column's squares, and the larger has 1,280.
 test "the circle has the radius that's asked for, and has to fit on the sensor" with scenarios {
   with_tool(() => {
-    for (radius, unwanted) in [("1", 3000), ("10", 21_000)] {
+    for (radius, unwanted) in [("1", 1938), ("10", 20_000)] {
       expect run_command("{command} --angles 0 --aperture {radius}").stdout
         .ends_with("({unwanted} unwanted electrons, 100 from the target)\n")
     }

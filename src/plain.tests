@@ -79,17 +79,29 @@ pub fn blur_parts(profile: [F64], star: Position) -> Map<(Int, Int), F64> {
   parts
 }
 
-// Looks at every pixel of the sensor. The radius is in eighths of a pixel.
+// How many of a pixel's 8 by 8 squares have their centers in the circle. The radius is in eighths
+// of a pixel.
+pub fn squares_in_circle(column: Int, row: Int, center: Position, radius: Int) -> Int {
+  var count = 0
+  for square in 0..64 {
+    across = F64(8 * column + square % 8 - center.x) + 0.5
+    down = F64(8 * row + square / 8 - center.y) + 0.5
+    if across * across + down * down <= F64(radius * radius) { count += 1 }
+  }
+
+  count
+}
+
+// Looks at every square of every pixel of the sensor.
 pub fn in_circle(columns: [List<Int>], center: Position, radius: Int) -> Int {
-  var total = 0
+  var sixty_fourths: i128 = 0
   for x, column in columns {
     for y, pixel in column {
-      (across, down) = (8 * x + 4 - center.x, 8 * y + 4 - center.y)
-      if across * across + down * down <= radius * radius { total += pixel }
+      sixty_fourths += i128(pixel) * squares_in_circle(x, y, center, radius)
     }
   }
 
-  total
+  Int(sixty_fourths / 64) + if sixty_fourths % 64 >= 32 { 1 } else { 0 }
 }
 
 // Where a star lands, in pixels from the sensor's middle, to the right and down. This goes by its

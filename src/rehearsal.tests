@@ -26,20 +26,20 @@ test "a target's own charge isn't unwanted, even when it spills" {
   expect rehearse(no_spikes, [star(0, 0, 20.0)]).try_angle(degrees(0)).trial.reading
     == Reading { signal: 100, unwanted: 0 }
   expect rehearse(no_spikes, [star(0, 0, 15.0)]).try_angle(degrees(0)).trial.reading
-    == Reading { signal: 5000, unwanted: 0 }
+    == Reading { signal: 4000, unwanted: 0 }
 }
 
 test "a saturated target doesn't hide a neighbor" {
   expect rehearse(no_spikes, [star(0, 0, 15.0), star(0, 1, 20.0)])
       .try_angle(degrees(0)).trial.reading
-    == Reading { signal: 5000, unwanted: 100 }
+    == Reading { signal: 4000, unwanted: 100 }
 }
 
 test "a neighbor's spill covers the target until the camera turns" {
   rehearsal = rehearse(no_spikes, [star(0, 0, 20.0), star(0, 20, 12.5)])
   expect rehearsal.try_angle(degrees(0)).trial == Trial {
     angle: degrees(0),
-    reading: Reading { signal: 100, unwanted: 5000 },
+    reading: Reading { signal: 100, unwanted: 4000 },
     on_sensor: 60_600,
     lost: 39_500,
     peak: 1000,
@@ -51,18 +51,19 @@ test "a neighbor's spill covers the target until the camera turns" {
 test "a spike counts even if its star is off the sensor" {
   rehearsal = rehearse(one_spike, [star(0, 0, 20.0), star(70, 0, 15.0)])
 
-  // Five pixels, each with 5,000 × (1 - (70/90)²) / (1 + (70/50)²) of 83.6 parts. That's 39.95
-  // in all, which this star's dither rounds down.
-  expect rehearsal.try_angle(degrees(0)).trial.reading?.unwanted == 39
+  // Three pixels and two halves, each with about 5,000 × (1 - (70/90)²) / (1 + (70/50)²) of 83.6
+  // parts. That's 31.96 in all, which this star's dither rounds down.
+  expect rehearsal.try_angle(degrees(0)).trial.reading?.unwanted == 31
   expect rehearsal.try_angle(degrees(20)).trial.reading?.unwanted == 0
 }
 
 // The neighbor has 10^12 electrons. Its core lights the 16 points of its own pixel, and each point
-// of its halo gets 10^-11 of what one of those does. So each of the circle's 13 pixels gets 10.
+// of its halo gets 10^-11 of what one of those does. So each pixel gets 10, and the circle has 812
+// squares, or 12.69 pixels.
 test "a very bright neighbor's faint halo counts" {
   profile = "0 1\n0.55 1\n0.6 1e-11\n12 1e-11"
   rehearsal = rehearse(no_spikes, [star(0, 0, 20.0), star(8, 0, -5.0)], profile)
-  expect rehearsal.try_angle(degrees(each(0, 180))).trial.reading?.unwanted == 130
+  expect rehearsal.try_angle(degrees(each(0, 180))).trial.reading?.unwanted == 127
 }
 
 // Each neighbor is on the line between two columns, and has an odd number of electrons. Between
