@@ -64,6 +64,8 @@ from the stamps. Working those out takes floats, and is only tested.
 - `unwanted` is the charge in the target's circle, counted by squares and rounded as above, when all
   the other stars are exposed without the target. `signal` is the same for the target alone. A star is
   only left out, and lost whole, if it was given no place on the sensor's plane.
+- If each pixel that counts toward the circle has the same charge, the reading depends only on that
+  charge and the radius, wherever the circle falls.
 - An angle has those two readings if every point of the circle is on the sensor, and only then.
 - Each angle in the ranges of `--angles` is tried once, and no other is. Reading a range's numbers,
   and the order of the angles, are only tested.

@@ -135,6 +135,34 @@ pub spec fn Aperture.charge_in(self, scene: Scene) -> Int {
   (@parts_between(scene, 0, scene.sensor.width) + 32) / 64
 }
 
+// The squares in a circle of this radius. It doesn't depend on where the circle is.
+spec fn area_of(radius: Radius) -> Int {
+  Aperture { center: Position { x: 0, y: 0 }, radius }.squares_within(
+    -radius,
+    radius,
+    -radius,
+    radius,
+  )
+}
+
+// Each pixel that counts toward the circle ends with this much charge.
+spec fn Aperture.is_evenly_lit(self, scene: Scene, level: Int) -> Bool {
+  every column in 0..scene.sensor.width {
+    every row, pixel in scene.exposed_column(column) {
+      if @squares_in(column, row) != 0 { pixel == level }
+    }
+  }
+}
+
+// An angle can't look clean by measuring less: an even glow's reading depends only on the radius.
+pub proof fn even_charge_reads_alike(circle: Aperture, scene: Scene, level: Int) {
+  require circle.is_on(scene.sensor), circle.is_evenly_lit(scene, level)
+  claim circle.charge_in(scene) == (level * area_of(circle.radius) + 32) / 64
+
+  even_columns(circle, scene, level, scene.sensor.width)
+  whole_area(circle, 8 * scene.sensor.width, 8 * scene.sensor.height)
+}
+
 // Exposes just the columns that the circle touches, and adds up the parts of their pixels in it.
 pub fn Aperture.measure(self, scene: Scene) -> Charge {
   require @is_on(scene.sensor)

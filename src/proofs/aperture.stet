@@ -92,3 +92,113 @@ proof fn empty_beside(circle: Aperture, scene: Scene, left: Int, right: Int) {
     }
   }
 }
+
+proof fn stacked(circle: Aperture, left: Int, right: Int, top: Int, middle: Int, bottom: Int) {
+  require left <= right, top <= middle <= bottom
+  decreases right - left
+  claim circle.squares_within(left, right, top, bottom)
+    == circle.squares_within(left, right, top, middle)
+      + circle.squares_within(left, right, middle, bottom)
+
+  if left < right {
+    stacked(circle, left, right - 1, top, middle, bottom)
+    prove circle.squares_down(right - 1, top, bottom)
+      == circle.squares_down(right - 1, top, middle)
+        + circle.squares_down(right - 1, middle, bottom)
+  }
+}
+
+proof fn side_by_side(circle: Aperture, left: Int, middle: Int, right: Int, top: Int, bottom: Int) {
+  require left <= middle <= right
+  claim circle.squares_within(left, right, top, bottom)
+    == circle.squares_within(left, middle, top, bottom)
+      + circle.squares_within(middle, right, top, bottom)
+}
+
+proof fn even_rows(circle: Aperture, column: Int, pixels: [Int], level: Int) {
+  require every row, pixel in pixels {
+    if circle.squares_in(column, row) != 0 { pixel == level }
+  }
+
+  decreases pixels.size
+  claim circle.parts_in_column(column, pixels)
+    == level * circle.squares_within(8 * column, 8 * column + 8, 0, 8 * pixels.size)
+
+  if pixels.size > 0 {
+    last = pixels.size - 1
+    even_rows(circle, column, pixels[..last], level)
+    stacked(circle, 8 * column, 8 * column + 8, 0, 8 * last, 8 * last + 8)
+    prove circle.parts_in_column(column, pixels)
+      == circle.parts_in_column(column, pixels[..last]) + circle.squares_in(column, last) * level
+  } else {
+    stacked(circle, 8 * column, 8 * column + 8, 0, 0, 0)
+  }
+}
+
+proof fn even_columns(circle: Aperture, scene: Scene, level: Int, end: Int) {
+  require circle.is_evenly_lit(scene, level), 0 <= end <= scene.sensor.width
+  decreases end
+  claim circle.parts_between(scene, 0, end)
+    == level * circle.squares_within(0, 8 * end, 0, 8 * scene.sensor.height)
+
+  if end > 0 {
+    even_columns(circle, scene, level, end - 1)
+    even_rows(circle, end - 1, scene.exposed_column(end - 1), level)
+    side_by_side(circle, 0, 8 * end - 8, 8 * end, 0, 8 * scene.sensor.height)
+  }
+}
+
+// Two circles of one radius have the same squares at the same offsets from their centers.
+proof fn moved_line(one: Aperture, other: Aperture, across: Int, end: Int) {
+  require one.radius == other.radius, end >= -one.radius
+  decreases end + one.radius
+  claim one.squares_down(one.center.x + across, one.center.y - one.radius, one.center.y + end)
+    == other.squares_down(
+      other.center.x + across,
+      other.center.y - one.radius,
+      other.center.y + end,
+    )
+
+  if end > -one.radius {
+    moved_line(one, other, across, end - 1)
+    prove one.has_square(one.center.x + across, one.center.y + end - 1)
+        == other.has_square(other.center.x + across, other.center.y + end - 1) by {
+      unfold one.has_square(one.center.x + across, one.center.y + end - 1)
+      unfold other.has_square(other.center.x + across, other.center.y + end - 1)
+    }
+  }
+}
+
+// The circle's squares that are less than `end` steps to the right of its center.
+spec fn Aperture.squares_up_to(self, end: Int) -> Int {
+  @squares_within(@center.x - @radius, @center.x + end, @center.y - @radius, @center.y + @radius)
+}
+
+proof fn moved(one: Aperture, other: Aperture, end: Int) {
+  require one.radius == other.radius, end >= -one.radius
+  decreases end + one.radius
+  claim one.squares_up_to(end) == other.squares_up_to(end)
+
+  if end > -one.radius {
+    moved(one, other, end - 1)
+    moved_line(one, other, end - 1, one.radius)
+  }
+}
+
+proof fn whole_area(circle: Aperture, width: Int, height: Int) {
+  require circle.radius <= circle.center.x <= width - circle.radius
+  require circle.radius <= circle.center.y <= height - circle.radius
+  claim circle.squares_within(0, width, 0, height) == area_of(circle.radius)
+
+  (left, right) = (circle.center.x - circle.radius, circle.center.x + circle.radius)
+  (top, bottom) = (circle.center.y - circle.radius, circle.center.y + circle.radius)
+  side_by_side(circle, 0, left, width, 0, height)
+  side_by_side(circle, left, right, width, 0, height)
+  none_outside(circle, 0, left, 0, height)
+  none_outside(circle, right, width, 0, height)
+  stacked(circle, left, right, 0, top, height)
+  stacked(circle, left, right, top, bottom, height)
+  none_outside(circle, left, right, 0, top)
+  none_outside(circle, left, right, bottom, height)
+  moved(circle, Aperture { center: Position { x: 0, y: 0 }, radius: circle.radius }, circle.radius)
+}
