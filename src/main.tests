@@ -144,6 +144,25 @@ test "a circle that touches either side of the sensor is measured whole" with sc
   })
 }
 
+test "a neighbor named #1 is left out with a warning" with scenarios {
+  stars = "name, ra, dec, magnitude\nfaint, 10, 0, 17\n#1, 10, 0.003, 10\n"
+  settings = "width 60\nheight 60\ncapacity 100000\nsupports none"
+  report = """
+    angle  unwanted  signal  on_sensor  lost  peak
+        0         0      63       1585     0     2
+
+    The stars give 1585 electrons in all.
+    Recommended angle: 0 (0 unwanted electrons, 63 from the target)
+
+    """
+  warning =
+    "rehearse: stars:3: warning: this comment reads as a star, and is left out (1 such line)\n"
+  with_tool(() => {
+    expect run_in_glow(stars, settings, "--angles 0")
+      == CommandResult { stdout: report, stderr: warning }
+  })
+}
+
 test "it exits with 1 if no angle keeps the target on the sensor" with scenarios {
   with_tool(() => {
     result = run_command("{command} --center 10.04,0 --angles 90,270")
