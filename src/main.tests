@@ -1,4 +1,5 @@
 // These tests run the real main on a simulated machine.
+import random
 import server/scenarios { CommandResult, read_file_bytes, run_command, write_file }
 
 // A pixel is a thousandth of a degree. The bright star is 20 pixels north of the faint one, and has
@@ -160,6 +161,55 @@ test "a neighbor named #1 is left out with a warning" with scenarios {
   with_tool(() => {
     expect run_in_glow(stars, settings, "--angles 0")
       == CommandResult { stdout: report, stderr: warning }
+  })
+}
+
+fn comment_warning(first: Int, count: Int) -> Text {
+  lines = if count == 1 { "line" } else { "lines" }
+  "rehearse: stars:{first}: warning: this comment reads as a star, and is left out ({count} such {lines})\n"
+}
+
+// What a line of a star list may hold. Only a line that's `commented_star` is warned of.
+type LineKind = star | commented_star | other
+
+fn draw_line(edit rng: random.Rng) -> (Text, LineKind) {
+  blanks = ["", " ", "\t  "][rng.below(3)]
+  signs = ["#", "# ", "###", "##\t"][rng.below(4)]
+  star = ["1, 10, 0.003, 20", "HD 2,360,-90,21 # or 22", ", 10, 0, 2e1 "][rng.below(3)]
+  not_star = [
+    "",
+    "a remark",
+    "name, ra, dec, magnitude",
+    "a, 10, 0",
+    "a, 10, 0, 20, 1",
+    "a, 361, 0, 20",
+    "a, 10, 0, nan",
+    "see #1, 10, 0, 20",
+  ][rng.below(8)]
+  match rng.below(4) {
+    0 => ("{blanks}{star}", :star)
+    1 => ("{blanks}{signs}{star}", :commented_star)
+    2 => ("{blanks}{signs}{not_star}", :other)
+    else => (blanks, :other)
+  }
+}
+
+test "each line that reads as a star is either exposed or counted in one warning" (seed: u64)
+    with scenarios {
+  var rng = random.new(seed), lines = List<(Text, LineKind)>()
+  for _ in 0..rng.below(9) { lines.push(draw_line(edit rng)) }
+  lines.insert(rng.below(lines.size + 1), ("faint, 10, 0, 20", :star))
+  (mark, ending) = (["", "\u{feff}"][rng.below(2)], ["\n", "\r\n"][rng.below(2)])
+
+  first = lines.find_where(line => line.1 == :commented_star)
+  count = lines.count(line => line.1 == :commented_star)
+  warning: Text = if first is some(index) { comment_warning(index + 1, count) } else { "" }
+  with_tool(() => {
+    write_file("stars", lines.filter(line => line.1 == :star).map(line => line.0).join("\n"))
+    without_comments = run_command("{command} --angles 0")
+    write_file("stars", mark + lines.map(line => line.0).join(ending))
+    expect run_command("{command} --angles 0")
+      == CommandResult { stdout: without_comments.stdout, stderr: warning }
   })
 }
 
