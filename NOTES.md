@@ -1,8 +1,7 @@
 # Notes
 
 ## Open questions about the spec
-- **Can a star's name start with `#`?** Here that line is a comment, so a neighbor named `#1` is left
-  out with no warning. The alternative is to warn of any comment that reads as a star.
+None.
 
 ## Rules that must always hold
 1. Every unit of my stars' charge is either on the sensor or counted as lost past its edge.
@@ -26,6 +25,9 @@
 - Of angles that tie, the first that was tried is recommended.
 - An angle has at most two decimal places. One that's repeated, even a whole turn later, is tried once.
 - The target's name has to be in the star list exactly once. Other names may repeat.
+- The warning of commented stars comes once the list has been read, so it's also given if the run then
+  fails, as when the target is one of them. Only one run of `#` signs is taken off a line, so
+  `# #1, 10, 0, 10` gives none.
 - A star gives `seconds × 10^(0.4 × (zero_point − magnitude))` electrons, rounded to a whole number.
   There's no photon or read noise, sky background or dark current.
 - A pixel's part of a star is rounded up or down to whole electrons, so that it's right on average.

@@ -33,6 +33,13 @@ on the right. The target has a green ring, full pixels are orange, and the scale
 
 It exits with 1 if no angle keeps the target on the sensor, 2 for bad input, and 3 if it can't write.
 
+## Warnings
+A warning is one line on standard error. It doesn't change the report, the recommendation or the exit
+code.
+- **A comment that reads as a star.** A line of the star list that begins with `#` is a comment, so a
+  neighbor named `#1` is left out. If any such lines would be valid stars without their leading `#`
+  signs, one warning gives the first one's number and how many there are.
+
 ## Inputs
 In each file, `#` starts a comment. There's one of each in example/.
 
@@ -81,7 +88,8 @@ The proofs are about runs that finish. They don't rule out a panic, or running o
 - No spike's or blur's part of the light is negative.
 
 **Only tested**
-- Reading the options and the files, and turning a magnitude into electrons.
+- Reading the options and the files, finding the comments that read as stars, and turning a magnitude
+  into electrons.
 - Where a star lands, and that it has no place only if it's behind the telescope or very far off.
   Drawn stars, across a wide field, are compared with another formula for the projection.
 - The shapes of the stamps, whose formulas are in NOTES.md, and how the spikes turn and share their

@@ -6,10 +6,18 @@ pub data Mistake { line: Int?, message: Text }
 // A line that isn't blank, without its comment.
 pub data Line { number: Int, text: Str }
 
-pub fn lines(text: Str) -> List<Line> {
+pub fn lines(text: Str) -> List<Line> { read_lines(text, line => line) }
+
+// The lines that are all comment, as they'd be read without their leading `#` signs.
+pub fn commented_out(text: Str) -> List<Line> {
+  read_lines(text, line => if line.starts_with("#") { line[line.bytes.skip(0, "#")..] } else { "" })
+}
+
+// `part_of` picks what to read of each line, whose leading blanks are gone.
+fn read_lines(text: Str, part_of: fn(Str) -> Str) -> List<Line> {
   var found = List<Line>()
   for index, line in text.trim_prefix("\u{feff}").lines() {
-    content = line.cut('#').0.trim()
+    content = part_of(line.trim_start()).cut('#').0.trim()
     if not content.is_empty() { found.push(Line { number: index + 1, text: content }) }
   }
 
@@ -31,6 +39,11 @@ pub fn Line.number_between(self, name: Str, word: Str, low: F64, high: F64) -> F
 test "comments, blank lines and a byte-order mark are skipped" {
   expect lines("\u{feff}a 1 # one\r\n\n  # two\n b")
     == [Line { number: 1, text: "a 1" }, Line { number: 4, text: "b" }]
+}
+
+test "a line that's commented out loses one run of signs, and keeps its number" {
+  expect commented_out("\u{feff}#a\nb # c\n#\n \t## d # e\n# # f")
+    == [Line { number: 1, text: "a" }, Line { number: 4, text: "d" }]
 }
 
 test "a number has to be finite" {

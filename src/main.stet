@@ -49,6 +49,16 @@ fn read_file<T: Owned>(path: Path, name: Str, parse: fn(Str) -> T fails input.Mi
   }
 }
 
+fn warn(message: Str) { Log.line("rehearse: {system.unquoted_line(message)}") }
+
+// Finding charts give stars names such as #1, and a line that starts with one is a comment.
+fn warn_of_commented_stars(name: Str, text: Str) {
+  numbers = sky.commented_stars(text)
+  first = numbers.first() else return
+  count = if numbers.size == 1 { "1 such line" } else { "{numbers.size} such lines" }
+  warn("{name}:{first}: warning: this comment reads as a star, and is left out ({count})")
+}
+
 fn prepare(options: Options) -> Rehearsal {
   radius = aperture.radius_of(options.aperture)
     else fail Failure.bad_input("--aperture has to be from 1 to 32768 pixels")
@@ -56,6 +66,7 @@ fn prepare(options: Options) -> Rehearsal {
   stamps = read_file(options.blur.path(), "{options.blur}", text => blur.parse(text))
   (stars, target) = read_file(options.stars.path(), "{options.stars}", text => {
     listed = sky.parse_stars(text)
+    warn_of_commented_stars("{options.stars}", text)
     index = sky.find_star(listed, options.target)
     (listed, index)
   })

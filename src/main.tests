@@ -169,6 +169,16 @@ fn comment_warning(first: Int, count: Int) -> Text {
   "rehearse: stars:{first}: warning: this comment reads as a star, and is left out ({count} such {lines})\n"
 }
 
+test "a target that's commented out is warned of before it's missed" with scenarios {
+  with_tool(() => {
+    write_file("stars", stars_file + "#1, 10, 0, 20\n".repeat(1200))
+    expect run_command(command.replace("faint", "#1")) == CommandResult {
+      exit_code: 2,
+      stderr: comment_warning(3, 1200) + "rehearse: stars: no star is named #1\n",
+    }
+  })
+}
+
 // What a line of a star list may hold. Only a line that's `commented_star` is warned of.
 type LineKind = star | commented_star | other
 

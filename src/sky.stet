@@ -16,19 +16,27 @@ pub fn parse_stars(text: Str) -> List<Star> {
   var stars = List<Star>()
   for index, line in input.lines(text) {
     if index == 0 and is_header(line) { continue }
-    [name, ra, dec, magnitude] =
-      line.text.split(',').list() else fail line.mistake("expected name, ra, dec, magnitude")
-    direction = read_direction(ra, dec)
-      else fail line.mistake("ra has to be from 0 to 360, and dec from -90 to 90")
-
-    stars.push(Star {
-      name: name.trim(),
-      direction,
-      magnitude: line.finite_number("the magnitude", magnitude),
-    })
+    stars.push(parse_star(line))
   }
 
   stars
+}
+
+// The numbers of the lines that would be stars without their leading `#` signs.
+pub fn commented_stars(text: Str) -> List<Int> {
+  input.commented_out(text).filter_map(line => {
+    _ = parse_star(line) catch _ { return none }
+    line.number
+  })
+}
+
+fn parse_star(line: Line) -> Star {
+  [name, ra, dec, magnitude] =
+    line.text.split(',').list() else fail line.mistake("expected name, ra, dec, magnitude")
+  direction = read_direction(ra, dec)
+    else fail line.mistake("ra has to be from 0 to 360, and dec from -90 to 90")
+
+  Star { name: name.trim(), direction, magnitude: line.finite_number("the magnitude", magnitude) }
 }
 
 fn is_header(line: Line) -> Bool {
