@@ -223,6 +223,64 @@ test "each line that reads as a star is either exposed or counted in one warning
   })
 }
 
+fn saturation_warning(angle: Int) -> Text {
+  "rehearse: warning: the target's circle has a saturated pixel at the recommended angle, {angle}\n"
+}
+
+test "a saturated circle is warned of once, at the angle that's recommended" with scenarios {
+  settings = "width 100\nheight 100\ncapacity 2\nsupports none"
+  report = """
+    angle  unwanted  signal  on_sensor    lost  peak
+       20         7       5       8250  993335     2
+       10         7       5       8024  993561     2
+        0         7       5       8000  993585     2
+
+    The stars give 1001585 electrons in all.
+    Recommended angle: 20 (7 unwanted electrons, 5 from the target)
+
+    """
+  with_tool(() => {
+    expect run_in_glow(glow_stars, settings, "--center 10,0 --angles 20,10,0 --aperture 1")
+      == CommandResult { stdout: report, stderr: saturation_warning(20) }
+  })
+}
+
+test "a target that only saturates along with its neighbor is warned of" with scenarios {
+  stars = "faint, 10, 0, 13\nglare, 10, 0.001, 13\n"
+  settings = "width 60\nheight 60\ncapacity 80\nsupports none"
+  report = """
+    angle  unwanted  signal  on_sensor  lost  peak
+        0       992     991     126192     0    80
+
+    The stars give 126192 electrons in all.
+    Recommended angle: 0 (992 unwanted electrons, 991 from the target)
+
+    """
+  with_tool(() => {
+    expect run_in_glow(stars, settings, "--angles 0 --aperture 2.5")
+      == CommandResult { stdout: report, stderr: saturation_warning(0) }
+  })
+}
+
+test "a target with nearly the most charge is measured exactly, and warned of" with scenarios {
+  settings = "width 2\nheight 2\ncapacity 500000000000000000\nscale 1\nzero_point 20\nsupports none"
+  report = """
+    angle  unwanted               signal            on_sensor                 lost                peak
+        0         0  1625000000000000000  2000000000000000000  2000000000000000000  500000000000000000
+
+    The stars give 4000000000000000000 electrons in all.
+    Recommended angle: 0 (0 unwanted electrons, 1625000000000000000 from the target)
+
+    """
+  with_tool(() => {
+    write_file("stars", "faint, 10, 0, 20\n")
+    write_file("camera", settings)
+    write_file("blur", "0 1\n0.9 1\n")
+    expect run_command(command.replace("--seconds 1", "--seconds 4e18 --angles 0 --aperture 1"))
+      == CommandResult { stdout: report, stderr: saturation_warning(0) }
+  })
+}
+
 test "it exits with 1 if no angle keeps the target on the sensor" with scenarios {
   with_tool(() => {
     result = run_command("{command} --center 10.04,0 --angles 90,270")
