@@ -1,6 +1,7 @@
 // These tests run the real main on a simulated machine.
 import random
 import server/scenarios { CommandResult, read_file_bytes, run_command, write_file }
+import ./plain
 
 // A pixel is a thousandth of a degree. The bright star is 20 pixels north of the faint one, and has
 // enough charge to fill a column.
@@ -278,6 +279,59 @@ test "a target with nearly the most charge is measured exactly, and warned of" w
     write_file("blur", "0 1\n0.9 1\n")
     expect run_command(command.replace("--seconds 1", "--seconds 4e18 --angles 0 --aperture 1"))
       == CommandResult { stdout: report, stderr: saturation_warning(0) }
+  })
+}
+
+// A target and a few neighbors close by. Each has from half of what a pixel holds to four times
+// that.
+fn draw_stars(seed: u64) -> List<sky.Star> {
+  var rng = random.new(seed)
+  var stars: List<sky.Star> = [rehearsal.star(10, 0, 17.4 + rng.float())]
+  for _ in 0..rng.below(4) {
+    stars.push(rehearsal.star(7 + rng.below(7), rng.below(9) - 4, 16.0 + 2.2 * rng.float()))
+  }
+
+  stars
+}
+
+fn is_plainly_saturated(exposure: rehearsal.Exposure) -> Bool {
+  circle = exposure.aperture else panic("the target is near the axis")
+  (columns, _) = plain.exposed(exposure.scene.sensor, exposure.scene.layers, exposure.scene.sources)
+  plain.is_saturated(columns, 1000, circle.center, circle.radius)
+}
+
+// Runs the stars at three angles, and checks for a warning if the recommended one is saturated, and
+// only then. Returns whether it is, and whether any of the three is.
+fn check_saturation(stars: [sky.Star]) -> (Bool, Bool) {
+  prepared = rehearsal.rehearse(rehearsal.no_spikes, stars)
+  exposures = [0, 25, 90].map(degrees => prepared.try_angle(rehearsal.degrees(degrees)))
+  best = exposures.min_by(exposure => exposure.trial.reading?.unwanted else panic("it's on"))
+    else panic("there are three")
+  lines = List.filled_by(stars.size, i => {
+    name = if i == 0 { "faint" } else { "other" }
+    "{name}, {stars[i].direction.ra}, {stars[i].direction.dec}, {stars[i].magnitude}"
+  })
+
+  write_file("stars", lines.join("\n"))
+  result = run_command("{command} --center 10,0 --aperture 2 --angles 0,25,90")
+  degrees = best.trial.angle.hundredths / 100
+  is_saturated = is_plainly_saturated(best)
+  expect result.exit_code == 0 and result.stdout.contains("Recommended angle: {degrees} (")
+  expect result.stderr == if is_saturated { saturation_warning(degrees) } else { "" }
+  (is_saturated, exposures.any(exposure => is_plainly_saturated(exposure)))
+}
+
+test "any field is warned of just if it saturates the circle at the recommended angle" (seed: u64)
+    with scenarios {
+  with_tool(() => { _ = check_saturation(draw_stars(seed)) })
+}
+
+test "the drawn fields saturate at the recommended angle, only at another, and at none"
+    with scenarios {
+  with_tool(() => {
+    var kinds = Set<(Bool, Bool)>()
+    for seed in 0..12 { _ = kinds.add(check_saturation(draw_stars(u64(seed)))) }
+    expect kinds == Set.of([(true, true), (false, true), (false, false)])
   })
 }
 

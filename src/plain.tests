@@ -104,6 +104,17 @@ pub fn in_circle(columns: [List<Int>], center: Position, radius: Int) -> Int {
   Int(sixty_fourths / 64) + if sixty_fourths % 64 >= 32 { 1 } else { 0 }
 }
 
+// Whether a pixel that's at capacity has any of its squares in the circle.
+pub fn is_saturated(columns: [List<Int>], capacity: Int, center: Position, radius: Int) -> Bool {
+  for x, column in columns {
+    for y, pixel in column {
+      if pixel == capacity and squares_in_circle(x, y, center, radius) > 0 { return true }
+    }
+  }
+
+  false
+}
+
 // Where a star lands, in pixels from the sensor's middle, to the right and down. This goes by its
 // distance and bearing from the axis, where the program goes by its offsets east and north.
 pub fn landing(star: Direction, axis: Direction, degrees: F64, scale: F64) -> (F64, F64) {
