@@ -39,6 +39,8 @@ code.
 - **A comment that reads as a star.** A line of the star list that begins with `#` is a comment, so a
   neighbor named `#1` is left out. If any such lines would be valid stars without their leading `#`
   signs, one warning gives the first one's number and how many there are.
+- **A saturated target.** At the recommended angle, a pixel that counts toward the circle, even in
+  part, is at capacity when all the stars are exposed together. Other angles give no warning.
 
 ## Inputs
 In each file, `#` starts a comment. There's one of each in example/.
@@ -73,6 +75,8 @@ from the stamps. Working those out takes floats, and is only tested.
   only left out, and lost whole, if it was given no place on the sensor's plane.
 - If each pixel that counts toward the circle has the same charge, the reading depends only on that
   charge and the radius, wherever the circle falls.
+- A reading is marked as saturated if a pixel that counts toward the circle is at capacity with all
+  the stars exposed, and only then. Printing the warning for it is only tested.
 - An angle has those two readings if every point of the circle is on the sensor, and only then.
 - Each angle in the ranges of `--angles` is tried once, and no other is. Reading a range's numbers,
   and the order of the angles, are only tested.
@@ -98,7 +102,7 @@ The proofs are about runs that finish. They don't rule out a panic, or running o
   light falls.
 - Which pixel a star is in, and which stamp its place in that pixel picks.
 - That `peak` is the fullest pixel.
-- The report's text, the exit codes and the pictures.
+- The report's text, the warnings, the exit codes and the pictures.
 
 The tests also compare whole trials of drawn fields, with both readings, against the slow versions in
 src/plain.tests. Those use the program's stamps and its choice of how each star rounds, but none of

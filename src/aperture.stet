@@ -227,6 +227,71 @@ fn Aperture.measure_column(self, column: Int, pixels: [Charge]) -> Parts {
   total
 }
 
+// Whether one column has a pixel that's at capacity and counts toward the circle, even in part.
+spec fn Aperture.is_full_in_column(self, column: Int, pixels: [Int], capacity: Int) -> Bool {
+  any row, pixel in pixels { pixel == capacity and @squares_in(column, row) > 0 }
+}
+
+spec fn Aperture.is_full_between(self, scene: Scene, left: Int, right: Int) -> Bool {
+  any column in left..right {
+    @is_full_in_column(column, scene.exposed_column(column), scene.sensor.capacity)
+  }
+}
+
+// The same, if the whole sensor is exposed and every pixel is looked at.
+pub spec fn Aperture.has_full_pixel(self, scene: Scene) -> Bool {
+  @is_full_between(scene, 0, scene.sensor.width)
+}
+
+// Exposes just the columns that the circle touches, and looks for a full pixel in it.
+pub fn Aperture.is_saturated(self, scene: Scene) -> Bool {
+  require @is_on(scene.sensor)
+  claim result == @has_full_pixel(scene)
+
+  (left, right) = @span(@center.x)
+  found = scene.map_strips(left, right, strip => @saturates_strip(strip, scene.sensor.capacity))
+  prove every at, is_full in found {
+    is_full == @is_full_between(scene, strip_edge(left, right, at), strip_edge(left, right, at + 1))
+  }
+
+  prove every at in 0..found.size + 1 {
+    found[..at].has(true) == @is_full_between(scene, left, strip_edge(left, right, at))
+  }
+
+  proof none_full_beside(self, scene, 0, left)
+  proof none_full_beside(self, scene, right, scene.sensor.width)
+  found.has(true)
+}
+
+fn Aperture.saturates_strip(self, strip: Strip, capacity: Charge) -> Bool {
+  claim result
+    == any at, pixels in strip.columns { @is_full_in_column(strip.left + at, pixels, capacity) }
+
+  for at, pixels in strip.columns {
+    if @saturates_column(strip.left + at, pixels, capacity) { return true }
+  }
+
+  false
+}
+
+fn Aperture.saturates_column(self, column: Int, pixels: [Charge], capacity: Charge) -> Bool {
+  require @radius <= @center.y <= pixels.size * steps_per_pixel - @radius
+  claim result == @is_full_in_column(column, pixels, capacity)
+
+  (top, bottom) = @span(@center.y)
+  prove every row in 0..pixels.size {
+    if @squares_in(column, row) != 0 { top <= row < bottom }
+  } by {
+    within_span(self, column, row)
+  }
+
+  for row in top..bottom {
+    if pixels[row] == capacity and @count_squares(column, row) > 0 { return true }
+  }
+
+  false
+}
+
 // The first pixel that the circle touches along one axis, and the one after the last.
 fn Aperture.span(self, center: Int) -> (Int, Int) {
   ((center - @radius).floor_div(steps_per_pixel), (center + @radius).ceil_div(steps_per_pixel))

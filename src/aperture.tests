@@ -55,6 +55,17 @@ test "the parts of the largest exposure are exact" {
   expect at(16, 16, 8).measure(scene) == 52 * (charge.max_charge / 64) - 1
 }
 
+// The pixel is in column 32, which is in the second strip of the larger circle that touches it.
+test "a pixel saturates the circle if it's full and has even one square in it" {
+  level = each(charge.StarCharge(999), 1000)
+  source = sensor.Source { position: Position { x: 260, y: 324 }, charge: level }
+  scene = Scene.new(small, sensor.sharp(), [source])
+  (touching, clear) =
+    each((at(250, 315, 9), at(250, 315, 8)), (at(129, 324, 129), at(128, 324, 128)))
+  expect touching.is_saturated(scene) == (level == 1000) and not clear.is_saturated(scene)
+  expect at(250, 315, 9).count_squares(32, 40) == 1
+}
+
 // A circle that's anywhere on the sensor.
 fn draw_circle(edit rng: random.Rng, radius: Radius) -> Aperture {
   x = radius + rng.below(8 * small.width - 2 * radius + 1)

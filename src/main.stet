@@ -133,6 +133,12 @@ fn run(options: Options) -> Bool {
     fail Failure.write_failed("the report is incomplete: {e}")
   }
 
+  if best is some(chosen) and chosen.reading.is_saturated {
+    warn(
+      "warning: the target's circle has a saturated pixel at the recommended angle, {chosen.angle}"
+    )
+  }
+
   best is not none
 }
 

@@ -93,7 +93,8 @@ pub fn Rehearsal.new(
 }
 
 // The charge in the aperture when the target is exposed alone, and when all the other stars are.
-pub data Reading { signal: Charge, unwanted: Charge }
+// It's saturated if a pixel that counts toward it is full when they're all exposed together.
+pub data Reading { signal: Charge, unwanted: Charge, is_saturated: Bool }
 
 // The reading is none if any of the aperture is off the sensor.
 pub data Trial { angle: Angle, reading: Reading?, on_sensor: Charge, lost: Charge, peak: Charge }
@@ -154,6 +155,10 @@ pub fn Rehearsal.try_angle(self, angle: Angle) -> Exposure {
     @measures(result, [@target], reading.signal) and @measures(result, @neighbors, reading.unwanted)
   }
 
+  claim if result.trial.reading is some(reading) {
+    result.aperture is some(circle) and reading.is_saturated == circle.has_full_pixel(result.scene)
+  }
+
   layers = @camera.layers(@blur, angle)
   (target, far_target) = @place([@target], angle)
   (neighbors, far_neighbors) = @place(@neighbors, angle)
@@ -167,6 +172,7 @@ pub fn Rehearsal.try_angle(self, angle: Angle) -> Exposure {
     reading = Reading {
       signal: circle.measure(Scene.new(@camera.sensor, layers, target)),
       unwanted: circle.measure(Scene.new(@camera.sensor, layers, neighbors)),
+      is_saturated: circle.is_saturated(scene),
     }
   }
 

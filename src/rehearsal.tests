@@ -24,28 +24,29 @@ pub fn degrees(n: Int) -> Angle { Angle { hundredths: 100 * n } }
 
 test "a target's own charge isn't unwanted, even when it spills" {
   expect rehearse(no_spikes, [star(0, 0, 20.0)]).try_angle(degrees(0)).trial.reading
-    == Reading { signal: 100, unwanted: 0 }
+    == Reading { signal: 100, unwanted: 0, is_saturated: false }
   expect rehearse(no_spikes, [star(0, 0, 15.0)]).try_angle(degrees(0)).trial.reading
-    == Reading { signal: 4000, unwanted: 0 }
+    == Reading { signal: 4000, unwanted: 0, is_saturated: true }
 }
 
 test "a saturated target doesn't hide a neighbor" {
   expect rehearse(no_spikes, [star(0, 0, 15.0), star(0, 1, 20.0)])
       .try_angle(degrees(0)).trial.reading
-    == Reading { signal: 4000, unwanted: 100 }
+    == Reading { signal: 4000, unwanted: 100, is_saturated: true }
 }
 
 test "a neighbor's spill covers the target until the camera turns" {
   rehearsal = rehearse(no_spikes, [star(0, 0, 20.0), star(0, 20, 12.5)])
   expect rehearsal.try_angle(degrees(0)).trial == Trial {
     angle: degrees(0),
-    reading: Reading { signal: 100, unwanted: 4000 },
+    reading: Reading { signal: 100, unwanted: 4000, is_saturated: true },
     on_sensor: 60_600,
     lost: 39_500,
     peak: 1000,
   }
 
-  expect rehearsal.try_angle(degrees(90)).trial.reading == Reading { signal: 100, unwanted: 0 }
+  expect rehearsal.try_angle(degrees(90)).trial.reading
+    == Reading { signal: 100, unwanted: 0, is_saturated: false }
 }
 
 test "a spike counts even if its star is off the sensor" {
@@ -168,7 +169,8 @@ fn Field.plain_trial(self, layers: [sensor.Layer]) -> Trial {
   if min(min(x, 8 * chip.width - x), min(y, 8 * chip.height - y)) >= radius {
     signal = plain.in_circle(plain.exposed(chip, layers, [target]).0, target.position, radius)
     unwanted = plain.in_circle(plain.exposed(chip, layers, others).0, target.position, radius)
-    reading = Reading { signal: Charge(signal), unwanted: Charge(unwanted) }
+    is_saturated = plain.is_saturated(columns, Int(chip.capacity), target.position, radius)
+    reading = Reading { signal: Charge(signal), unwanted: Charge(unwanted), is_saturated }
   }
 
   pixels = columns.flat_map(column => column).map(pixel => Charge(pixel))
@@ -217,7 +219,11 @@ test "the drawn fields have each kind of reading" {
 fn recommended(unwanted: [Charge?]) -> F64? {
   trials = List.filled_by(unwanted.size, i => Trial {
     angle: degrees(i),
-    reading: unwanted[i].map(amount => Reading { signal: 1, unwanted: amount }),
+    reading: unwanted[i].map(amount => Reading {
+      signal: 1,
+      unwanted: amount,
+      is_saturated: false,
+    }),
     on_sensor: 0,
     lost: 0,
     peak: 0,

@@ -93,6 +93,17 @@ proof fn empty_beside(circle: Aperture, scene: Scene, left: Int, right: Int) {
   }
 }
 
+proof fn none_full_beside(circle: Aperture, scene: Scene, left: Int, right: Int) {
+  require every column in left..right { not is_near(column, circle.center.x, circle.radius) }
+  claim not circle.is_full_between(scene, left, right)
+
+  prove every column in left..right {
+    every row in 0..scene.exposed_column(column).size { circle.squares_in(column, row) == 0 }
+  } by {
+    within_span(circle, column, row)
+  }
+}
+
 proof fn stacked(circle: Aperture, left: Int, right: Int, top: Int, middle: Int, bottom: Int) {
   require left <= right, top <= middle <= bottom
   decreases right - left
