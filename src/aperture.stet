@@ -23,7 +23,7 @@ pub fn radius_of(pixels: F64) -> Radius? { Radius.of(try stamp.nearest_step(pixe
 pub data Aperture { center: Position, radius: Radius }
 
 // How many of a pixel's squares have their centers in the circle.
-fn Aperture.count_squares(self, column: Int, row: Int) -> Int {
+inline fn Aperture.count_squares(self, column: Int, row: Int) -> Int {
   claim result == @squares_in(column, row)
 
   (left, top) = (column * steps_per_pixel, row * steps_per_pixel)
@@ -57,7 +57,7 @@ fn nearest_and_farthest(start: Int, end: Int, center: Int) -> (Int, Int) {
 }
 
 // A square is named by its top left corner, and its center is half a step further each way.
-fn Aperture.covers(self, x: Int, y: Int) -> Bool {
+inline fn Aperture.covers(self, x: Int, y: Int) -> Bool {
   claim result == @has_square(x, y) by { unfold @has_square(x, y) }
 
   (across, down) = (x - @center.x, y - @center.y)
@@ -219,7 +219,8 @@ fn Aperture.measure_column(self, column: Int, pixels: [Charge]) -> Parts {
   for row in top..bottom {
     invariant total == @parts_in_column(column, pixels[..row])
 
-    total += Parts(@count_squares(column, row)) * pixels[row]
+    // Most of a large circle is usually dark.
+    if pixels[row] > 0 { total += Parts(@count_squares(column, row)) * pixels[row] }
   }
 
   prove every row in bottom..pixels.size + 1 { @parts_in_column(column, pixels[..row]) == total }

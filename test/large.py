@@ -1,14 +1,19 @@
 #!/usr/bin/env python3
-# Runs the built program on a million stars, and on the largest sensor with nearly the most charge.
+# Runs the built program on a million stars, on the largest sensor with nearly the most charge, and
+# with the largest circle.
 import os, pathlib, random, subprocess
 
 example = pathlib.Path(__file__).resolve().parent.parent / "example"
 
 
-def check(side, magnitudes, angles):
+def write_camera(side):
     camera = (example / "camera.txt").read_text()
     camera = camera.replace("width 1024", f"width {side}").replace("height 640", f"height {side}")
     pathlib.Path("camera").write_text(camera)
+
+
+def check(side, magnitudes, angles):
+    write_camera(side)
 
     # The field is a little wider than the sensor.
     reach = 0.6 * side * 0.2 / 3600
@@ -32,6 +37,22 @@ def check(side, magnitudes, angles):
     assert verdict.startswith(f"Recommended angle: {min(rows, key=lambda row: row[1])[0]} "), verdict
 
 
+# The neighbors are 30,000 pixels from the target, so all of their light is in the circle.
+def check_largest_circle():
+    write_camera(65_536)
+    away = 30_000 * 0.2 / 3600
+    pathlib.Path("stars").write_text(f"s0,10,0,19\ns1,{10 + away},0,14\ns2,10,{-away},16.5\n")
+    run = subprocess.run(
+        [os.environ["PROGRAM"], "stars", "--camera", "camera", "--blur", example / "blur.txt",
+         "--target", "s0", "--seconds", "1", "--angles", "45", "--aperture", "32768",
+         "--out", "previews"],
+        text=True, capture_output=True, check=True,
+    )
+    assert run.stdout.endswith("(11000 unwanted electrons, 100 from the target)\n"), run.stdout
+    assert run.stderr == "", run.stderr
+
+
 random.seed(1)
 check(4096, [19] + random.choices([19, 16.5, 14, 6.5], [900, 90, 9, 1], k=1_000_000), ["0", "30"])
 check(65_536, [19] + [-11] * 46_000, ["20"])
+check_largest_circle()
