@@ -58,7 +58,7 @@ fn nearest_and_farthest(start: Int, end: Int, center: Int) -> (Int, Int) {
 
 // A square is named by its top left corner, and its center is half a step further each way.
 inline fn Aperture.covers(self, x: Int, y: Int) -> Bool {
-  claim result == @has_square(x, y) by { unfold @has_square(x, y) }
+  claim result == @has_square(x, y)
 
   (across, down) = (x - @center.x, y - @center.y)
 
@@ -259,8 +259,8 @@ pub fn Aperture.is_saturated(self, scene: Scene) -> Bool {
     found[..at].has(true) == @is_full_between(scene, left, strip_edge(left, right, at))
   }
 
-  proof none_full_beside(self, scene, 0, left)
-  proof none_full_beside(self, scene, right, scene.sensor.width)
+  proof none_full_beside(self, scene, 0, left)  // No column to the left of the circle counts,
+  proof none_full_beside(self, scene, right, scene.sensor.width)  // and nor does one to its right.
   found.has(true)
 }
 

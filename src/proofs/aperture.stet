@@ -9,10 +9,7 @@ spec fn is_near(pixel: Int, center: Int, radius: Int) -> Bool {
 proof fn nearer_is_inside(circle: Aperture, x: Int, y: Int, far_x: Int, far_y: Int) {
   require half_steps(x, circle.center.x) <= half_steps(far_x, circle.center.x)
   require half_steps(y, circle.center.y) <= half_steps(far_y, circle.center.y)
-  claim if circle.has_square(far_x, far_y) { circle.has_square(x, y) } by {
-    unfold circle.has_square(x, y)
-    unfold circle.has_square(far_x, far_y)
-  }
+  claim if circle.has_square(far_x, far_y) { circle.has_square(x, y) }
 }
 
 spec fn bound_squares(start: Int, center: Int, near: Int, far: Int) -> Bool {
@@ -21,6 +18,7 @@ spec fn bound_squares(start: Int, center: Int, near: Int, far: Int) -> Bool {
   }
 }
 
+// A pixel is all in the circle if its farthest square is, and all out of it if its nearest is.
 proof fn all_or_none(circle: Aperture, left: Int, top: Int, near: (Int, Int), far: (Int, Int)) {
   require bound_squares(left, circle.center.x, near.0, far.0)
   require bound_squares(top, circle.center.y, near.1, far.1)
@@ -40,8 +38,8 @@ proof fn all_or_none(circle: Aperture, left: Int, top: Int, near: (Int, Int), fa
       (if circle.has_square(far.0, far.1) { circle.has_square(x, y) })
         and (if circle.has_square(x, y) { circle.has_square(near.0, near.1) })
     } by {
-      nearer_is_inside(circle, x, y, far.0, far.1)
-      nearer_is_inside(circle, near.0, near.1, x, y)
+      nearer_is_inside(circle, x, y, far.0, far.1)    // The farthest brings in all of them,
+      nearer_is_inside(circle, near.0, near.1, x, y)  // and any of them brings in the nearest.
     }
   }
 }
@@ -50,8 +48,6 @@ proof fn within_radius(circle: Aperture, x: Int, y: Int) {
   claim if circle.has_square(x, y) {
     -circle.radius <= x - circle.center.x < circle.radius
       and -circle.radius <= y - circle.center.y < circle.radius
-  } by {
-    unfold circle.has_square(x, y)
   }
 }
 
@@ -104,6 +100,9 @@ proof fn none_full_beside(circle: Aperture, scene: Scene, left: Int, right: Int)
   }
 }
 
+// The rest show that even charge reads alike. The pixels' squares add up to the sensor's, which are
+// those of the box around the circle, and that box has the same ones wherever it is.
+
 proof fn stacked(circle: Aperture, left: Int, right: Int, top: Int, middle: Int, bottom: Int) {
   require left <= right, top <= middle <= bottom
   decreases right - left
@@ -117,13 +116,6 @@ proof fn stacked(circle: Aperture, left: Int, right: Int, top: Int, middle: Int,
       == circle.squares_down(right - 1, top, middle)
         + circle.squares_down(right - 1, middle, bottom)
   }
-}
-
-proof fn side_by_side(circle: Aperture, left: Int, middle: Int, right: Int, top: Int, bottom: Int) {
-  require left <= middle <= right
-  claim circle.squares_within(left, right, top, bottom)
-    == circle.squares_within(left, middle, top, bottom)
-      + circle.squares_within(middle, right, top, bottom)
 }
 
 proof fn even_rows(circle: Aperture, column: Int, pixels: [Int], level: Int) {
@@ -155,7 +147,6 @@ proof fn even_columns(circle: Aperture, scene: Scene, level: Int, end: Int) {
   if end > 0 {
     even_columns(circle, scene, level, end - 1)
     even_rows(circle, end - 1, scene.exposed_column(end - 1), level)
-    side_by_side(circle, 0, 8 * end - 8, 8 * end, 0, 8 * scene.sensor.height)
   }
 }
 
@@ -173,10 +164,7 @@ proof fn moved_line(one: Aperture, other: Aperture, across: Int, end: Int) {
   if end > -one.radius {
     moved_line(one, other, across, end - 1)
     prove one.has_square(one.center.x + across, one.center.y + end - 1)
-        == other.has_square(other.center.x + across, other.center.y + end - 1) by {
-      unfold one.has_square(one.center.x + across, one.center.y + end - 1)
-      unfold other.has_square(other.center.x + across, other.center.y + end - 1)
-    }
+      == other.has_square(other.center.x + across, other.center.y + end - 1)
   }
 }
 
@@ -203,8 +191,6 @@ proof fn whole_area(circle: Aperture, width: Int, height: Int) {
 
   (left, right) = (circle.center.x - circle.radius, circle.center.x + circle.radius)
   (top, bottom) = (circle.center.y - circle.radius, circle.center.y + circle.radius)
-  side_by_side(circle, 0, left, width, 0, height)
-  side_by_side(circle, left, right, width, 0, height)
   none_outside(circle, 0, left, 0, height)
   none_outside(circle, right, width, 0, height)
   stacked(circle, left, right, 0, top, height)
