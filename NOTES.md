@@ -17,16 +17,16 @@ None.
    equal reading.
 
 ## Other rules
-- `unwanted` is what the other stars leave in the circle, after spilling, when they're exposed without
-  the target.
+- `unwanted` is what the other stars leave in the circle, after spilling, when they're exposed
+  without the target.
 - The target is on the sensor if its whole circle is.
 - The camera file says whether the spikes turn with the camera. By default, they do.
 - Excess charge spills half each way along its column.
 - Of angles that tie, the first that was tried is recommended.
 - An angle has at most two decimal places. One that's repeated, even a whole turn later, is tried once.
 - The target's name has to be in the star list exactly once. Other names may repeat.
-- The warning of commented stars comes once the list has been read, so it's also given if the run then
-  fails, as when the target is one of them. Only one run of `#` signs is taken off a line, so
+- The warning of commented stars comes once the list has been read, so it's also given if the run
+  then fails, as when the target is one of them. Only one run of `#` signs is taken off a line, so
   `# #1, 10, 0, 10` gives none.
 - A star gives `seconds × 10^(0.4 × (zero_point − magnitude))` electrons, rounded to a whole number.
   There's no photon or read noise, sky background or dark current.

@@ -23,10 +23,10 @@ At 0° a bright star's spill runs through the target, and at 45° a spike does. 
 off the sensor. `unwanted` is the other stars' charge in a circle around the target, and `signal` is
 the target's own. `lost` went past an edge, and `peak` is the fullest pixel.
 
-The circle has the same area at every angle, because a pixel on its edge counts in part. Each pixel is
-divided into 8 by 8 squares, and counts for a sixty-fourth of its charge for each square whose center
-is in the circle. The parts are added exactly and rounded once, to the nearest electron, with a half
-going up. The recommendation compares the readings as they're printed.
+The circle has the same area at every angle, because a pixel on its edge counts in part. Each pixel
+is divided into 8 by 8 squares, and counts for a sixty-fourth of its charge for each square whose
+center is in the circle. The parts are added exactly and rounded once, to the nearest electron, with
+a half going up. The recommendation compares the readings as they're printed.
 
 Each angle gets a picture, such as angle-045.png, with the whole sensor on the left and a close-up
 on the right. The target has a green ring, full pixels are orange, and the scale is logarithmic.
@@ -34,8 +34,8 @@ on the right. The target has a green ring, full pixels are orange, and the scale
 It exits with 1 if no angle keeps the target on the sensor, 2 for bad input, and 3 if it can't write.
 
 ## Warnings
-A warning is one line on standard error. It doesn't change the report, the recommendation or the exit
-code.
+A warning is one line on standard error. It doesn't change the report, the recommendation or the
+exit code.
 - **A comment that reads as a star.** A line of the star list that begins with `#` is a comment, so a
   neighbor named `#1` is left out. If any such lines would be valid stars without their leading `#`
   signs, one warning gives the first one's number and how many there are.
@@ -71,13 +71,13 @@ from the stamps. Working those out takes floats, and is only tested.
   No pixel gives up charge that it had room for, nothing passes a pixel that ends with room, and a
   column with no overfull pixel is left alone.
 - `unwanted` is the charge in the target's circle, counted by squares and rounded as above, when all
-  the other stars are exposed without the target. `signal` is the same for the target alone. A star is
-  only left out, and lost whole, if it was given no place on the sensor's plane.
+  the other stars are exposed without the target. `signal` is the same for the target alone. A star
+  is only left out, and lost whole, if it was given no place on the sensor's plane.
+- An angle has those two readings if every point of the circle is on the sensor, and only then.
 - If each pixel that counts toward the circle has the same charge, the reading depends only on that
   charge and the radius, wherever the circle falls.
 - A reading is marked as saturated if a pixel that counts toward the circle is at capacity with all
   the stars exposed, and only then. Printing the warning for it is only tested.
-- An angle has those two readings if every point of the circle is on the sensor, and only then.
 - Each angle in the ranges of `--angles` is tried once, and no other is. Reading a range's numbers,
   and the order of the angles, are only tested.
 - The recommended angle has the least unwanted charge of those that have a reading, and of any that
@@ -92,8 +92,8 @@ The proofs are about runs that finish. They don't rule out a panic, or running o
 - No spike's or blur's part of the light is negative.
 
 **Only tested**
-- Reading the options and the files, finding the comments that read as stars, and turning a magnitude
-  into electrons.
+- Reading the options and the files, finding the comments that read as stars, and turning a
+  magnitude into electrons.
 - Where a star lands, and that it has no place only if it's behind the telescope or very far off.
   Drawn stars, across a wide field, are compared with another formula for the projection.
 - The shapes of the stamps, whose formulas are in NOTES.md, and how the spikes turn and share their

@@ -11,11 +11,10 @@ import ./stamp { Position, steps_per_pixel }
 
 const squares_per_pixel = steps_per_pixel * steps_per_pixel
 
-// In sixty-fourths of an electron, which is what a square has of each one in its pixel. The largest
-// exposure has 2^68.
+// Charge in sixty-fourths of an electron. The largest exposure has 2^68 of them.
 type Parts = i128
 
-// In steps, from one pixel up. A circle that's larger than this fits on no sensor.
+// In steps. The least is one pixel, and a circle that's larger than the most fits on no sensor.
 pub type Radius = Int where steps_per_pixel <= it <= steps_per_pixel * sensor.max_side / 2
 
 pub fn radius_of(pixels: F64) -> Radius? { Radius.of(try stamp.nearest_step(pixels)) }
@@ -137,12 +136,8 @@ pub spec fn Aperture.charge_in(self, scene: Scene) -> Int {
 
 // The squares in a circle of this radius. It doesn't depend on where the circle is.
 spec fn area_of(radius: Radius) -> Int {
-  Aperture { center: Position { x: 0, y: 0 }, radius }.squares_within(
-    -radius,
-    radius,
-    -radius,
-    radius,
-  )
+  circle = Aperture { center: Position { x: 0, y: 0 }, radius }
+  circle.squares_within(-radius, radius, -radius, radius)
 }
 
 // Each pixel that counts toward the circle ends with this much charge.
@@ -239,7 +234,7 @@ spec fn Aperture.is_full_between(self, scene: Scene, left: Int, right: Int) -> B
   }
 }
 
-// The same, if the whole sensor is exposed and every pixel is looked at.
+// Whether the circle has such a pixel, if the whole sensor is exposed and every pixel is looked at.
 pub spec fn Aperture.has_full_pixel(self, scene: Scene) -> Bool {
   @is_full_between(scene, 0, scene.sensor.width)
 }
