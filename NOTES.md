@@ -15,6 +15,8 @@ None.
 6. A star lands where the sky and the angle put it, to a fraction of a pixel.
 7. The circle measures the same area at every angle, so equal charge in each of its pixels gives an
    equal reading.
+8. Every swept angle is in exactly one stretch, whose state is what trying that angle would show.
+9. If any swept angle is clear I get a safest one, and no clear angle has more room.
 
 ## Other rules
 - `unwanted` is what the other stars leave in the circle, after spilling, when they're exposed
@@ -24,6 +26,20 @@ None.
 - Excess charge spills half each way along its column.
 - Of angles that tie, the first that was tried is recommended.
 - An angle has at most two decimal places. One that's repeated, even a whole turn later, is tried once.
+- `--limit` is whole electrons from 0 to 2^62, or a percentage from 0 to 10000 with at most two decimal
+  places. It's compared exactly with the readings as they'd be printed, and one that equals it is
+  accepted.
+- `--sweep` needs `--limit`, and all three of FIRST:LAST:STEP, so a lone number is refused. It stops
+  short of FIRST + 360, and goes all the way round if one more step would reach or pass that.
+- If a sweep goes all the way round, and its last and first stretches have the same state, they're
+  one, listed last. A sweep with only one state is one stretch, from its first angle to its last.
+- A blocked stretch's blame is found at its first angle, counting from `from`, that reads `worst`. Of
+  neighbors that tie there, it goes to the first in the star list. If each alone reads 0, it's `-`.
+- Room is measured along the stretch, to its first or last swept angle. If the sweep goes all the way
+  round and is all clear, every angle's room is 180.
+- Of clear angles with equal room, the safest has the least `unwanted`, and then was swept first.
+- The safest angle is tried first, and only once, so it wins a tie for the recommendation. The other
+  swept angles get no row, preview or warning, unless `--angles` has them.
 - The target's name has to be in the star list exactly once. Other names may repeat.
 - The warning of commented stars comes once the list has been read, so it's also given if the run
   then fails, as when the target is one of them. Only one run of `#` signs is taken off a line, so
