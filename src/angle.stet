@@ -1,7 +1,7 @@
 // Camera angles. At 0, north is at the top of the sensor and east is at its left. At 90, east is at
 // the top.
 
-const full_turn = 36_000
+pub const full_turn = 36_000
 
 type Degrees = Decimal(2)
 
@@ -110,3 +110,31 @@ fn parse_range(text: Str) -> Range? {
     else => none
   }
 }
+
+// The angles of one range, as far as they stop short of a whole turn. Each has a place, which
+// counts from 0.
+pub type Sweep { first: Angle, step: Int, pub readonly size: Int }
+  claim @step > 0 and @size > 0 and @step * (@size - 1) < full_turn
+
+// Reads FIRST:LAST:STEP. A lone number is refused, since it might be meant as the step.
+pub fn parse_sweep(text: Str) -> Sweep? {
+  if not text.has(':') { return none }
+  range = try parse_range(text)
+  span = Int(min(i128(range.last) - range.first, full_turn - 1))
+  Sweep {
+    first: Angle { hundredths: range.first.floor_mod(full_turn) },
+    step: range.step,
+    size: span / range.step + 1,
+  }
+}
+
+// Whether one more step would reach or pass a whole turn.
+pub fn Sweep.goes_round(self) -> Bool { @step * @size >= full_turn }
+
+pub fn Sweep.angle_at(self, place: Int) -> Angle {
+  require 0 <= place < @size
+
+  Angle { hundredths: (@first.hundredths + @step * place) % full_turn }
+}
+
+pub fn Sweep.angles(self) -> List<Angle> { List.filled_by(@size, place => @angle_at(place)) }
