@@ -45,6 +45,9 @@ pub inline fn Camera.position_of(self, offset: Offset, angle: Angle) -> Position
   }
 }
 
+// If they don't, every angle has the same layers.
+pub fn Camera.spikes_turn_on_sensor(self) -> Bool { @spikes?.frame == :sky }
+
 // Gives each support's spike an equal part of the spikes' light, and the blur the rest.
 pub fn Camera.layers(self, blur: Frozen<StampSet>, angle: Angle) -> List<Layer> {
   claim sensor.divide_light(result)

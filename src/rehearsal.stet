@@ -1,9 +1,10 @@
 // Tries an exposure at one camera angle, and picks the best of the angles that were tried.
+import parallel
 import ./angle { Angle }
 import ./aperture { Aperture, Radius }
 import ./camera { Camera }
 import ./charge { Charge, StarCharge }
-import ./sensor { Scene, Source, total_of }
+import ./sensor { Layer, Scene, Source, total_of }
 import ./sky { Direction, Offset, Star }
 import ./stamp { StampSet }
 import ./survey
@@ -166,18 +167,54 @@ pub fn Rehearsal.try_angle(self, angle: Angle) -> Exposure {
   whole = survey.survey(scene, overview_side)
   lost = whole.lost + far_target + far_neighbors
 
-  aperture = target.first().map(source => Aperture { center: source.position, radius: @radius })
+  aperture = @aperture_around(target)
   var reading: Reading? = none
   if aperture is some(circle) and circle.is_on(@camera.sensor) {
-    reading = Reading {
-      signal: circle.measure(Scene.new(@camera.sensor, layers, target)),
-      unwanted: circle.measure(Scene.new(@camera.sensor, layers, neighbors)),
-      is_saturated: circle.is_saturated(scene),
-    }
+    reading = read_circle(circle, scene, target, neighbors)
   }
 
   trial = Trial { angle, reading, on_sensor: whole.on_sensor, lost, peak: whole.peak }
   Exposure { trial, scene, overview: take whole.overview, aperture }
+}
+
+// Returns the reading that trying each angle would give. It only exposes the circle's columns.
+pub fn Rehearsal.read_angles(self, angles: [Angle]) -> List<Reading?> {
+  // Drawing the spikes is most of the work, and is done on all cores. They can take gigabytes, so
+  // only one angle's are kept at a time.
+  if @camera.spikes_turn_on_sensor() {
+    return angles.map(angle => @read_angle(@camera.layers(@blur, angle), angle))
+  }
+
+  layers = @camera.layers(@blur, Angle { hundredths: 0 })
+  parallel.map(angles, angle => @read_angle(layers, angle))
+}
+
+fn Rehearsal.read_angle(self, layers: [Layer], angle: Angle) -> Reading? {
+  (target, _) = @place([@target], angle)
+  circle = try @aperture_around(target)
+  if not circle.is_on(@camera.sensor) { return none }
+
+  (neighbors, _) = @place(@neighbors, angle)
+  read_circle(circle, Scene.new(@camera.sensor, layers, neighbors + target), target, neighbors)
+}
+
+// The list is empty if the target has no position.
+fn Rehearsal.aperture_around(self, target: [Source]) -> Aperture? {
+  target.first().map(source => Aperture { center: source.position, radius: @radius })
+}
+
+// The scene has both the target and its neighbors.
+fn read_circle(
+  circle: Aperture,
+  scene: Scene,
+  take target: List<Source>,
+  take neighbors: List<Source>,
+) -> Reading {
+  Reading {
+    signal: circle.measure(Scene.new(scene.sensor, scene.layers, target)),
+    unwanted: circle.measure(Scene.new(scene.sensor, scene.layers, neighbors)),
+    is_saturated: circle.is_saturated(scene),
+  }
 }
 
 // Returns the stars that have a position, and the charge of those that are too far away for one.

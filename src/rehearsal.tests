@@ -215,6 +215,14 @@ test "the drawn fields have each kind of reading" {
   expect kinds.size == 4
 }
 
+test "any field's angles read the same as when they're tried" (seed: u64) {
+  field = draw_field(seed)
+  rehearsal = Rehearsal(field.camera, blur.parse("0 9\n1 3\n2 0"), field.stars, field.request)
+  angles = [field.angle, degrees(0), degrees(100)]
+  expect rehearsal.read_angles(angles)
+    == angles.map(angle => rehearsal.try_angle(angle).trial.reading)
+}
+
 // The angle of each trial is its position in the list.
 fn recommended(unwanted: [Charge?]) -> F64? {
   trials = List.filled_by(unwanted.size, i => Trial {
