@@ -131,10 +131,15 @@ pub fn parse_sweep(text: Str) -> Sweep? {
 // Whether one more step would reach or pass a whole turn.
 pub fn Sweep.goes_round(self) -> Bool { @step * @size >= full_turn }
 
-pub fn Sweep.angle_at(self, place: Int) -> Angle {
-  require 0 <= place < @size
+// Places from `size` on are the same angles again, a whole turn later.
+pub fn Sweep.wrap(self, place: Int) -> Int {
+  require 0 <= place < 2 * @size
 
-  Angle { hundredths: (@first.hundredths + @step * place) % full_turn }
+  if place < @size { place } else { place - @size }
+}
+
+pub fn Sweep.angle_at(self, place: Int) -> Angle {
+  Angle { hundredths: (@first.hundredths + @step * @wrap(place)) % full_turn }
 }
 
 pub fn Sweep.angles(self) -> List<Angle> { List.filled_by(@size, place => @angle_at(place)) }

@@ -131,3 +131,23 @@ pub fn landing(star: Direction, axis: Direction, degrees: F64, scale: F64) -> (F
 fn part_of(charge: Int, fraction: i128, dither: u64) -> Int {
   Int((i128(charge) * fraction + dither) >> 52)
 }
+
+// A swept angle. `turned` is in hundredths of a degree, and goes on growing past a whole turn.
+pub data Swept { turned: Int, order: Int, state: Text, unwanted: Int }
+
+// Groups the angles by their states, and then moves the first group to the end of the last if
+// they're one.
+pub fn stretches(swept: [Swept], goes_round: Bool) -> List<List<Swept>> {
+  var groups = swept.chunks_by(one => one.state).map(group => copy group)
+  if goes_round and groups.size > 1 and swept[0].state == swept[swept.size - 1].state {
+    moved = groups.remove(0).map(one => Swept { ..one, turned: one.turned + 36_000 })
+    groups[groups.size - 1].append(moved)
+  }
+
+  groups
+}
+
+pub fn worst_of(stretch: [Swept]) -> Swept {
+  most = stretch.map(one => one.unwanted).max()
+  stretch.first_where(one => one.unwanted == most) else panic("a stretch has an angle")
+}
