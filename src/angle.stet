@@ -138,8 +138,14 @@ pub fn Sweep.wrap(self, place: Int) -> Int {
   if place < @size { place } else { place - @size }
 }
 
+// How far a place is from the first, in hundredths of a degree. The step into a second turn may be
+// shorter than the others.
+pub fn Sweep.distance_to(self, place: Int) -> Int {
+  @step * @wrap(place) + if place < @size { 0 } else { full_turn }
+}
+
 pub fn Sweep.angle_at(self, place: Int) -> Angle {
-  Angle { hundredths: (@first.hundredths + @step * @wrap(place)) % full_turn }
+  Angle { hundredths: (@first.hundredths + @distance_to(place)) % full_turn }
 }
 
 pub fn Sweep.angles(self) -> List<Angle> { List.filled_by(@size, place => @angle_at(place)) }

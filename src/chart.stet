@@ -1,5 +1,5 @@
-// Divides a sweep into stretches of angles that have one state.
-import ./angle { Sweep }
+// Divides a sweep into stretches of angles that have one state, and finds the safest angle.
+import ./angle { Angle, Sweep }
 import ./charge { Charge }
 import ./limit { Limit, State }
 import ./rehearsal { Reading }
@@ -53,4 +53,49 @@ pub fn Chart.worst_place(self, stretch: Stretch) -> Int? {
   }
 
   worst
+}
+
+pub data Safest { angle: Angle, room: Angle }
+
+// A clear angle, with what it's judged by. `order` is its place in the sweep's first turn.
+data Candidate { room: Int, unwanted: Charge, order: Int }
+
+fn Candidate.is_safer_than(self, other: Candidate) -> Bool {
+  if @room != other.room { return @room > other.room }
+  if @unwanted != other.unwanted { return @unwanted < other.unwanted }
+  @order < other.order
+}
+
+// How far a place is from the nearer end of its stretch. A whole circle has no ends.
+fn Chart.room_at(self, stretch: Stretch, place: Int) -> Int {
+  if @sweep.goes_round() and stretch.end - stretch.start == @sweep.size {
+    return angle.full_turn / 2
+  }
+
+  here = @sweep.distance_to(place)
+  min(here - @sweep.distance_to(stretch.start), @sweep.distance_to(stretch.end - 1) - here)
+}
+
+fn Chart.candidate(self, stretch: Stretch, place: Int) -> Candidate {
+  Candidate {
+    room: @room_at(stretch, place),
+    unwanted: @unwanted_at(place),
+    order: @sweep.wrap(place),
+  }
+}
+
+// Returns none if no angle is clear.
+pub fn Chart.safest(self) -> Safest? {
+  var best: Candidate? = none
+  for stretch in @stretches() {
+    if stretch.state != :clear { continue }
+    for place in stretch.start..stretch.end {
+      next = @candidate(stretch, place)
+      if best is some(earlier) and not next.is_safer_than(earlier) { continue }
+      best = next
+    }
+  }
+
+  chosen = try best
+  Safest { angle: @sweep.angle_at(chosen.order), room: Angle { hundredths: chosen.room } }
 }

@@ -51,6 +51,31 @@ test "the worst angle is the first that reads most, counting from the stretch's 
   expect found.stretches().map(stretch => found.worst_place(stretch)) == [none, 4]
 }
 
+fn safest(range: Str, marks: Str) -> Text? {
+  chart(range, marks).safest().map(best => "{best.angle} within {best.room}")
+}
+
+test "the safest angle has the most room, then the least unwanted charge, then was swept first" {
+  expect safest("0:90:10", "000955555-") == "60 within 20"
+  expect safest("0:60:10", "020s010") == "50 within 10"
+  expect safest("0:60:10", "010s010") == "10 within 10"
+  expect safest("0:300:60", "00-900") == "0 within 60"
+}
+
+test "a lone clear angle has no room, and with none there's no safest" {
+  expect safest("0:1:0.5", "93s") == "0.5 within 0"
+  expect safest("0:1:0.5", "9-s") is none
+}
+
+test "room is in degrees, even across a short last step" {
+  expect safest("0:360:70", "009-90") == "0 within 10"
+}
+
+test "every angle of a clear circle has 180 degrees of room" {
+  expect safest("0:270:90", "1101") == "180 within 180"
+  expect safest("0:267:89", "1101") == "178 within 89"
+}
+
 // A chart of a few angles, and the same for the plain versions. Half go round, mostly with a short
 // last step, and they have few kinds of mark, so that there are long stretches and ties.
 fn draw_chart(seed: u64) -> (Chart, List<Swept>, Bool) {
@@ -91,4 +116,10 @@ test "any chart has the plain version's stretches, and their worst angles" (seed
     expect found.worst_place(stretch).map(place => found.sweep.wrap(place))
       == if group[0].state == "off" { none } else { plain.worst_of(group).order }
   }
+}
+
+test "any chart has the plain version's safest angle" (seed: u64) {
+  (found, swept, goes_round) = draw_chart(seed)
+  expect found.safest().map(best => (Int(best.angle.hundredths), Int(best.room.hundredths)))
+    == plain.safest(swept, goes_round)
 }

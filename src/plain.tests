@@ -151,3 +151,20 @@ pub fn worst_of(stretch: [Swept]) -> Swept {
   most = stretch.map(one => one.unwanted).max()
   stretch.first_where(one => one.unwanted == most) else panic("a stretch has an angle")
 }
+
+// Ranks all the clear angles. Returns the first and its room, both in hundredths of a degree.
+pub fn safest(swept: [Swept], goes_round: Bool) -> (Int, Int)? {
+  is_clear_circle = goes_round and swept.all(one => one.state == "clear")
+  var ranked = List<(Int, Swept)>()
+  for stretch in stretches(swept, goes_round) {
+    (from, to) = (stretch[0].turned, stretch[stretch.size - 1].turned)
+    for one in stretch.filter(each_one => each_one.state == "clear") {
+      ranked.push(
+        (if is_clear_circle { 18_000 } else { min(one.turned - from, to - one.turned) }, one)
+      )
+    }
+  }
+
+  ranked.sort_by(((room, one)) => (-room, one.unwanted, one.order))
+  ranked.first().map(((room, one)) => (one.turned.floor_mod(36_000), room))
+}
