@@ -1,4 +1,6 @@
 // Tries an exposure at one camera angle, and picks the best of the angles that were tried.
+part blame
+
 import parallel
 import ./angle { Angle }
 import ./aperture { Aperture, Radius }
@@ -20,10 +22,12 @@ pub type Rehearsal {
   blur: Frozen<StampSet>,
   radius: Radius,
   target: Light,
-  neighbors: List<Light>,
+  neighbors: List<Light>,  // in the star list's order
+  neighbor_names: List<Text>,
   pub readonly total_charge: StarCharge,
 }
   claim @total_charge == @target.charge + @neighbors.sum(light => light.charge)
+  claim @neighbor_names.size == @neighbors.size
 
 // `target` is a position in the star list.
 pub data Request { target: Int, axis: Direction, seconds: F64, radius: Radius }
@@ -58,7 +62,7 @@ pub fn Rehearsal.new(
   // The target is the star that was asked for, and its neighbors are all of the others.
   claim if succeeds {
     identical(result.target, listed[request.target])
-      and identical(result.neighbors, listed.swap_removed(request.target))
+      and identical(result.neighbors, listed[..request.target] + listed[request.target + 1..])
   }
 
   claim if succeeds {
@@ -81,14 +85,16 @@ pub fn Rehearsal.new(
     lights.push(Light { offset: star.direction.offset_from(request.axis), charge: own })
   }
 
-  proof sum_swapped_out(lights, request.target, light => light.charge)
-  target = lights.swap_remove(request.target)
+  var neighbor_names = stars.map(star => copy star.name)
+  _ = neighbor_names.remove(request.target)
+  target = lights.remove(request.target)
   Rehearsal {
     camera,
     blur: Frozen.of(blur),
     radius: request.radius,
     target,
     neighbors: lights,
+    neighbor_names,
     total_charge,
   }
 }
@@ -179,14 +185,23 @@ pub fn Rehearsal.try_angle(self, angle: Angle) -> Exposure {
 
 // Returns the reading that trying each angle would give. It only exposes the circle's columns.
 pub fn Rehearsal.read_angles(self, angles: [Angle]) -> List<Reading?> {
+  @map_angles(angles, (layers, angle) => @read_angle(layers, angle))
+}
+
+// Returns what `measure` makes of each angle and its layers.
+fn Rehearsal.map_angles<T: Owned>(
+  self,
+  angles: [Angle],
+  measure: pure fn([Layer], Angle) -> T,
+) -> List<T> {
   // Drawing the spikes is most of the work, and is done on all cores. They can take gigabytes, so
   // only one angle's are kept at a time.
   if @camera.spikes_turn_on_sensor() {
-    return angles.map(angle => @read_angle(@camera.layers(@blur, angle), angle))
+    return angles.map(angle => measure(@camera.layers(@blur, angle), angle))
   }
 
   layers = @camera.layers(@blur, Angle { hundredths: 0 })
-  parallel.map(angles, angle => @read_angle(layers, angle))
+  parallel.map(angles, angle => measure(layers, angle))
 }
 
 fn Rehearsal.read_angle(self, layers: [Layer], angle: Angle) -> Reading? {

@@ -223,6 +223,56 @@ test "any field's angles read the same as when they're tried" (seed: u64) {
     == angles.map(angle => rehearsal.try_angle(angle).trial.reading)
 }
 
+fn blamed(stars: [Star]) -> Text? { rehearse(no_spikes, stars).blame([degrees(0)])[0] }
+
+test "the neighbor that reads most is blamed, and not the brightest or the nearest" {
+  (target, near, bright) = (star(0, 0, 20.0), star(0, 1, 20.0), star(20, 0, 10.0))
+  expect blamed([target, near, bright]) == "at 0 1"
+  expect blamed([target, near, bright, star(0, 20, 12.5)]) == "at 0 20"
+}
+
+test "of neighbors that tie, the first in the list is blamed" {
+  (target, north, south) = (star(0, 0, 20.0), star(0, 1, 20.0), star(0, -1, 20.0))
+  expect blamed([target, north, south]) == "at 0 1"
+  expect blamed([target, south, star(180_000, 0, 20.0), north]) == "at 0 -1"
+}
+
+// Alone, each spills one pixel up and down its column.
+test "nobody is blamed if the neighbors only reach the circle together" {
+  stars = [star(0, 0, 20.0), star(0, 4, 16.5), star(0, 5, 16.5), star(0, 6, 16.5)]
+  expect rehearse(no_spikes, stars).read_angles([degrees(0)])[0]?.unwanted != 0
+  expect blamed(stars) is none and blamed(stars[..1]) is none
+}
+
+// Exposes the whole sensor once for each neighbor.
+fn Field.plain_blame(self, layers: [sensor.Layer]) -> Text? {
+  center = @plain_source(@stars[@request.target]).position
+  var name: Text? = none, most = 0
+  for at, neighbor in @stars {
+    if at == @request.target { continue }
+    (columns, _) = plain.exposed(@camera.sensor, layers, [@plain_source(neighbor)])
+    amount = plain.in_circle(columns, center, @request.radius)
+    if amount > most {
+      name = neighbor.name
+      most = amount
+    }
+  }
+
+  name
+}
+
+test "any field's blame matches the plain one" (seed: u64, twin: u8) {
+  var field = draw_field(seed)
+  field.stars.push(field.stars[Int(twin) % field.stars.size])
+  for at, edit listed in field.stars { listed.name = "star {at}" }
+  stamps = blur.parse("0 9\n1 3\n2 0")
+  expected = field.plain_blame(field.camera.layers(Frozen.of(stamps), field.angle))
+  rehearsal = Rehearsal(field.camera, stamps, field.stars, field.request)
+  if rehearsal.read_angles([field.angle])[0] is not none {
+    expect rehearsal.blame([field.angle]) == [expected]
+  }
+}
+
 // The angle of each trial is its position in the list.
 fn recommended(unwanted: [Charge?]) -> F64? {
   trials = List.filled_by(unwanted.size, i => Trial {
