@@ -7,23 +7,27 @@ import ./aperture
 import ./blur
 import ./camera
 import ./input
+import ./limit
 import ./preview
 import ./rehearsal { Rehearsal, Trial }
 import ./report
 import ./sky
+import ./sweep
 
 // Simulates an exposure at several camera angles, and recommends the one that keeps a target
 // clearest of its neighbors' light.
 data Options {
-  stars: cli.File,            // lines of name, ra, dec, magnitude
-  camera: cli.File,           // the sensor and the mirror supports
-  blur: cli.File,             // lines of a radius in pixels and a relative brightness
-  target: Text,               // the name of a star in the list
-  seconds: Seconds,           // the exposure time
-  out: cli.File,              // the folder for the preview pictures
-  center: Text?,              // where the middle of the sensor points, if not at the target
+  stars: cli.File,  // lines of name, ra, dec, magnitude
+  camera: cli.File,  // the sensor and the mirror supports
+  blur: cli.File,  // lines of a radius in pixels and a relative brightness
+  target: Text,  // the name of a star in the list
+  seconds: Seconds,  // the exposure time
+  out: cli.File,  // the folder for the preview pictures
+  center: Text?,  // where the middle of the sensor points, if not at the target
   angles: Text = "0:345:15",  // degrees, as in 0,22.5,90 or FIRST:LAST:STEP
-  aperture: F64 = 4.0,        // the radius of the circle that's measured around the target
+  aperture: F64 = 4.0,  // the radius of the circle that's measured around the target
+  limit: Text?,  // sweep for angles with at most this unwanted charge, as in 50 or 2.5%
+  sweep: Text?,  // the degrees to sweep, if not 0:360:0.25
 }
 
 Options is cli.Cli {
@@ -32,8 +36,12 @@ Options is cli.Cli {
   out as "--out FOLDER",
   center as "--center RA,DEC",
   angles as "--angles LIST",
-  aperture as "--aperture PIXELS"
+  aperture as "--aperture PIXELS",
+  limit as "--limit CHARGE",
+  sweep as "--sweep FIRST:LAST:STEP"
 }
+
+const default_sweep = "0:360:0.25"
 
 type Seconds = F64 where it > 0.0 and it.is_finite(), "has to be above 0"
 
@@ -57,6 +65,22 @@ fn warn_of_commented_stars(name: Str, text: Str) {
   first = numbers.first() else return
   count = if numbers.size == 1 { "1 such line" } else { "{numbers.size} such lines" }
   warn("{name}:{first}: warning: this comment reads as a star, and is left out ({count})")
+}
+
+// Returns none if there's to be no sweep.
+fn sweep_request(options: Options) -> sweep.Request? {
+  limit_text = options.limit else {
+    if options.sweep is not none { fail Failure.bad_input("--sweep needs --limit") }
+    return none
+  }
+
+  most = limit.parse(limit_text) else fail Failure.bad_input(
+    "--limit has to be whole electrons from 0 to 2^62, or from 0% to 10000% with at most two decimal places"
+  )
+  range = angle.parse_sweep(options.sweep else default_sweep) else fail Failure.bad_input(
+    "--sweep has to be one range like 0:360:0.25, with at most two decimal places"
+  )
+  sweep.Request { sweep: range, limit: most }
 }
 
 fn prepare(options: Options) -> Rehearsal {
@@ -101,14 +125,15 @@ fn try_angles(prepared: Rehearsal, angles: [angle.Angle], folder: Path) -> List<
   trials
 }
 
-// Returns whether an angle was recommended.
+// Returns whether an angle was recommended, and any sweep found a clear one.
 fn run(options: Options) -> Bool {
-  // The report has a trial for each angle that was asked for, and recommends the best of those.
-  claim before report.text(total, trials, best) {
+  // The report has a trial for the safest angle and each that was asked for, and recommends the
+  // best of those.
+  claim before report.text(total, trials, best, findings) {
     last angle.parse_list(asked) returned some(angles)
       and asked == options.angles
       and last prepare returned prepared
-      and prepared.has_tried(angles, trials)
+      and prepared.has_tried(sweep.angles_to_try(findings, angles), trials)
       and last try_angles returned made
       and made == trials
       and total == prepared.total_charge
@@ -116,20 +141,24 @@ fn run(options: Options) -> Bool {
   }
 
   claim if succeeds {
-    last report.text(_, trials, _) returned _
-      and result == any trial in trials { trial.reading is not none }
+    last report.text(_, trials, _, findings) returned _
+      and result
+        == ((any trial in trials { trial.reading is not none })
+          and if findings is some(found) { found.safest is not none } else { true })
   }
 
   angles = angle.parse_list(options.angles) else fail Failure.bad_input(
     "--angles has to be like 0,22.5,90 or 0:180:15, with at most two decimal places"
   )
+  request = sweep_request(options)
   prepared = prepare(options)
-  trials = try_angles(prepared, angles, options.out.path()) catch e {
+  findings = request.map(wanted => sweep.run(prepared, wanted))
+  trials = try_angles(prepared, sweep.angles_to_try(findings, angles), options.out.path()) catch e {
     fail Failure.write_failed("{e}")
   }
 
   best = rehearsal.recommend(trials)
-  io.with_stdout(add => add(report.text(prepared.total_charge, trials, best))) catch e {
+  io.with_stdout(add => add(report.text(prepared.total_charge, trials, best, findings))) catch e {
     fail Failure.write_failed("the report is incomplete: {e}")
   }
 
@@ -139,17 +168,17 @@ fn run(options: Options) -> Bool {
     )
   }
 
-  best is not none
+  best is not none and (findings is none or findings?.safest is not none)
 }
 
 fn main() -> u8 {
   options = cli.read<Options>("rehearse") catch e { return cli.report(e) }
-  has_recommendation = run(options) catch failure {
+  has_answer = run(options) catch failure {
     return match failure {
       :bad_input(message) => io.report(2, "rehearse: {system.unquoted_line(message)}")
       :write_failed(message) => io.report(3, "rehearse: {system.unquoted_line(message)}")
     }
   }
 
-  if has_recommendation { 0 } else { 1 }
+  if has_answer { 0 } else { 1 }
 }

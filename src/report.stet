@@ -1,13 +1,23 @@
-// The table that's printed at the end.
+// The tables that are printed at the end.
 import unicode
 import ./charge { Charge }
 import ./rehearsal { Recommendation, Trial }
+import ./sweep { Findings, Row }
 
-pub fn text(total_charge: Charge, trials: [Trial], best: Recommendation?) -> Text {
+pub fn text(
+  total_charge: Charge,
+  trials: [Trial],
+  best: Recommendation?,
+  findings: Findings?,
+) -> Text {
   header: List<Text> = ["angle", "unwanted", "signal", "on_sensor", "lost", "peak"]
-  rows = [header] + trials.map(trial => row(trial))
-  table = unicode.format_table(rows, List.filled(header.size, unicode.Align.right))
-  "{table}\nThe stars give {total_charge} electrons in all.\n{verdict(best)}\n"
+  table = aligned(header, trials.map(trial => row(trial)))
+  tried = "{table}\nThe stars give {total_charge} electrons in all.\n{verdict(best)}\n"
+  if findings is some(found) { "{tried}\n{sweep_text(found)}" } else { tried }
+}
+
+fn aligned(header: List<Text>, rows: List<List<Text>>) -> Text {
+  unicode.format_table([header] + rows, List.filled(header.size, unicode.Align.right))
 }
 
 fn row(trial: Trial) -> List<Text> {
@@ -23,4 +33,16 @@ fn verdict(best: Recommendation?) -> Text {
   chosen = best else return "No angle that was tried keeps the target on the sensor."
   reading = chosen.reading
   "Recommended angle: {chosen.angle} ({reading.unwanted} unwanted electrons, {reading.signal} from the target)"
+}
+
+fn sweep_text(findings: Findings) -> Text {
+  header: List<Text> = ["from", "to", "state", "worst", "blame"]
+  table = aligned(header, findings.rows.map(stretch => stretch_row(stretch)))
+  safest = findings.safest else return "{table}\nNo angle in the sweep is clear.\n"
+  "{table}\nSafest angle: {safest.angle} (give or take {safest.room})\n"
+}
+
+fn stretch_row(stretch: Row) -> List<Text> {
+  worst: Text = if stretch.worst is some(amount) { "{amount}" } else { "-" }
+  ["{stretch.from}", "{stretch.to}", stretch.state.name, worst, stretch.blame else "-"]
 }
