@@ -107,7 +107,7 @@ test "any field's charge is accounted for" (stars: List<(i8, i8, u8)>, angle: An
 }
 
 // All that a user gives the program, but for the blur.
-data Field { camera: Camera, stars: List<Star>, request: Request, angle: Angle }
+pub data Field { camera: Camera, stars: List<Star>, request: Request, angle: Angle }
 
 fn between(edit rng: random.Rng, low: F64, high: F64) -> F64 { low + (high - low) * rng.float() }
 
@@ -120,7 +120,7 @@ fn draw_star(edit rng: random.Rng, near: Direction, pixels: F64) -> Star {
 }
 
 // A crowded field on a small sensor of up to three strips. The target is anywhere in the list.
-fn draw_field(seed: u64) -> Field {
+pub fn draw_field(seed: u64) -> Field {
   var rng = random.new(seed)
   supports = ["none", "0", "20 110", "0 120 240"][rng.below(4)]
   settings = """
@@ -245,7 +245,7 @@ test "nobody is blamed if the neighbors only reach the circle together" {
 }
 
 // Exposes the whole sensor once for each neighbor.
-fn Field.plain_blame(self, layers: [sensor.Layer]) -> Text? {
+pub fn Field.plain_blame(self, layers: [sensor.Layer]) -> Text? {
   center = @plain_source(@stars[@request.target]).position
   var name: Text? = none, most = 0
   for at, neighbor in @stars {

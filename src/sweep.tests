@@ -1,0 +1,65 @@
+import ./blur
+import ./plain { Swept }
+
+const profile = "0 9\n1 3\n2 0"
+
+fn plain_state(reading: rehearsal.Reading?, percent: u64) -> Text {
+  found = reading else return "off"
+  if 100 * found.unwanted > percent * found.signal { return "blocked" }
+  if found.is_saturated { "saturated" } else { "clear" }
+}
+
+fn on_circle(one: Swept) -> Angle { Angle { hundredths: one.turned.floor_mod(36_000) } }
+
+// Sweeps a drawn field all the way round, and checks the findings against a trial of each angle.
+fn check_sweep(seed: u64, percent: u64) -> Findings {
+  var field = rehearsal.draw_field(seed)
+  for at, edit star in field.stars { star.name = "star {at}" }
+  stamps = Frozen.of(blur.parse(profile))
+  prepared = Rehearsal(field.camera, blur.parse(profile), field.stars, field.request)
+  swept = List.filled_by(11, order => {
+    degrees = -20 + 35 * order
+    reading = prepared.try_angle(rehearsal.degrees(degrees.floor_mod(360))).trial.reading
+    unwanted = Int(reading?.unwanted else 0)
+    Swept { turned: 100 * degrees, order, state: plain_state(reading, percent), unwanted }
+  })
+
+  findings = run(prepared, Request {
+    sweep: angle.parse_sweep("-20:400:35") else panic("it's a range"),
+    limit: limit.parse("{percent}%") else panic("it's a limit"),
+  })
+
+  groups = plain.stretches(swept, true)
+  expect findings.rows.size == groups.size
+  for at, group in groups {
+    (row, worst) = (findings.rows[at], plain.worst_of(group))
+    field.angle = on_circle(worst)
+    layers = field.camera.layers(stamps, field.angle)
+    expect row.from == on_circle(group[0]) and row.to == on_circle(group[group.size - 1])
+    expect row.state.name == worst.state
+    expect row.worst == if worst.state == "off" { none } else { Charge(worst.unwanted) }
+    expect row.blame == if worst.state == "blocked" { field.plain_blame(layers) } else { none }
+  }
+
+  expect findings.safest.map(best => (Int(best.angle.hundredths), Int(best.room.hundredths)))
+    == plain.safest(swept, true)
+  findings
+}
+
+test "any field's sweep shows what trying each of its angles does" (seed: u64, percent: u8) {
+  _ = check_sweep(seed, u64(percent))
+}
+
+test "the drawn sweeps have each state, and a neighbor to blame" {
+  var kinds = Set<(State, Bool)>()
+  for seed in 0..20 {
+    for row in check_sweep(u64(seed), 20).rows { _ = kinds.add((row.state, row.blame is not none)) }
+  }
+
+  expect kinds.has_all(Set.of([
+    (:off, false),
+    (:blocked, true),
+    (:saturated, false),
+    (:clear, false),
+  ]))
+}
