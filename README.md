@@ -31,7 +31,65 @@ a half going up. The recommendation compares the readings as they're printed.
 Each angle gets a picture, such as angle-045.png, with the whole sensor on the left and a close-up
 on the right. The target has a green ring, full pixels are orange, and the scale is logarithmic.
 
-It exits with 1 if no angle keeps the target on the sensor, 2 for bad input, and 3 if it can't write.
+It exits with 1 if no angle keeps the target on the sensor or a sweep finds none that's clear, 2 for
+bad input, and 3 if it can't write.
+
+## Sweeping for clear angles
+A rotator isn't exact, and a clean angle may be right beside a bad one. Give `--limit`, the most
+unwanted charge that you accept, to see which ranges are clear and where there's most room.
+
+    tmp/rehearse example/stars.csv --camera example/camera.txt --blur example/blur.txt \
+      --target quasar --seconds 60 --center 83.6,22 --angles 4 --limit 5% --out tmp/previews
+
+That prints:
+
+    angle  unwanted  signal  on_sensor       lost    peak
+    72.75         0     764  310862369  156013537  100000
+        4         0     762  429313255   37562651  100000
+
+    The stars give 466875906 electrons in all.
+    Recommended angle: 72.75 (0 unwanted electrons, 764 from the target)
+
+      from      to    state    worst  blame
+       3.5   43.75    clear       31      -
+        44      48  blocked     1090  glare
+     48.25    97.5    clear        7      -
+     97.75  132.25      off        -      -
+     132.5  133.75    clear       24      -
+       134     138  blocked     1088  glare
+    138.25  178.25    clear        7      -
+     178.5  183.25  blocked  3725000  glare
+     183.5  223.75    clear       31      -
+       224     228  blocked     1086  glare
+    228.25   277.5    clear        7      -
+    277.75  312.25      off        -      -
+     312.5  313.75    clear       24      -
+       314     318  blocked     1087  glare
+    318.25  358.25    clear        7      -
+     358.5    3.25  blocked  3725000  glare
+
+    Safest angle: 72.75 (give or take 24.5)
+
+Each swept angle is read just as a tried one is, and has the first of these states that fits. A
+stretch is a longest run of swept angles with one state, and may run through 0°, as the last does here.
+
+| State | What it means |
+|-|-|
+| `off` | The circle isn't wholly on the sensor |
+| `blocked` | `unwanted` is above the limit |
+| `saturated` | The circle has a full pixel, as in the warning below |
+| `clear` | None of those |
+
+`worst` is a stretch's greatest `unwanted`. `blame` is the neighbor that reads most at a blocked
+stretch's worst angle when it's exposed alone, spill included.
+
+The safest angle is the clear one that's farthest from the nearer end of its stretch. It's tried
+ahead of `--angles`, so it gets a row and a preview. The recommendation still goes by `unwanted`
+alone, so it may be another angle, with less room. If no swept angle is clear, the last line says so.
+
+**Nothing between the steps is checked.** A spike or a spill that crosses the circle between two swept
+angles is missed, even inside the "give or take". A bright star that's far from the target crosses it
+quickest, so use a finer step for those.
 
 ## Warnings
 A warning is one line on standard error. It doesn't change the report, the recommendation or the
@@ -53,9 +111,12 @@ In each file, `#` starts a comment. There's one of each in example/.
 | `--center` | Where the middle of the sensor points, which the camera turns about. By default, the target |
 | `--angles` | Degrees east of north of the sensor's top, as a list with ranges such as `0:180:15`. By default, every 15° |
 | `--aperture` | The circle's radius in pixels. By default, 4 |
+| `--limit` | Whole electrons, or a percentage of the signal at the same angle, such as `2.5%`. Without it, there's no sweep |
+| `--sweep` | The angles to sweep, as one range `FIRST:LAST:STEP`, which stops short of a whole turn. By default, `0:360:0.25` |
 
 With the example's optics on a sensor of 4096 by 4096, an angle takes about 0.02 s for a thousand
-stars, 0.1 s for 100,000 and 0.8 s for a million, on four cores.
+stars, 0.1 s for 100,000 and 0.8 s for a million, on four cores. The default sweep takes about 0.3 s for
+5,000 stars and 20 s for a million. If the supports turn with the sky, it takes 3 s more.
 
 ## How sure it is
 **Proved,** for every input. The proofs start from each star's charge and place on the sensor, and

@@ -1,5 +1,5 @@
 #!/usr/bin/env python3
-# Runs README.md's example through the built program, and reads its previews with another decoder.
+# Runs README.md's examples through the built program, and reads the previews with another decoder.
 import os, pathlib, struct, subprocess, zlib
 
 project = pathlib.Path(__file__).resolve().parent.parent
@@ -30,15 +30,21 @@ def read_png(path):
     return rows[1:]
 
 
-report = subprocess.check_output(
-    [os.environ["PROGRAM"], example / "stars.csv", "--camera", example / "camera.txt",
-     "--blur", example / "blur.txt", "--target", "quasar", "--seconds", "60",
-     "--center", "83.6,22", "--angles", "0,45,60,105", "--out", "previews"],
-    text=True,
-)
-shown = "".join(f"    {line}".rstrip() + "\n" for line in report.splitlines())
-assert shown in (project / "README.md").read_text(), report
+def check_shown(*options):
+    report = subprocess.check_output(
+        [os.environ["PROGRAM"], example / "stars.csv", "--camera", example / "camera.txt",
+         "--blur", example / "blur.txt", "--target", "quasar", "--seconds", "60",
+         "--center", "83.6,22", *options],
+        text=True,
+    )
+    shown = "".join(f"    {line}".rstrip() + "\n" for line in report.splitlines())
+    assert shown in (project / "README.md").read_text(), report
 
+
+check_shown("--angles", "4", "--limit", "5%", "--out", "swept")
+assert sorted(os.listdir("swept")) == ["angle-004.png", "angle-072.75.png"]
+
+check_shown("--angles", "0,45,60,105", "--out", "previews")
 previews = {path.name: read_png(path) for path in pathlib.Path("previews").iterdir()}
 assert sorted(previews) == ["angle-000.png", "angle-045.png", "angle-060.png", "angle-105.png"]
 
