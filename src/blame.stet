@@ -25,6 +25,9 @@ fn Rehearsal.search(
   end: Int,
   best: Suspect?,
 ) -> Suspect? {
+  require 0 <= start <= end <= @neighbors.size
+  proved require sensor.divide_light(layers)
+
   amount = @measure_group(layers, angle, @neighbors[start..end])
   if amount <= (best?.amount else 0) { return best }
   if end - start == 1 { return Suspect { index: start, amount } }
@@ -34,6 +37,9 @@ fn Rehearsal.search(
 }
 
 fn Rehearsal.measure_group(self, layers: [Layer], angle: Angle, group: [Light]) -> Charge {
+  proved require sensor.divide_light(layers)
+  proved require group.sum(light => light.charge) <= charge.max_charge
+
   circle = @aperture_around(@place([@target], angle).0) else panic("the target is on the sensor")
   circle.measure(Scene.new(@camera.sensor, layers, @place(group, angle).0))
 }

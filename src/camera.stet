@@ -48,17 +48,18 @@ pub inline fn Camera.position_of(self, offset: Offset, angle: Angle) -> Position
 // If they don't, every angle has the same layers.
 pub fn Camera.spikes_turn_on_sensor(self) -> Bool { @spikes?.frame == :sky }
 
-// Gives each support's spike an equal part of the spikes' light, and the blur the rest.
 pub fn Camera.layers(self, blur: Frozen<StampSet>, angle: Angle) -> List<Layer> {
+  claim sensor.divide_light(result)
+
+  @draw_layers(blur, if @spikes_turn_on_sensor() { angle.degrees() } else { 0.0 })
+}
+
+// Gives each support's spike an equal part of the spikes' light, and the blur the rest.
+fn Camera.draw_layers(self, blur: Frozen<StampSet>, turn: F64) -> List<Layer> {
   claim sensor.divide_light(result)
 
   var layers = List<Layer>(), from: charge.Fraction = 0
   if @spikes is some(spikes) {
-    turn = match spikes.frame {
-      :camera => 0.0
-      :sky => angle.degrees()
-    }
-
     for index, support in spikes.supports {
       to = charge.nearest_fraction(spikes.light * (F64(index + 1) / F64(spikes.supports.size)))
       layers.push(Layer { stamps: Frozen.of(spikes.shape.draw(support - turn)), from, to })

@@ -166,6 +166,9 @@ pub fn Rehearsal.try_angle(self, angle: Angle) -> Exposure {
     result.aperture is some(circle) and reading.is_saturated == circle.has_full_pixel(result.scene)
   }
 
+  // A sweep, which skips the rest of the sensor, reads the same.
+  claim result.trial.reading == @read_angle(@camera.layers(@blur, angle), angle)
+
   layers = @camera.layers(@blur, angle)
   (target, far_target) = @place([@target], angle)
   (neighbors, far_neighbors) = @place(@neighbors, angle)
@@ -185,6 +188,11 @@ pub fn Rehearsal.try_angle(self, angle: Angle) -> Exposure {
 
 // Returns the reading that trying each angle would give. It only exposes the circle's columns.
 pub fn Rehearsal.read_angles(self, angles: [Angle]) -> List<Reading?> {
+  claim result.size == angles.size
+  claim every at, reading in result {
+    if @try_angle(angles[at]) returns exposure { reading == exposure.trial.reading }
+  }
+
   @map_angles(angles, (layers, angle) => @read_angle(layers, angle))
 }
 
@@ -194,6 +202,11 @@ fn Rehearsal.map_angles<T: Owned>(
   angles: [Angle],
   measure: pure fn([Layer], Angle) -> T,
 ) -> List<T> {
+  claim result.size == angles.size
+  claim every at, found in result {
+    identical(found, measure(@camera.layers(@blur, angles[at]), angles[at]))
+  }
+
   // Drawing the spikes is most of the work, and is done on all cores. They can take gigabytes, so
   // only one angle's are kept at a time.
   if @camera.spikes_turn_on_sensor() {
@@ -205,6 +218,8 @@ fn Rehearsal.map_angles<T: Owned>(
 }
 
 fn Rehearsal.read_angle(self, layers: [Layer], angle: Angle) -> Reading? {
+  proved require sensor.divide_light(layers)
+
   (target, _) = @place([@target], angle)
   circle = try @aperture_around(target)
   if not circle.is_on(@camera.sensor) { return none }
@@ -225,6 +240,8 @@ fn read_circle(
   take target: List<Source>,
   take neighbors: List<Source>,
 ) -> Reading {
+  proved require total_of(target) + total_of(neighbors) <= charge.max_charge
+
   Reading {
     signal: circle.measure(Scene.new(scene.sensor, scene.layers, target)),
     unwanted: circle.measure(Scene.new(scene.sensor, scene.layers, neighbors)),
