@@ -116,8 +116,21 @@ fn parse_range(text: Str) -> Range? {
 pub type Sweep { first: Angle, step: Int, pub readonly size: Int }
   claim @step > 0 and @size > 0 and @step * (@size - 1) < full_turn
 
+// The sweep has the range's angles in order, up to its last or to the last before a whole turn.
+spec fn Sweep.follows(self, range: Range) -> Bool {
+  (reached, next) = (range.step * (@size - 1), range.step * @size)
+  (every place in 0..@size { @angle_at(place).hundredths == range.after(place) })
+    and range.first + reached <= range.last
+    and reached < full_turn
+    and (range.first + next > range.last or next >= full_turn)
+    and @goes_round() == (next >= full_turn)
+}
+
 // Reads FIRST:LAST:STEP. A lone number is refused, since it might be meant as the step.
 pub fn parse_sweep(text: Str) -> Sweep? {
+  claim (result is none) == (not text.has(':') or parse_range(text) is none)
+  claim if result is some(sweep) { parse_range(text) is some(range) and sweep.follows(range) }
+
   if not text.has(':') { return none }
   range = try parse_range(text)
   span = Int(min(i128(range.last) - range.first, full_turn - 1))

@@ -27,7 +27,20 @@ fn Limit.is_exceeded_by(self, reading: Reading) -> Bool {
   }
 }
 
+spec fn Limit.accepts(self, reading: Reading) -> Bool {
+  match self {
+    :electrons(most) => reading.unwanted <= most
+    :of_signal(points) => reading.unwanted <= reading.signal * points / 10_000
+  }
+}
+
 pub fn Limit.state_of(self, reading: Reading?) -> State {
+  claim (result == :off) == (reading is none)
+  claim if reading is some(found) {
+    (result == :blocked) == (not @accepts(found))
+      and (result == :clear) == (@accepts(found) and not found.is_saturated)
+  }
+
   match reading {
     none => :off
     some(found) if @is_exceeded_by(found) => :blocked

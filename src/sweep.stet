@@ -31,6 +31,8 @@ pub fn run(prepared: Rehearsal, request: Request) -> Findings {
 
 // Returns the name for each stretch that has one, by the place where the stretch starts.
 fn blame_by_start(prepared: Rehearsal, swept: Chart, blocked: [Stretch]) -> Map<Int, Text> {
+  proved require every stretch in blocked { swept.is_run(stretch) }
+
   worst_angles = blocked.map(
     stretch => swept.sweep.angle_at(
       swept.worst_place(stretch) else panic("a blocked stretch has readings")
