@@ -151,9 +151,16 @@ pub fn Sweep.wrap(self, place: Int) -> Int {
   if place < @size { place } else { place - @size }
 }
 
+pub spec fn Sweep.turned(self, place: Int) -> Int {
+  if place < @size { @step * place } else { full_turn + @step * (place - @size) }
+}
+
 // How far a place is from the first, in hundredths of a degree. The step into a second turn may be
 // shorter than the others.
 pub fn Sweep.distance_to(self, place: Int) -> Int {
+  require 0 <= place < 2 * @size
+  claim result == @turned(place)
+
   @step * @wrap(place) + if place < @size { 0 } else { full_turn }
 }
 

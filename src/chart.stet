@@ -110,45 +110,91 @@ pub fn Chart.worst_place(self, stretch: Stretch) -> Int? {
 
 pub data Safest { angle: Angle, room: Angle }
 
-// A clear angle, with what it's judged by. `order` is its place in the sweep's first turn.
-data Candidate { room: Int, unwanted: Charge, order: Int }
+// A place in a stretch.
+pub data Spot { stretch: Stretch, place: Int }
 
-fn Candidate.is_safer_than(self, other: Candidate) -> Bool {
-  if @room != other.room { return @room > other.room }
-  if @unwanted != other.unwanted { return @unwanted < other.unwanted }
-  @order < other.order
+pub spec fn Chart.room_of(self, stretch: Stretch, place: Int) -> Int {
+  if @sweep.goes_round() and stretch.end - stretch.start == @sweep.size { return 18_000 }
+  min(
+    @sweep.turned(place) - @sweep.turned(stretch.start),
+    @sweep.turned(stretch.end - 1) - @sweep.turned(place),
+  )
 }
 
-// How far a place is from the nearer end of its stretch. A whole circle has no ends.
-fn Chart.room_at(self, stretch: Stretch, place: Int) -> Int {
-  if @sweep.goes_round() and stretch.end - stretch.start == @sweep.size {
-    return angle.full_turn / 2
-  }
-
-  here = @sweep.distance_to(place)
-  min(here - @sweep.distance_to(stretch.start), @sweep.distance_to(stretch.end - 1) - here)
+// More room comes first, then less unwanted charge, and then being swept earlier.
+spec fn Chart.beats(self, stretch: Stretch, place: Int, other: Spot) -> Bool {
+  (room, other_room) = (@room_of(stretch, place), @room_of(other.stretch, other.place))
+  (order, other_order) = (@order_of(place), @order_of(other.place))
+  (unwanted, other_unwanted) = (@amount_of(order), @amount_of(other_order))
+  room > other_room
+    or (room == other_room and unwanted < other_unwanted)
+    or (room == other_room and unwanted == other_unwanted and order < other_order)
 }
 
-fn Chart.candidate(self, stretch: Stretch, place: Int) -> Candidate {
-  Candidate {
-    room: @room_at(stretch, place),
-    unwanted: @unwanted_at(place),
-    order: @sweep.wrap(place),
+spec fn Chart.order_of(self, place: Int) -> Int {
+  if place < @sweep.size { place } else { place - @sweep.size }
+}
+
+spec fn Chart.amount_of(self, order: Int) -> Int {
+  if @readings.get(order) is some(some(reading)) { reading.unwanted } else { 0 }
+}
+
+// How far a spot is from the nearer end of its stretch. A whole circle has no ends.
+fn Chart.room_at(self, spot: Spot) -> Int {
+  claim result == @room_of(spot.stretch, spot.place)
+
+  (start, end) = (spot.stretch.start, spot.stretch.end)
+  if @sweep.goes_round() and end - start == @sweep.size { return angle.full_turn / 2 }
+
+  here = @sweep.distance_to(spot.place)
+  min(here - @sweep.distance_to(start), @sweep.distance_to(end - 1) - here)
+}
+
+// The safest spot has the lowest.
+fn Chart.rank(self, spot: Spot) -> (Int, Charge, Int) {
+  (-@room_at(spot), @unwanted_at(spot.place), @sweep.wrap(spot.place))
+}
+
+fn Chart.safest_in(self, stretch: Stretch) -> Spot {
+  proved require stretch.start < stretch.end
+  claim result.stretch == stretch and stretch.has(result.place)
+  claim every place in stretch.start..stretch.end { not @beats(stretch, place, result) }
+
+  var best = Spot { stretch, place: stretch.start }
+  for place in stretch.start + 1..stretch.end {
+    next = Spot { stretch, place }
+    if @rank(next) < @rank(best) { best = next }
   }
+
+  best
+}
+
+fn Chart.safest_spot(self, stretches: [Stretch]) -> Spot? {
+  proved require every stretch in stretches { stretch.start < stretch.end }
+  claim (result is none) == every stretch in stretches { stretch.state != :clear }
+  claim if result is some(best) {
+    stretches.has(best.stretch) and best.stretch.state == :clear and best.stretch.has(best.place)
+  }
+
+  claim every stretch in stretches {
+    if stretch.state == :clear and result is some(best) {
+      every place in stretch.start..stretch.end { not @beats(stretch, place, best) }
+    }
+  }
+
+  var best: Spot? = none
+  for stretch in stretches {
+    if stretch.state != :clear { continue }
+    next = @safest_in(stretch)
+    if best is some(earlier) and @rank(earlier) < @rank(next) { continue }
+    best = next
+  }
+
+  best
 }
 
 // Returns none if no angle is clear.
 pub fn Chart.safest(self) -> Safest? {
-  var best: Candidate? = none
-  for stretch in @stretches() {
-    if stretch.state != :clear { continue }
-    for place in stretch.start..stretch.end {
-      next = @candidate(stretch, place)
-      if best is some(earlier) and not next.is_safer_than(earlier) { continue }
-      best = next
-    }
-  }
-
-  chosen = try best
-  Safest { angle: @sweep.angle_at(chosen.order), room: Angle { hundredths: chosen.room } }
+  best = try @safest_spot(@stretches())
+  Safest { angle: @sweep.angle_at(best.place), room: Angle { hundredths: @room_at(best) } }
 }
