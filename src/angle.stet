@@ -9,6 +9,11 @@ pub data Angle { hundredths: Int where 0 <= it < full_turn }
 
 pub fn Angle.degrees(self) -> F64 { F64(@hundredths) / 100.0 }
 
+// How far it is to another angle, going the way that a sweep does.
+pub spec fn Angle.turn_to(self, other: Angle) -> Int {
+  (other.hundredths - @hundredths).floor_mod(full_turn)
+}
+
 Angle is Shown {
   fn text(self) -> Text { "{@degrees()}" }
 }
@@ -164,8 +169,32 @@ pub fn Sweep.distance_to(self, place: Int) -> Int {
   @step * @wrap(place) + if place < @size { 0 } else { full_turn }
 }
 
+pub spec fn Sweep.angle_of(self, place: Int) -> Angle {
+  opaque
+  Angle { hundredths: (@first.hundredths + @turned(place)).floor_mod(full_turn) }
+}
+
 pub fn Sweep.angle_at(self, place: Int) -> Angle {
+  claim result == @angle_of(place)
+
   Angle { hundredths: (@first.hundredths + @distance_to(place)) % full_turn }
 }
 
-pub fn Sweep.angles(self) -> List<Angle> { List.filled_by(@size, place => @angle_at(place)) }
+pub fn Sweep.angles(self) -> List<Angle> {
+  claim result.size == @size and every place, angle in result { angle == @angle_of(place) }
+
+  List.filled_by(@size, place => @angle_at(place))
+}
+
+// Less than a turn's worth of places are in order around the circle, so no two have the same angle.
+pub proof fn places_keep_order(sweep: Sweep, earlier: Int, later: Int) {
+  require 0 <= earlier <= later < min(earlier + sweep.size, 2 * sweep.size)
+
+  spec turn = sweep.angle_of(earlier).turn_to(sweep.angle_of(later))
+  claim turn == sweep.turned(later) - sweep.turned(earlier) and (turn == 0) == (earlier == later)
+}
+
+pub proof fn second_turn_repeats(sweep: Sweep, place: Int) {
+  require 0 <= place < sweep.size
+  claim sweep.angle_of(place + sweep.size) == sweep.angle_of(place)
+}

@@ -131,7 +131,7 @@ spec fn Chart.beats(self, stretch: Stretch, place: Int, other: Spot) -> Bool {
     or (room == other_room and unwanted == other_unwanted and order < other_order)
 }
 
-spec fn Chart.order_of(self, place: Int) -> Int {
+pub spec fn Chart.order_of(self, place: Int) -> Int {
   if place < @sweep.size { place } else { place - @sweep.size }
 }
 
@@ -193,8 +193,24 @@ fn Chart.safest_spot(self, stretches: [Stretch]) -> Spot? {
   best
 }
 
-// Returns none if no angle is clear.
+// There's a safest angle if any stretch is clear. It's in one of those, and none has more room.
+pub spec fn Chart.is_safest(self, safest: Safest?, stretches: [Stretch]) -> Bool {
+  best = safest else return every stretch in stretches { stretch.state != :clear }
+  (any stretch in stretches {
+    stretch.state == :clear and any place in stretch.start..stretch.end {
+      best.angle == @sweep.angle_of(place) and best.room.hundredths == @room_of(stretch, place)
+    }
+  })
+    and every stretch in stretches {
+      every place in stretch.start..stretch.end {
+        if stretch.state == :clear { @room_of(stretch, place) <= best.room.hundredths }
+      }
+    }
+}
+
 pub fn Chart.safest(self) -> Safest? {
+  claim @is_safest(result, @stretches())
+
   best = try @safest_spot(@stretches())
   Safest { angle: @sweep.angle_at(best.place), room: Angle { hundredths: @room_at(best) } }
 }

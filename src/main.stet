@@ -138,6 +138,8 @@ fn run(options: Options) -> Bool {
       and made == trials
       and total == prepared.total_charge
       and best == rehearsal.recommend(trials)
+      and last sweep_request returned request
+      and identical(findings, request.map(wanted => sweep.run(prepared, wanted)))
   }
 
   claim if succeeds {

@@ -1,4 +1,6 @@
 // Sweeps the camera through a range of angles, and gathers what the report says of them.
+part proofs/sweep
+
 import ./angle { Angle, Sweep }
 import ./charge { Charge }
 import ./chart { Chart, Safest, Stretch }
@@ -13,20 +15,87 @@ pub data Row { from: Angle, to: Angle, state: State, worst: Charge?, blame: Text
 
 pub data Findings { rows: List<Row>, safest: Safest? }
 
+// What a reader would take a row to cover, going by its `from` and `to` alone.
+spec fn Row.has(self, angle: Angle) -> Bool { @from.turn_to(angle) <= @from.turn_to(@to) }
+
+spec fn Row.room(self, angle: Angle, is_circle: Bool) -> Int {
+  if is_circle { 18_000 } else { min(@from.turn_to(angle), angle.turn_to(@to)) }
+}
+
+spec fn Findings.room(self, range: Sweep, row: Row, angle: Angle) -> Int {
+  row.room(angle, range.goes_round() and @rows.size == 1)
+}
+
+// If any swept angle is clear there's a safest one, and no clear angle has more room.
+spec fn Findings.has_most_room(self, range: Sweep) -> Bool {
+  every place in 0..range.size {
+    every row in @rows {
+      if row.state == :clear and row.has(range.angle_of(place)) {
+        @safest is some(best) and @room(range, row, range.angle_of(place)) <= best.room.hundredths
+      }
+    }
+  }
+}
+
+// It's a swept angle in a clear row, and has the room that's reported.
+spec fn Findings.is_clear_with_room(self, range: Sweep, best: Safest) -> Bool {
+  (any place in 0..range.size { range.angle_of(place) == best.angle }) and any row in @rows {
+    row.state == :clear
+      and row.has(best.angle)
+      and @room(range, row, best.angle) == best.room.hundredths
+  }
+}
+
 pub fn run(prepared: Rehearsal, request: Request) -> Findings {
+  spec range = request.sweep
+  claim result.has_most_room(range)
+  claim if result.safest is some(best) { result.is_clear_with_room(range, best) }
+
+  // Every swept angle is in exactly one row, whose state is what trying that angle would show.
+  claim every place in 0..range.size {
+    result.rows.count(row => row.has(range.angle_of(place))) == 1
+  }
+
+  claim every place in 0..range.size {
+    if prepared.try_angle(range.angle_of(place)) returns exposure {
+      every row in result.rows {
+        if row.has(range.angle_of(place)) {
+          row.state == request.limit.state_of(exposure.trial.reading)
+        }
+      }
+    }
+  }
+
   readings = prepared.read_angles(request.sweep.angles())
   swept = Chart { sweep: request.sweep, limit: request.limit, readings }
   stretches = swept.stretches()
+  findings = Findings { rows: rows_of(prepared, swept, stretches), safest: swept.safest() }
+  proof has_most_room(swept, stretches, findings)
+  proof has_its_room(swept, stretches, findings)
+  prove every order in 0..range.size {
+    findings.rows.count(row => row.has(range.angle_of(order))) == 1 and every row in findings.rows {
+      if row.has(range.angle_of(order)) { row.state == swept.limit.state_of(swept.readings[order]) }
+    }
+  } by {
+    in_one_row(swept, stretches, findings.rows, order)
+  }
+
+  findings
+}
+
+fn rows_of(prepared: Rehearsal, swept: Chart, stretches: [Stretch]) -> List<Row> {
+  proved require every stretch in stretches { swept.is_run(stretch) }
+  claim result.size == stretches.size
+    and every at, row in result { row.shows(swept.sweep, stretches[at]) }
+
   names = blame_by_start(prepared, swept, stretches.filter(stretch => stretch.state == :blocked))
-  rows = stretches.map(stretch => Row {
+  stretches.map(stretch => Row {
     from: swept.sweep.angle_at(stretch.start),
     to: swept.sweep.angle_at(stretch.end - 1),
     state: stretch.state,
     worst: swept.worst_place(stretch).map(place => swept.unwanted_at(place)),
     blame: names.get(stretch.start),
   })
-
-  Findings { rows, safest: swept.safest() }
 }
 
 // Returns the name for each stretch that has one, by the place where the stretch starts.
@@ -48,6 +117,12 @@ fn blame_by_start(prepared: Rehearsal, swept: Chart, blocked: [Stretch]) -> Map<
 
 // The safest angle goes ahead of those that were asked for, and isn't tried twice.
 pub fn angles_to_try(findings: Findings?, asked: [Angle]) -> List<Angle> {
+  claim if findings?.safest is some(best) {
+    result.first() == best.angle and result[1..] == asked.filter(other => other != best.angle)
+  } else {
+    result == asked
+  }
+
   safest = findings?.safest else return copy asked
   var angles: List<Angle> = [safest.angle]
   angles.append(asked.filter(other => other != safest.angle))
