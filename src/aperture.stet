@@ -158,6 +158,20 @@ pub proof fn even_charge_reads_alike(circle: Aperture, scene: Scene, level: Int)
   whole_area(circle, 8 * scene.sensor.width, 8 * scene.sensor.height)
 }
 
+// No star reads more alone than a group that it's in, even with their spill.
+pub proof fn group_reads_more(circle: Aperture, alone: Scene, group: Scene) {
+  require alone.is_one_star_of(group)
+  claim circle.charge_in(alone) <= circle.charge_in(group)
+
+  prove every column in 0..group.sensor.width {
+    circle.parts_in_column(column, alone.exposed_column(column))
+      <= circle.parts_in_column(column, group.exposed_column(column))
+  } by {
+    sensor.group_fills_more(alone, group, column)
+    more_parts(circle, column, alone.exposed_column(column), group.exposed_column(column))
+  }
+}
+
 // Exposes just the columns that the circle touches, and adds up the parts of their pixels in it.
 pub fn Aperture.measure(self, scene: Scene) -> Charge {
   require @is_on(scene.sensor)

@@ -15,8 +15,8 @@ pub fn Rehearsal.blame(self, angles: [Angle]) -> List<Text?> {
 
 // Returns `best`, unless a neighbor from `start` up to `end` reads more.
 //
-// No star reads more alone than a group that it's in. So one exposure rules out a whole group, and
-// most of a long list is never exposed a star at a time.
+// No star reads more alone than a group that it's in, as `aperture.group_reads_more` proves. So one
+// exposure rules out a whole group, and most of a long list is never exposed a star at a time.
 fn Rehearsal.search(
   self,
   layers: [Layer],

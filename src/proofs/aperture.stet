@@ -199,3 +199,14 @@ proof fn whole_area(circle: Aperture, width: Int, height: Int) {
   none_outside(circle, left, right, bottom, height)
   moved(circle, Aperture { center: Position { x: 0, y: 0 }, radius: circle.radius }, circle.radius)
 }
+
+proof fn more_parts(circle: Aperture, column: Int, less: [Int], more: [Int]) {
+  require less.size == more.size, every row in 0..less.size { less[row] <= more[row] }
+  claim circle.parts_in_column(column, less) <= circle.parts_in_column(column, more)
+
+  prove every row in 0..less.size {
+    circle.squares_in(column, row) * less[row] <= circle.squares_in(column, row) * more[row]
+  } by {
+    prove circle.squares_in(column, row) >= 0
+  }
+}

@@ -47,3 +47,46 @@ proof fn columns_add_up(scene: Scene, columns: [List<Charge>], left: Int) {
 
   if columns.size > 0 { columns_add_up(scene, columns[..columns.size - 1], left) }
 }
+
+// The two scenes differ only in their stars, and the first has just one of the second's.
+pub spec fn Scene.is_one_star_of(self, group: Scene) -> Bool {
+  @sensor == group.sensor
+    and identical(@layers, group.layers)
+    and @sources.size == 1
+    and group.sources.has(@sources[0])
+}
+
+pub proof fn group_fills_more(alone: Scene, group: Scene, column: Int) {
+  require alone.is_one_star_of(group)
+  claim spill.is_nowhere_above(alone.exposed_column(column), group.exposed_column(column))
+
+  (less, more) = (alone.before_spilling(column), group.before_spilling(column))
+  prove every row in 0..less.size { less[row] <= more[row] } by {
+    group_gives_more(group.layers, alone.sources, group.sources, column, row)
+  }
+
+  prove every row in 0..less.size {
+    spill.settled(less, group.sensor.capacity, row)
+      <= spill.settled(more, group.sensor.capacity, row)
+  } by {
+    spill.more_settles_higher(less, more, group.sensor.capacity, row)
+  }
+}
+
+proof fn group_gives_more(
+  layers: [Layer],
+  alone: [Source],
+  group: [Source],
+  column: Int,
+  row: Int,
+) {
+  require alone.size == 1, group.has(alone[0])
+  claim layers.sum(layer => layer.all_on(alone, column, row))
+    <= layers.sum(layer => layer.all_on(group, column, row))
+
+  prove every layer in layers {
+    layer.all_on(alone, column, row) <= layer.all_on(group, column, row)
+  } by {
+    prove every source in group { layer.charge_on(source, column, row) >= 0 }
+  }
+}

@@ -32,3 +32,32 @@ proof fn flows_balance(before: [Int], after: [Int], capacity: Int) {
     nothing_goes_up(before, capacity, row + 1)
   }
 }
+
+pub spec fn is_nowhere_above(less: [Int], more: [Int]) -> Bool {
+  less.size == more.size and every row in 0..less.size { less[row] <= more[row] }
+}
+
+// Adding charge to a column never leaves a pixel with less.
+pub proof fn more_settles_higher(less: [Int], more: [Int], capacity: Int, row: Int) {
+  require is_nowhere_above(less, more), 0 <= row < less.size
+  claim settled(less, capacity, row) <= settled(more, capacity, row)
+
+  more_goes_down(less, more, capacity, row)
+  more_goes_up(less, more, capacity, row + 1)
+}
+
+proof fn more_goes_down(less: [Int], more: [Int], capacity: Int, row: Int) {
+  require is_nowhere_above(less, more)
+  claim going_down(less, capacity, row) <= going_down(more, capacity, row)
+
+  if row > 0 { more_goes_down(less, more, capacity, row - 1) }
+}
+
+proof fn more_goes_up(less: [Int], more: [Int], capacity: Int, row: Int) {
+  require is_nowhere_above(less, more)
+  decreases less.size - row
+  claim going_up(less, capacity, row) <= going_up(more, capacity, row)
+
+  more_goes_down(less, more, capacity, row)
+  if row < less.size { more_goes_up(less, more, capacity, row + 1) }
+}
