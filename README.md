@@ -139,11 +139,19 @@ from the stamps. Working those out takes floats, and is only tested.
   charge and the radius, wherever the circle falls.
 - A reading is marked as saturated if a pixel that counts toward the circle is at capacity with all
   the stars exposed, and only then. Printing the warning for it is only tested.
-- Each angle in the ranges of `--angles` is tried once, and no other is. Reading a range's numbers,
-  and the order of the angles, are only tested.
+- Each angle in the ranges of `--angles` is tried once. So is a sweep's safest angle, which goes
+  first, and no other is. Reading a range's numbers, and the order of the rest, are only tested.
 - The recommended angle has the least unwanted charge of those that have a reading, and of any that
   tie it's the first that was tried. There's a recommendation unless none has a reading.
-- Those trials and that recommendation are what the report is made from. Its text is only tested.
+- A sweep has its range's angles, as far as they stop short of a whole turn. Each is in exactly one
+  stretch, going by `from` and `to`, and that stretch's state is what trying the angle would show.
+  The limit is compared exactly.
+- If any swept angle is clear there's a safest one. It's a clear swept angle, it has the room that's
+  reported, and no clear angle has more.
+- No star reads more alone than a group that it's in. The search for `blame` relies on that to skip
+  most stars, but is itself only tested.
+- Those trials, that recommendation and that sweep are what the report is made from. Its text is only
+  tested.
 
 The proofs are about runs that finish. They don't rule out a panic, or running out of memory.
 
@@ -163,9 +171,13 @@ The proofs are about runs that finish. They don't rule out a panic, or running o
   light falls.
 - Which pixel a star is in, and which stamp its place in that pixel picks.
 - That `peak` is the fullest pixel.
+- That the report's stretches are as long as they can be and in order, their `worst` and `blame`, and
+  which of several angles with equal room is the safest. Parts of these have claims in
+  src/chart.stet.
 - The report's text, the warnings, the exit codes and the pictures.
 
 The tests also compare whole trials of drawn fields, with both readings, against the slow versions in
 src/plain.tests. Those use the program's stamps and its choice of how each star rounds, but none of
 its other code. Drawn blurs, of bright stars and of faint crowds, are compared with their unrounded
-light.
+light. Drawn fields' sweeps are compared with a trial of each angle, and their blame with an exposure
+of each neighbor.
