@@ -193,8 +193,3 @@ pub proof fn places_keep_order(sweep: Sweep, earlier: Int, later: Int) {
   spec turn = sweep.angle_of(earlier).turn_to(sweep.angle_of(later))
   claim turn == sweep.turned(later) - sweep.turned(earlier) and (turn == 0) == (earlier == later)
 }
-
-pub proof fn second_turn_repeats(sweep: Sweep, place: Int) {
-  require 0 <= place < sweep.size
-  claim sweep.angle_of(place + sweep.size) == sweep.angle_of(place)
-}

@@ -206,7 +206,5 @@ proof fn more_parts(circle: Aperture, column: Int, less: [Int], more: [Int]) {
 
   prove every row in 0..less.size {
     circle.squares_in(column, row) * less[row] <= circle.squares_in(column, row) * more[row]
-  } by {
-    prove circle.squares_in(column, row) >= 0
   }
 }

@@ -43,7 +43,6 @@ pub proof fn more_settles_higher(less: [Int], more: [Int], capacity: Int, row: I
   claim settled(less, capacity, row) <= settled(more, capacity, row)
 
   more_goes_down(less, more, capacity, row)
-  more_goes_up(less, more, capacity, row + 1)
 }
 
 proof fn more_goes_down(less: [Int], more: [Int], capacity: Int, row: Int) {
@@ -51,13 +50,4 @@ proof fn more_goes_down(less: [Int], more: [Int], capacity: Int, row: Int) {
   claim going_down(less, capacity, row) <= going_down(more, capacity, row)
 
   if row > 0 { more_goes_down(less, more, capacity, row - 1) }
-}
-
-proof fn more_goes_up(less: [Int], more: [Int], capacity: Int, row: Int) {
-  require is_nowhere_above(less, more)
-  decreases less.size - row
-  claim going_up(less, capacity, row) <= going_up(more, capacity, row)
-
-  more_goes_down(less, more, capacity, row)
-  if row < less.size { more_goes_up(less, more, capacity, row + 1) }
 }

@@ -26,10 +26,8 @@ proof fn row_matches(swept: Chart, stretch: Stretch, row: Row, order: Int) {
   }
 
   last = stretch.end - 1
-  angle.second_turn_repeats(range, order)
   angle.places_keep_order(range, stretch.start, place)
   angle.places_keep_order(range, stretch.start, last)
-  angle.places_keep_order(range, min(place, last), max(place, last))
 }
 
 // There's a row for each of the stretches, which divide the whole sweep.
@@ -67,11 +65,6 @@ proof fn in_one_row(swept: Chart, stretches: [Stretch], rows: [Row], order: Int)
 
   counts_match(rows, here, stretches, place)
   prove swept.state_at(place) == swept.limit.state_of(swept.readings[order])
-  prove every stretch in stretches {
-    if stretch.has(place) { stretch.state == swept.state_at(place) }
-  }
-
-  prove every at, row in rows { row.state == stretches[at].state }
 }
 
 proof fn rooms_match(swept: Chart, stretches: [Stretch], rows: [Row], at: Int, order: Int) {
@@ -85,7 +78,6 @@ proof fn rooms_match(swept: Chart, stretches: [Stretch], rows: [Row], at: Int, o
       == swept.room_of(stretches[at], place)
   }
 
-  prove (stretches[at].end - stretches[at].start == swept.sweep.size) == (rows.size == 1)
   row_matches(swept, stretches[at], rows[at], order)
 }
 
