@@ -17,17 +17,17 @@ import ./sweep
 // Simulates an exposure at several camera angles, and recommends the one that keeps a target
 // clearest of its neighbors' light.
 data Options {
-  stars: cli.File,  // lines of name, ra, dec, magnitude
-  camera: cli.File,  // the sensor and the mirror supports
-  blur: cli.File,  // lines of a radius in pixels and a relative brightness
-  target: Text,  // the name of a star in the list
-  seconds: Seconds,  // the exposure time
-  out: cli.File,  // the folder for the preview pictures
-  center: Text?,  // where the middle of the sensor points, if not at the target
+  stars: cli.File,            // lines of name, ra, dec, magnitude
+  camera: cli.File,           // the sensor and the mirror supports
+  blur: cli.File,             // lines of a radius in pixels and a relative brightness
+  target: Text,               // the name of a star in the list
+  seconds: Seconds,           // the exposure time
+  out: cli.File,              // the folder for the preview pictures
+  center: Text?,              // where the middle of the sensor points, if not at the target
   angles: Text = "0:345:15",  // degrees, as in 0,22.5,90 or FIRST:LAST:STEP
-  aperture: F64 = 4.0,  // the radius of the circle that's measured around the target
-  limit: Text?,  // sweep for angles with at most this unwanted charge, as in 50 or 2.5%
-  sweep: Text?,  // the degrees to sweep, if not 0:360:0.25
+  aperture: F64 = 4.0,        // the radius of the circle that's measured around the target
+  limit: Text?,               // sweep, accepting this much unwanted charge, as in 50 or 2.5%
+  sweep: Text?,               // the degrees to sweep, if not 0:360:0.25
 }
 
 Options is cli.Cli {
