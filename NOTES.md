@@ -1,10 +1,15 @@
 # Notes
 
 ## Open questions about the spec
-None.
+- **What should `--sky` do to a pixel that has no room for it?** Its ticket says that `peak` goes up by
+  the sky's charge, and `on_sensor` by that much for each pixel. But the spec says that no pixel ends
+  above capacity, and that wins. The sky falls with the stars' light, and they spill together. So if
+  that overfills a pixel, `peak` stops at capacity, a spill reaches further and can change `unwanted`
+  and `signal`, and what runs off a column is `lost`. If it overfills none, it's all as the ticket says.
 
 ## Rules that must always hold
-1. Every unit of my stars' charge is either on the sensor or counted as lost past its edge.
+1. Every unit of charge, from my stars or the sky, is either on the sensor or counted as lost past
+   its edge.
 2. No pixel ends above capacity.
 3. Charge spills only from an overfull pixel, only along its column, and never past a pixel that
    has room.
@@ -17,10 +22,13 @@ None.
    equal reading.
 8. Every swept angle is in exactly one stretch, whose state is what trying that angle would show.
 9. If any swept angle is clear I get a safest one, and no clear angle has more room.
+10. The sky's own light never counts as unwanted charge or as my target's signal.
+11. Without `--sky` the sky is black, and the report has no line about it.
 
 ## Other rules
 - `unwanted` is what the other stars leave in the circle, after spilling, when they're exposed
-  without the target.
+  without the target. `signal` is the same for the target alone. Both, and each neighbor's reading
+  for `blame`, are exposed under the sky, and count only the charge above it.
 - The target is on the sensor if its whole circle is.
 - The camera file says whether the spikes turn with the camera. By default, they do.
 - Excess charge spills half each way along its column.
@@ -45,7 +53,13 @@ None.
   then fails, as when the target is one of them. Only one run of `#` signs is taken off a line, so
   `# #1, 10, 0, 10` gives none.
 - A star gives `seconds × 10^(0.4 × (zero_point − magnitude))` electrons, rounded to a whole number.
-  There's no photon or read noise, sky background or dark current.
+  There's no photon or read noise, or dark current.
+- The sky gives every pixel `seconds × scale² × 10^(0.4 × (zero_point − MAGNITUDE))` electrons at every
+  angle, rounded once in the same way.
+- Whether a pixel is full goes by all of its charge, the sky's included. A sky that fills the pixels by
+  itself is accepted. Nothing is then above it, so both readings are 0 and the target is saturated.
+- A preview's shade for some charge above the sky is the same under any sky.
+- If the stars alone pass 2^62 electrons, the message names a star, even with `--sky`.
 - A pixel's part of a star is rounded up or down to whole electrons, so that it's right on average.
   Which way looks random, but depends only on the star's charge and its place on the sensor. So the
   same input gives the same report, and angles with equal light can differ by a few electrons, or by
@@ -73,4 +87,5 @@ None.
 - A run replaces the previews of the angles that it tries, and leaves other files alone.
 - The spec gives no limits. These keep the arithmetic exact and the stamps in memory: 65,536 pixels
   on a side or in a spike's length or falloff, 64 in its width, 512 in the blur's radius, and 2^62
-  electrons in an exposure. The longest and widest spike takes 9 GB for each support.
+  electrons in an exposure, stars and sky together. The longest and widest spike takes 9 GB for each
+  support.
