@@ -79,7 +79,15 @@ pub spec fn divide_light(layers: [Layer]) -> Bool {
 
 pub spec fn total_of(sources: [Source]) -> Int { sources.sum(source => source.charge) }
 
-// All that falls to the left of a column, on the sensor or off it.
+// What a sky that gives each pixel this much gives some of the sensor's columns.
+pub spec fn Sensor.sky_on(self, columns: Int, sky: Int) -> Int { columns * (@height * sky) }
+
+// The stars' charge and the sky's are within an exposure's limit together.
+pub spec fn can_count(sensor: Sensor, stars: Int, sky: Int) -> Bool {
+  stars + sensor.sky_on(sensor.width, sky) <= charge.max_charge
+}
+
+// All of the stars' charge that falls to the left of a column, on the sensor or off it.
 pub spec fn Scene.charge_left_of(self, column: Int) -> Int {
   @layers.sum(layer => layer.all_left_of(@sources, column))
 }
@@ -90,7 +98,7 @@ spec fn Scene.charge_on(self, column: Int, row: Int) -> Int {
 }
 
 spec fn Scene.before_spilling(self, column: Int) -> List<Int> {
-  range_list(0, @sensor.height).map(row => @charge_on(column, row))
+  range_list(0, @sensor.height).map(row => @sky + @charge_on(column, row))
 }
 
 // What a column of the sensor holds at the end of the exposure. It knows nothing of strips.
@@ -104,6 +112,11 @@ pub spec fn Scene.held_between(self, left: Int, right: Int) -> Int {
   range_list(left, right).sum(column => @exposed_column(column).sum())
 }
 
+// All that the stars and the sky gave those columns, or put above or below them.
+pub spec fn Scene.fallen_between(self, left: Int, right: Int) -> Int {
+  @charge_left_of(right) - @charge_left_of(left) + @sensor.sky_on(right - left, @sky)
+}
+
 // The strip is the columns from `left` up to `right`. Each unit that fell between those two edges
 // is in one of its pixels or is counted as lost, and no pixel is above capacity.
 pub spec fn Scene.has_strip(self, strip: Strip, left: Int, right: Int) -> Bool {
@@ -111,7 +124,7 @@ pub spec fn Scene.has_strip(self, strip: Strip, left: Int, right: Int) -> Bool {
     and strip.columns.size == right - left
     and (every x, pixels in strip.columns { pixels == @exposed_column(left + x) })
     and charge_in(strip.columns) == @held_between(left, right)
-    and charge_in(strip.columns) + strip.lost == @charge_left_of(right) - @charge_left_of(left)
+    and charge_in(strip.columns) + strip.lost == @fallen_between(left, right)
     and is_within(strip.columns, @sensor.capacity)
 }
 

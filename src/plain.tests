@@ -46,10 +46,15 @@ pub fn deposited(sensor: Sensor, layers: [Layer], sources: [Source]) -> (List<Li
   (columns, lost)
 }
 
-// The same, and then spills each column.
-pub fn exposed(sensor: Sensor, layers: [Layer], sources: [Source]) -> (List<List<Int>>, Int) {
+// The same, and then adds the sky to each pixel and spills each column.
+pub fn exposed(
+  sensor: Sensor,
+  layers: [Layer],
+  sources: [Source],
+  sky: Int = 0,
+) -> (List<List<Int>>, Int) {
   (columns, missed) = deposited(sensor, layers, sources)
-  results = columns.map(column => spilled(column, Int(sensor.capacity)))
+  results = columns.map(column => spilled(column.map(pixel => pixel + sky), Int(sensor.capacity)))
   (results.map(result => result.0), missed + results.sum(result => result.1))
 }
 

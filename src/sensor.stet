@@ -53,21 +53,29 @@ pub type Scene {
   pub readonly sensor: Sensor,
   pub readonly layers: List<Layer>,
   pub readonly sources: List<Source>,
+
+  // The charge that the sky gives each pixel. It takes up room, so it's there before any spills.
+  pub readonly sky: StarCharge,
 }
-  claim divide_light(@layers) and total_of(@sources) <= charge.max_charge
+  claim divide_light(@layers) and can_count(@sensor, total_of(@sources), @sky)
   claim @sources.sorted((a, b) => a.position.column() < b.position.column())
 
-pub fn Scene.new(sensor: Sensor, take layers: List<Layer>, take sources: List<Source>) -> Scene {
+pub fn Scene.new(
+  sensor: Sensor,
+  take layers: List<Layer>,
+  take sources: List<Source>,
+  sky: StarCharge = 0,
+) -> Scene {
   require layers.first()?.from == 0 and layers.last()?.to == charge.whole
   require every i in 1..layers.size { layers[i - 1].to == layers[i].from }
   require sources.sum(source => source.charge) <= charge.max_charge
-  proved require divide_light(layers) and total_of(sources) <= charge.max_charge
-  claim result.sensor == sensor and identical(result.layers, old layers)
+  proved require divide_light(layers) and can_count(sensor, total_of(sources), sky)
+  claim result.sensor == sensor and identical(result.layers, old layers) and result.sky == sky
   claim is_permutation(result.sources, old sources)
   claim total_of(result.sources) == total_of(old sources)
 
   sources.sort_by_int(source => source.position.column())
-  Scene { sensor, layers, sources }
+  Scene { sensor, layers, sources, sky }
 }
 
 // Some adjacent columns at the end of an exposure.
@@ -111,35 +119,40 @@ fn Scene.expose(self, left: Int, right: Int) -> Strip {
   require 0 <= left <= right <= @sensor.width
   claim @has_strip(result, left, right)
 
-  var columns = List.filled(right - left, List.filled(@sensor.height, Charge(0)))
+  var columns = List.filled(right - left, List.filled(@sensor.height, Charge(@sky)))
   missed = @deposit_all(edit columns, left)
   spilled = spill_all(edit columns, @sensor.capacity)
   proof columns_add_up(self, columns, left)
   Strip { left, columns, lost: missed + spilled }
 }
 
-// Fills the columns that start at `left`. Returns the charge that fell above or below them.
+// Adds the stars to the columns that start at `left`, which have only the sky's charge. Returns the
+// charge that fell above or below them.
 fn Scene.deposit_all(self, edit columns: [List<Charge>], left: Int) -> Charge {
-  proved require is_within(columns, 0)
-  claim have_same_shape(columns, old columns)
-  claim every x, pixels in columns {
-    every y, pixel in pixels { pixel == @charge_on(left + x, y) }
+  proved require charge_in(columns) + total_of(@sources) <= charge.max_charge
+  proved require every pixels in columns {
+    every pixel in pixels { pixel == @sky }
   }
 
-  claim charge_in(columns) + result == @charge_left_of(left + columns.size) - @charge_left_of(left)
+  claim have_same_shape(columns, old columns)
+  claim every x, pixels in columns {
+    every y, pixel in pixels { pixel == @sky + @charge_on(left + x, y) }
+  }
+
+  claim charge_in(columns) + result - charge_in(old columns)
+    == @charge_left_of(left + columns.size) - @charge_left_of(left)
 
   right = left + columns.size
   proof layers_add_up(@layers, @sources)
-  prove every pixels in columns { pixels.sum() == 0 }
   var lost: Charge = 0
   for at, layer in @layers {
     invariant every x, pixels in columns {
       every y, pixel in pixels {
-        pixel == @layers[..at].sum(done => done.all_on(@sources, left + x, y))
+        pixel == @sky + @layers[..at].sum(done => done.all_on(@sources, left + x, y))
       }
     }
 
-    invariant charge_in(columns) + lost
+    invariant charge_in(columns) + lost - charge_in(old columns)
       == @layers[..at].sum(done => done.all_left_of(@sources, right))
         - @layers[..at].sum(done => done.all_left_of(@sources, left))
     invariant charge_in(columns) + @layers[at..].sum(next => next.part_of_all(@sources))

@@ -29,9 +29,12 @@ fn exposed(scene: Scene, strip_width: Int) -> (List<List<Int>>, Int) {
   (columns, Int(lost))
 }
 
-fn one_star(x: i32, y: i32, total: StarCharge) -> (List<List<Int>>, Int) {
+fn one_star(x: i32, y: i32, total: StarCharge, sky: StarCharge = 0) -> (List<List<Int>>, Int) {
   sensor = Sensor { width: 2, height: 3, capacity: 100 }
-  exposed(Scene.new(sensor, sharp(), [Source { position: Position { x, y }, charge: total }]), 1)
+  exposed(
+    Scene.new(sensor, sharp(), [Source { position: Position { x, y }, charge: total }], sky),
+    1,
+  )
 }
 
 test "a star between pixels is divided among them" {
@@ -46,6 +49,16 @@ test "a star on a corner loses three quarters of its charge" {
 test "a bright star spills along its own column" {
   expect one_star(4, 12, 150) == ([[25, 100, 25], [0, 0, 0]], 0)
   expect one_star(4, 12, 1000) == ([[100, 100, 100], [0, 0, 0]], 700)
+}
+
+test "the sky adds to every pixel, and leaves a star less room" {
+  expect one_star(4, 12, 80, 10) == ([[10, 90, 10], [10, 10, 10]], 0)
+  expect one_star(4, 12, 80, 30) == ([[35, 100, 35], [30, 30, 30]], 0)
+}
+
+test "what a sky gives beyond capacity runs off the columns, and is lost" {
+  expect one_star(4, 12, 80, 100) == ([[100, 100, 100], [100, 100, 100]], 80)
+  expect one_star(4, 12, 80, 107) == ([[100, 100, 100], [100, 100, 100]], 80 + 6 * 7)
 }
 
 test "a star that's far away is lost whole" {
@@ -70,12 +83,15 @@ test "strips of any width match the plain exposure" (
   strip_width: Small,
   capacity: u8,
   stars: List<AnyStar>,
+  glow: u8,
 ) {
+  sky = each(0, Int(glow))
   sensor = Sensor { width, height, capacity }
   (layers, sources) = (spiky(), sources_of(stars, 4))
-  (columns, lost) = exposed(Scene.new(sensor, layers, sources), strip_width)
-  expect (columns, lost) == plain.exposed(sensor, layers, sources)
-  expect columns.sum(column => column.sum()) + lost == sources.sum(source => Int(source.charge))
+  (columns, lost) = exposed(Scene.new(sensor, layers, sources, StarCharge(sky)), strip_width)
+  expect (columns, lost) == plain.exposed(sensor, layers, sources, sky)
+  expect columns.sum(column => column.sum()) + lost
+    == sources.sum(source => Int(source.charge)) + sky * width * height
 }
 
 test "huge charges match the plain deposit" (width: Small, height: Small, stars: List<AnyStar>) {

@@ -13,7 +13,8 @@ pub data Overview { block_size: Side, columns: List<List<Charge>> }
 // The overview has at most `max_blocks` on a side.
 pub fn survey(scene: Scene, max_blocks: Side) -> Survey {
   claim result.on_sensor == scene.held_between(0, scene.sensor.width)
-  claim result.on_sensor + result.lost == sensor.total_of(scene.sources)
+  claim result.on_sensor + result.lost
+    == sensor.total_of(scene.sources) + scene.sensor.sky_on(scene.sensor.width, scene.sky)
   claim result.peak <= scene.sensor.capacity
 
   block_size = Side(max(scene.sensor.width, scene.sensor.height).ceil_div(max_blocks))
@@ -33,7 +34,7 @@ pub fn survey(scene: Scene, max_blocks: Side) -> Survey {
     spec edge = strip_edge(0, scene.sensor.width, at)
 
     invariant on_sensor == scene.held_between(0, edge)
-    invariant on_sensor + lost == past_sides + scene.charge_left_of(edge) - scene.charge_left_of(0)
+    invariant on_sensor + lost == past_sides + scene.fallen_between(0, edge)
     invariant is_within(columns, scene.sensor.capacity)
 
     on_sensor += part.on_sensor
@@ -60,7 +61,7 @@ spec fn all_within(block_columns: [(Int, List<Charge>)], limit: Int) -> Bool {
 
 spec fn Summary.is_of(self, scene: Scene, left: Int, right: Int) -> Bool {
   @on_sensor == scene.held_between(left, right)
-    and @on_sensor + @lost == scene.charge_left_of(right) - scene.charge_left_of(left)
+    and @on_sensor + @lost == scene.fallen_between(left, right)
     and all_within(@block_columns, scene.sensor.capacity)
 }
 

@@ -8,9 +8,10 @@ test "it agrees with the plain exposure, over several strips" {
     charge: charge.StarCharge(i * i),
   })
 
-  (columns, lost) = plain.exposed(chip, sensor.spiky(), sources)
+  sky = each(0, 30, 41)
+  (columns, lost) = plain.exposed(chip, sensor.spiky(), sources, sky)
   pixels = columns.flat_map(column => column).map(pixel => Charge(pixel))
-  found = survey(Scene.new(chip, sensor.spiky(), sources), each(150, 22, 2))
+  found = survey(Scene.new(chip, sensor.spiky(), sources, charge.StarCharge(sky)), each(150, 22, 2))
   expect found.on_sensor == pixels.sum() and found.lost == Charge(lost)
   expect found.peak == pixels.max()
 

@@ -51,6 +51,7 @@ proof fn columns_add_up(scene: Scene, columns: [List<Charge>], left: Int) {
 // The two scenes differ only in their stars, and the first has just one of the second's.
 pub spec fn Scene.is_one_star_of(self, group: Scene) -> Bool {
   @sensor == group.sensor
+    and @sky == group.sky
     and identical(@layers, group.layers)
     and @sources.size == 1
     and group.sources.has(@sources[0])
