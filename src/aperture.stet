@@ -6,7 +6,7 @@
 part proofs/aperture
 
 import ./charge { Charge }
-import ./sensor { Scene, Sensor, Strip, strip_edge }
+import ./sensor { Scene, Sensor, Strip, above_sky, strip_edge }
 import ./stamp { Position, steps_per_pixel }
 
 const squares_per_pixel = steps_per_pixel * steps_per_pixel
@@ -119,17 +119,19 @@ pub proof fn no_pixel_is_cut_off(aperture: Aperture, sensor: Sensor, column: i32
   within_span(aperture, column, row)
 }
 
-// Each pixel of one column gives a part for each of its electrons and each square in the circle.
-spec fn Aperture.parts_in_column(self, column: Int, pixels: [Int]) -> Int {
-  range_list(0, pixels.size).sum(row => @squares_in(column, row) * pixels[row])
+// Each pixel of one column gives a part for each of its electrons above the sky and each square in
+// the circle.
+spec fn Aperture.parts_in_column(self, column: Int, pixels: [Int], sky: Int) -> Int {
+  range_list(0, pixels.size).sum(row => @squares_in(column, row) * above_sky(pixels[row], sky))
 }
 
 spec fn Aperture.parts_between(self, scene: Scene, left: Int, right: Int) -> Int {
-  range_list(left, right).sum(column => @parts_in_column(column, scene.exposed_column(column)))
+  range_list(left, right)
+    .sum(column => @parts_in_column(column, scene.exposed_column(column), scene.sky))
 }
 
-// The charge in the circle, if the whole sensor is exposed and every pixel is looked at. It's
-// rounded to the nearest electron, and a half goes up.
+// The charge above the sky in the circle, if the whole sensor is exposed and every pixel is looked
+// at. It's rounded to the nearest electron, and a half goes up.
 pub spec fn Aperture.charge_in(self, scene: Scene) -> Int {
   (@parts_between(scene, 0, scene.sensor.width) + 32) / 64
 }
@@ -152,7 +154,7 @@ spec fn Aperture.is_evenly_lit(self, scene: Scene, level: Int) -> Bool {
 // An angle can't look clean by measuring less: an even glow's reading depends only on the radius.
 pub proof fn even_charge_reads_alike(circle: Aperture, scene: Scene, level: Int) {
   require circle.is_on(scene.sensor), circle.is_evenly_lit(scene, level)
-  claim circle.charge_in(scene) == (level * area_of(circle.radius) + 32) / 64
+  claim circle.charge_in(scene) == (above_sky(level, scene.sky) * area_of(circle.radius) + 32) / 64
 
   even_columns(circle, scene, level, scene.sensor.width)
   whole_area(circle, 8 * scene.sensor.width, 8 * scene.sensor.height)
@@ -164,11 +166,17 @@ pub proof fn group_reads_more(circle: Aperture, alone: Scene, group: Scene) {
   claim circle.charge_in(alone) <= circle.charge_in(group)
 
   prove every column in 0..group.sensor.width {
-    circle.parts_in_column(column, alone.exposed_column(column))
-      <= circle.parts_in_column(column, group.exposed_column(column))
+    circle.parts_in_column(column, alone.exposed_column(column), group.sky)
+      <= circle.parts_in_column(column, group.exposed_column(column), group.sky)
   } by {
     sensor.group_fills_more(alone, group, column)
-    more_parts(circle, column, alone.exposed_column(column), group.exposed_column(column))
+    more_parts(
+      circle,
+      column,
+      alone.exposed_column(column),
+      group.exposed_column(column),
+      group.sky,
+    )
   }
 }
 
@@ -178,7 +186,7 @@ pub fn Aperture.measure(self, scene: Scene) -> Charge {
   claim result == @charge_in(scene)
 
   (left, right) = @span(@center.x)
-  totals = scene.map_strips(left, right, strip => @measure_strip(strip))
+  totals = scene.map_strips(left, right, strip => @measure_strip(strip, scene.sky))
   prove every at, total in totals {
     total == @parts_between(scene, strip_edge(left, right, at), strip_edge(left, right, at + 1))
   }
@@ -192,9 +200,9 @@ pub fn Aperture.measure(self, scene: Scene) -> Charge {
   Charge((totals.sum() + squares_per_pixel / 2) / squares_per_pixel)
 }
 
-fn Aperture.measure_strip(self, strip: Strip) -> Parts {
+fn Aperture.measure_strip(self, strip: Strip, sky: Charge) -> Parts {
   claim every scene: Scene {
-    if scene.has_strip(strip, strip.left, strip.left + strip.columns.size) {
+    if scene.sky == sky and scene.has_strip(strip, strip.left, strip.left + strip.columns.size) {
       result == @parts_between(scene, strip.left, strip.left + strip.columns.size)
     }
   }
@@ -202,20 +210,20 @@ fn Aperture.measure_strip(self, strip: Strip) -> Parts {
   var total: Parts = 0
   for at, pixels in strip.columns {
     invariant every scene: Scene {
-      if scene.has_strip(strip, strip.left, strip.left + strip.columns.size) {
+      if scene.sky == sky and scene.has_strip(strip, strip.left, strip.left + strip.columns.size) {
         total == @parts_between(scene, strip.left, strip.left + at)
       }
     }
 
-    total += @measure_column(strip.left + at, pixels)
+    total += @measure_column(strip.left + at, pixels, sky)
   }
 
   total
 }
 
-fn Aperture.measure_column(self, column: Int, pixels: [Charge]) -> Parts {
+fn Aperture.measure_column(self, column: Int, pixels: [Charge], sky: Charge) -> Parts {
   require @radius <= @center.y <= pixels.size * steps_per_pixel - @radius
-  claim result == @parts_in_column(column, pixels)
+  claim result == @parts_in_column(column, pixels, sky)
 
   (top, bottom) = @span(@center.y)
   prove every row in 0..pixels.size {
@@ -226,13 +234,17 @@ fn Aperture.measure_column(self, column: Int, pixels: [Charge]) -> Parts {
 
   var total: Parts = 0
   for row in top..bottom {
-    invariant total == @parts_in_column(column, pixels[..row])
+    invariant total == @parts_in_column(column, pixels[..row], sky)
 
-    // Most of a large circle is usually dark.
-    if pixels[row] > 0 { total += Parts(@count_squares(column, row)) * pixels[row] }
+    // Most of a large circle usually has nothing above the sky.
+    if pixels[row] > sky {
+      total += Parts(@count_squares(column, row)) * (pixels[row] - sky)
+    }
   }
 
-  prove every row in bottom..pixels.size + 1 { @parts_in_column(column, pixels[..row]) == total }
+  prove every row in bottom..pixels.size + 1 {
+    @parts_in_column(column, pixels[..row], sky) == total
+  }
 
   total
 }

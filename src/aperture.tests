@@ -13,14 +13,14 @@ test "the circle may touch each edge, but not cross it" {
   expect not at(x, y, 16).is_on(small)
 }
 
-// Each pixel ends with this much charge.
-fn evenly_lit(level: charge.StarCharge) -> Scene {
+// The stars give each pixel this much charge.
+fn evenly_lit(level: charge.StarCharge, sky: charge.StarCharge = 0) -> Scene {
   sources = List.filled_by(small.width * small.height, i => sensor.Source {
     position: Position { x: i32(i % small.width * 8 + 4), y: i32(i / small.width * 8 + 4) },
     charge: level,
   })
 
-  Scene.new(small, sensor.sharp(), sources)
+  Scene.new(small, sensor.sharp(), sources, sky)
 }
 
 test "a circle with a radius of one pixel has 208 squares, wherever it falls" {
@@ -45,6 +45,22 @@ test "the parts are rounded once, and a half goes up" {
   for (level, reading) in [(1, 3), (2, 7), (3, 10), (10, 33)] {  // 3.25, 6.5, 9.75 and 32.5
     expect at(16, 16, 8).measure(evenly_lit(charge.StarCharge(level))) == u64(reading)
   }
+}
+
+// The circle has 3.25 pixels. Under a sky of 1, rounding all of its 6.5 electrons and then the
+// sky's 3.25 would leave 4.
+test "the sky is taken from each pixel, before anything is rounded" {
+  expect at(16, 16, 8).measure(evenly_lit(1, each(charge.StarCharge(0), 1, 2, 999))) == 3
+}
+
+test "the sky alone reads 0, even if it overfills the pixels" {
+  sky = each(charge.StarCharge(1), 999, 1000, 1001, 1 << 49)
+  (circle, scene) = (at(276, 324, 100), evenly_lit(0, sky))
+  expect circle.measure(scene) == 0 and circle.is_saturated(scene) == (sky >= 1000)
+}
+
+test "a full pixel reads the room that the sky left in it" {
+  expect at(16, 16, 8).measure(evenly_lit(100, 936)) == 208
 }
 
 // The circle has all of the pixel, or 52 of its squares.

@@ -107,7 +107,10 @@ pub spec fn Scene.exposed_column(self, column: Int) -> List<Int> {
   range_list(0, fallen.size).map(row => spill.settled(fallen, @sensor.capacity, row))
 }
 
-// All that the columns from `left` up to `right` hold then.
+// A pixel only ends with less than the sky gave it if the sky alone overfills it.
+pub spec fn above_sky(pixel: Int, sky: Int) -> Int { max(pixel - sky, 0) }
+
+// All that the columns from `left` up to `right` hold at the end.
 pub spec fn Scene.held_between(self, left: Int, right: Int) -> Int {
   range_list(left, right).sum(column => @exposed_column(column).sum())
 }

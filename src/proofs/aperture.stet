@@ -79,7 +79,7 @@ proof fn empty_beside(circle: Aperture, scene: Scene, left: Int, right: Int) {
   claim circle.parts_between(scene, left, right) == 0
 
   prove every column in left..right {
-    circle.parts_in_column(column, scene.exposed_column(column)) == 0
+    circle.parts_in_column(column, scene.exposed_column(column), scene.sky) == 0
   } by {
     prove every row in 0..scene.exposed_column(column).size {
       circle.squares_in(column, row) == 0
@@ -118,21 +118,22 @@ proof fn stacked(circle: Aperture, left: Int, right: Int, top: Int, middle: Int,
   }
 }
 
-proof fn even_rows(circle: Aperture, column: Int, pixels: [Int], level: Int) {
+proof fn even_rows(circle: Aperture, column: Int, pixels: [Int], level: Int, sky: Int) {
   require every row, pixel in pixels {
     if circle.squares_in(column, row) != 0 { pixel == level }
   }
 
   decreases pixels.size
-  claim circle.parts_in_column(column, pixels)
-    == level * circle.squares_within(8 * column, 8 * column + 8, 0, 8 * pixels.size)
+  claim circle.parts_in_column(column, pixels, sky)
+    == above_sky(level, sky) * circle.squares_within(8 * column, 8 * column + 8, 0, 8 * pixels.size)
 
   if pixels.size > 0 {
     last = pixels.size - 1
-    even_rows(circle, column, pixels[..last], level)
+    even_rows(circle, column, pixels[..last], level, sky)
     stacked(circle, 8 * column, 8 * column + 8, 0, 8 * last, 8 * last + 8)
-    prove circle.parts_in_column(column, pixels)
-      == circle.parts_in_column(column, pixels[..last]) + circle.squares_in(column, last) * level
+    prove circle.parts_in_column(column, pixels, sky)
+      == circle.parts_in_column(column, pixels[..last], sky)
+        + circle.squares_in(column, last) * above_sky(level, sky)
   } else {
     stacked(circle, 8 * column, 8 * column + 8, 0, 0, 0)
   }
@@ -142,11 +143,11 @@ proof fn even_columns(circle: Aperture, scene: Scene, level: Int, end: Int) {
   require circle.is_evenly_lit(scene, level), 0 <= end <= scene.sensor.width
   decreases end
   claim circle.parts_between(scene, 0, end)
-    == level * circle.squares_within(0, 8 * end, 0, 8 * scene.sensor.height)
+    == above_sky(level, scene.sky) * circle.squares_within(0, 8 * end, 0, 8 * scene.sensor.height)
 
   if end > 0 {
     even_columns(circle, scene, level, end - 1)
-    even_rows(circle, end - 1, scene.exposed_column(end - 1), level)
+    even_rows(circle, end - 1, scene.exposed_column(end - 1), level, scene.sky)
   }
 }
 
@@ -200,11 +201,12 @@ proof fn whole_area(circle: Aperture, width: Int, height: Int) {
   moved(circle, Aperture { center: Position { x: 0, y: 0 }, radius: circle.radius }, circle.radius)
 }
 
-proof fn more_parts(circle: Aperture, column: Int, less: [Int], more: [Int]) {
+proof fn more_parts(circle: Aperture, column: Int, less: [Int], more: [Int], sky: Int) {
   require less.size == more.size, every row in 0..less.size { less[row] <= more[row] }
-  claim circle.parts_in_column(column, less) <= circle.parts_in_column(column, more)
+  claim circle.parts_in_column(column, less, sky) <= circle.parts_in_column(column, more, sky)
 
   prove every row in 0..less.size {
-    circle.squares_in(column, row) * less[row] <= circle.squares_in(column, row) * more[row]
+    circle.squares_in(column, row) * above_sky(less[row], sky)
+      <= circle.squares_in(column, row) * above_sky(more[row], sky)
   }
 }
