@@ -38,8 +38,8 @@ fn Rehearsal.search(
 
 fn Rehearsal.measure_group(self, layers: [Layer], angle: Angle, group: [Light]) -> Charge {
   proved require sensor.divide_light(layers)
-  proved require group.sum(light => light.charge) <= charge.max_charge
+  proved require group.sum(light => light.charge) <= @total_charge
 
   circle = @aperture_around(@place([@target], angle).0) else panic("the target is on the sensor")
-  circle.measure(Scene.new(@camera.sensor, layers, @place(group, angle).0))
+  circle.measure(Scene.new(@camera.sensor, layers, @place(group, angle).0, @sky.per_pixel))
 }

@@ -29,7 +29,20 @@ pub data Camera {
 
 // Returns none if it's more than an exposure can count.
 pub fn Camera.charge_of(self, magnitude: F64, seconds: F64) -> StarCharge? {
-  electrons = seconds * F64(10).pow(0.4 * (@zero_point - magnitude))
+  whole_electrons(seconds * F64(10).pow(0.4 * (@zero_point - magnitude)))
+}
+
+// The same for what the sky gives one pixel. Its magnitude is that of a square arcsecond.
+pub fn Camera.sky_charge_of(self, magnitude: F64, seconds: F64) -> StarCharge? {
+  exponent = 0.4 * (@zero_point - magnitude)
+  electrons = seconds * (@scale * @scale) * F64(10).pow(exponent)
+  if electrons > 0.0 and electrons.is_finite() { return whole_electrons(electrons) }
+
+  // A factor may be too large or too small for a float, even though the product isn't.
+  whole_electrons(F64(10).pow(seconds.log10() + 2.0 * @scale.log10() + exponent))
+}
+
+fn whole_electrons(electrons: F64) -> StarCharge? {
   StarCharge(try electrons.round().to_int(0, charge.max_charge))
 }
 

@@ -56,6 +56,22 @@ test "five magnitudes are a factor of a hundred" {
   expect camera.charge_of(each(-22.0, -1e300), 1.0) is none
 }
 
+// A pixel is a quarter of a square arcsecond.
+test "the sky's charge goes by a pixel's area, and is rounded once" {
+  camera = parse(without_spikes)
+  expect camera.sky_charge_of(20.0, 30.0) == 750
+  expect [1.9, 2.0, 5.9, 6.0].map(seconds => camera.sky_charge_of(25.0, seconds)) == [0, 1, 1, 2]
+  expect camera.sky_charge_of(F64.max_value(), 30.0) == 0
+  expect camera.sky_charge_of(each(-24.0, -F64.max_value()), 1.0) is none
+}
+
+test "a sky's charge is found even if a pixel's area doesn't fit in a float" {
+  (huge, tiny) =
+    (parse(without_spikes.replace("0.5", "1e200")), parse(without_spikes.replace("0.5", "1e-200")))
+  expect huge.sky_charge_of(1020.0, 30.0) == 3000 and huge.sky_charge_of(1e300, 30.0) == 0
+  expect tiny.sky_charge_of(-980.0, 30.0) == 3000 and tiny.sky_charge_of(-1e300, 30.0) is none
+}
+
 test "east is at the left at 0 degrees, and at the top at 90" {
   camera = parse(without_spikes)
   offset = Offset { east: 10.125, north: 5.0 }

@@ -102,8 +102,13 @@ fn prepare(options: Options) -> Rehearsal {
   }
 
   request = rehearsal.Request { target, axis, seconds: options.seconds, radius }
-  Rehearsal(instrument, stamps, stars, request) catch star {
-    fail Failure.bad_input("with {star.name}, the exposure has more than 2^62 electrons")
+  Rehearsal(instrument, stamps, stars, request) catch e {
+    cause: Text = match e {
+      rehearsal.TooBright(star) => star.name
+      rehearsal.SkyTooBright(_) => "--sky"
+    }
+
+    fail Failure.bad_input("with {cause}, the exposure has more than 2^62 electrons")
   }
 }
 

@@ -97,12 +97,12 @@ pub fn squares_in_circle(column: Int, row: Int, center: Position, radius: Int) -
   count
 }
 
-// Looks at every square of every pixel of the sensor.
-pub fn in_circle(columns: [List<Int>], center: Position, radius: Int) -> Int {
+// Looks at every square of every pixel of the sensor, for the charge that's above the sky.
+pub fn in_circle(columns: [List<Int>], center: Position, radius: Int, sky: Int) -> Int {
   var sixty_fourths: i128 = 0
   for x, column in columns {
     for y, pixel in column {
-      sixty_fourths += i128(pixel) * squares_in_circle(x, y, center, radius)
+      sixty_fourths += i128(pixel - min(pixel, sky)) * squares_in_circle(x, y, center, radius)
     }
   }
 

@@ -6,7 +6,7 @@ import ./angle { Angle }
 import ./aperture { Aperture, Radius }
 import ./camera { Camera }
 import ./charge { Charge, StarCharge }
-import ./sensor { Layer, Scene, Source, total_of }
+import ./sensor { Layer, Scene, Source, can_count, total_of }
 import ./sky { Direction, Offset, Star }
 import ./stamp { StampSet }
 import ./survey
@@ -24,22 +24,36 @@ pub type Rehearsal {
   target: Light,
   neighbors: List<Light>,  // in the star list's order
   neighbor_names: List<Text>,
-  pub readonly total_charge: StarCharge,
+  pub readonly total_charge: StarCharge,  // of the stars
+  pub readonly sky: Glow,
 }
   claim @total_charge == @target.charge + @neighbors.sum(light => light.charge)
   claim @neighbor_names.size == @neighbors.size
+  claim @sky.total == @camera.sensor.sky_on(@camera.sensor.width, @sky.per_pixel)
+  claim @total_charge + @sky.total <= charge.max_charge
 
-// `target` is a position in the star list.
-pub data Request { target: Int, axis: Direction, seconds: F64, radius: Radius }
+// What the sky gives each pixel, and the whole sensor.
+pub data Glow { per_pixel: StarCharge, total: StarCharge }
+
+// `target` is a position in the star list. The sky is black if it has no magnitude.
+pub data Request { target: Int, axis: Direction, seconds: F64, radius: Radius, sky: F64? = none }
 
 // With this star, the exposure has more charge than can be counted.
 pub data TooBright { name: Text }
+
+// The stars' charge can be counted, but not with the sky's.
+pub data SkyTooBright {}
 
 spec fn light_of(star: Star, camera: Camera, request: Request) -> Light {
   Light {
     offset: star.direction.offset_from(request.axis),
     charge: camera.charge_of(star.magnitude, request.seconds) else 0,
   }
+}
+
+spec fn sky_of(camera: Camera, request: Request) -> StarCharge? {
+  magnitude = request.sky else return 0
+  camera.sky_charge_of(magnitude, request.seconds)
 }
 
 pub fn Rehearsal.new(
@@ -50,14 +64,21 @@ pub fn Rehearsal.new(
 ) -> Rehearsal {
   require 0 <= request.target < stars.size
 
-  // Every listed star counts toward the total, and a list is only refused if that's too large.
+  // Every listed star counts toward the total, and an exposure is only refused if that and the sky
+  // come to too much.
   spec listed = stars.map(star => light_of(star, old camera, request))
   spec total = listed.sum(light => light.charge)
-  claim if succeeds { result.total_charge == total }
+  spec sky_charge = sky_of(old camera, request)
+  claim if succeeds {
+    result.total_charge == total and result.sky.per_pixel == sky_charge
+  }
+
   claim fails
-    == (total > charge.max_charge or any star in stars {
-      (old camera).charge_of(star.magnitude, request.seconds) is none
-    })
+    == (sky_charge is none
+      or not can_count((old camera).sensor, total, sky_charge else 0)
+      or any star in stars {
+        (old camera).charge_of(star.magnitude, request.seconds) is none
+      })
 
   // The target is the star that was asked for, and its neighbors are all of the others.
   claim if succeeds {
@@ -85,6 +106,9 @@ pub fn Rehearsal.new(
     lights.push(Light { offset: star.direction.offset_from(request.axis), charge: own })
   }
 
+  glow = glow_of(camera, request) else fail SkyTooBright {}
+  if glow.total > charge.max_charge - total_charge { fail SkyTooBright {} }
+
   var neighbor_names = stars.map(star => copy star.name)
   _ = neighbor_names.remove(request.target)
   target = lights.remove(request.target)
@@ -96,11 +120,21 @@ pub fn Rehearsal.new(
     neighbors: lights,
     neighbor_names,
     total_charge,
+    sky: glow,
   }
 }
 
-// The charge in the aperture when the target is exposed alone, and when all the other stars are.
-// It's saturated if a pixel that counts toward it is full when they're all exposed together.
+// Returns none if it's more than an exposure can count.
+fn glow_of(camera: Camera, request: Request) -> Glow? {
+  magnitude = request.sky else return Glow { per_pixel: 0, total: 0 }
+  per_pixel = try camera.sky_charge_of(magnitude, request.seconds)
+  pixels = Charge(camera.sensor.width * camera.sensor.height)
+  Glow { per_pixel, total: try StarCharge.of(try pixels.checked_mul(per_pixel)) }
+}
+
+// The charge above the sky in the aperture when the target is exposed alone, and when all the other
+// stars are. It's saturated if a pixel that counts toward it is full when they're all exposed
+// together.
 pub data Reading { signal: Charge, unwanted: Charge, is_saturated: Bool }
 
 // The reading is none if any of the aperture is off the sensor.
@@ -125,7 +159,7 @@ spec fn Rehearsal.keeps_target_on_sensor(self, angle: Angle) -> Bool {
 // target is on the sensor.
 spec fn Rehearsal.is_trial_of(self, angle: Angle, trial: Trial) -> Bool {
   trial.angle == angle
-    and trial.on_sensor + trial.lost == @total_charge
+    and trial.on_sensor + trial.lost == @total_charge + @sky.total
     and trial.peak <= @camera.sensor.capacity
     and (trial.reading is not none) == @keeps_target_on_sensor(angle)
 }
@@ -135,9 +169,11 @@ pub spec fn Rehearsal.has_tried(self, angles: [Angle], trials: [Trial]) -> Bool 
   trials.size == angles.size and every at, trial in trials { @is_trial_of(angles[at], trial) }
 }
 
-// The scene has each of these stars that has a position, on the sensor or off it, and no other.
+// The scene has the sky, and each of these stars that has a position, on the sensor or off it, and
+// no other.
 spec fn Rehearsal.shows(self, scene: Scene, lights: [Light], angle: Angle) -> Bool {
   scene.sensor == @camera.sensor
+    and scene.sky == @sky.per_pixel
     and is_permutation(scene.sources, lights.filter_map(light => @source_of(light, angle)))
 }
 
@@ -172,7 +208,7 @@ pub fn Rehearsal.try_angle(self, angle: Angle) -> Exposure {
   layers = @camera.layers(@blur, angle)
   (target, far_target) = @place([@target], angle)
   (neighbors, far_neighbors) = @place(@neighbors, angle)
-  scene = Scene.new(@camera.sensor, layers, neighbors + target)
+  scene = Scene.new(@camera.sensor, layers, neighbors + target, @sky.per_pixel)
   whole = survey.survey(scene, overview_side)
   lost = whole.lost + far_target + far_neighbors
 
@@ -225,7 +261,8 @@ fn Rehearsal.read_angle(self, layers: [Layer], angle: Angle) -> Reading? {
   if not circle.is_on(@camera.sensor) { return none }
 
   (neighbors, _) = @place(@neighbors, angle)
-  read_circle(circle, Scene.new(@camera.sensor, layers, neighbors + target), target, neighbors)
+  scene = Scene.new(@camera.sensor, layers, neighbors + target, @sky.per_pixel)
+  read_circle(circle, scene, target, neighbors)
 }
 
 // The list is empty if the target has no position.
@@ -240,11 +277,11 @@ fn read_circle(
   take target: List<Source>,
   take neighbors: List<Source>,
 ) -> Reading {
-  proved require total_of(target) + total_of(neighbors) <= charge.max_charge
+  proved require can_count(scene.sensor, total_of(target) + total_of(neighbors), scene.sky)
 
   Reading {
-    signal: circle.measure(Scene.new(scene.sensor, scene.layers, target)),
-    unwanted: circle.measure(Scene.new(scene.sensor, scene.layers, neighbors)),
+    signal: circle.measure(Scene.new(scene.sensor, scene.layers, target, scene.sky)),
+    unwanted: circle.measure(Scene.new(scene.sensor, scene.layers, neighbors, scene.sky)),
     is_saturated: circle.is_saturated(scene),
   }
 }

@@ -15,10 +15,25 @@ pub fn star(east: Int, north: Int, magnitude: F64) -> Star {
 }
 
 // The first star is the target.
-pub fn rehearse(spikes: Str, stars: [Star], profile: Str = "0 1\n0.5 0") -> Rehearsal {
-  request = Request { target: 0, axis: Direction { ra: 10.0, dec: 0.0 }, seconds: 1.0, radius: 16 }
+pub fn rehearse(
+  spikes: Str,
+  stars: [Star],
+  profile: Str = "0 1\n0.5 0",
+  sky: F64? = none,
+) -> Rehearsal {
+  request = Request {
+    target: 0,
+    axis: Direction { ra: 10.0, dec: 0.0 },
+    seconds: 1.0,
+    radius: 16,
+    sky,
+  }
+
   Rehearsal(camera.parse(plain_camera + spikes), blur.parse(profile), stars, request)
 }
+
+// The magnitude of a sky that gives each pixel this many electrons.
+pub fn sky_giving(electrons: Int) -> F64 { 25.0 - 2.5 * (F64(electrons) / 12.96).log10() }
 
 pub fn degrees(n: Int) -> Angle { Angle { hundredths: 100 * n } }
 
@@ -99,6 +114,39 @@ test "an exposure with too much charge is refused" {
   }
 }
 
+// The star has 4 × 10^18 electrons, which leaves room for 9.9 × 10^13 in each of 6,161 pixels.
+test "a sky is refused if it's too much in one pixel, on the sensor, or with the stars" {
+  (faint, bright) = ([star(0, 0, 20.0)], [star(0, 0, 25.0 - 2.5 * F64(4e18).log10())])
+  expect rehearse(
+    no_spikes,
+    faint,
+    sky: each(-30.0, sky_giving(1 << 61), sky_giving(1 << 50)),
+  ) fails SkyTooBright {}
+  expect rehearse(no_spikes, bright, sky: sky_giving(100_000_000_000_000)) fails SkyTooBright {}
+  trial =
+    rehearse(no_spikes, bright, sky: sky_giving(99_000_000_000_000)).try_angle(degrees(0)).trial
+  expect trial.on_sensor == 6_161_000 and trial.lost > 4_609_000_000_000_000_000
+}
+
+// The neighbor has 10,000 electrons, and is 8 pixels from the target. With room for 500 in a pixel,
+// its spill fills 9 each way and leaves 250 in the next. The circle has 3.5 of those, and half of
+// that.
+test "the sky makes a neighbor's spill reach further, and that's unwanted and blamed" {
+  stars = [star(0, 0, 20.0), star(0, 8, 15.0)]
+  expect rehearse(no_spikes, stars).try_angle(degrees(0)).trial.reading?.unwanted == 0
+
+  moonlit = rehearse(no_spikes, stars, sky: sky_giving(500))
+  expect moonlit.try_angle(degrees(0)).trial == Trial {
+    angle: degrees(0),
+    reading: Reading { signal: 100, unwanted: 1875, is_saturated: true },
+    on_sensor: 10_100 + 500 * 101 * 61,
+    lost: 0,
+    peak: 1000,
+  }
+
+  expect moonlit.blame([degrees(0)]) == ["at 0 8"]
+}
+
 test "any field's charge is accounted for" (stars: List<(i8, i8, u8)>, angle: Angle) {
   field = stars.first_items(6).map(((east, north, tenths)) => star(east, north, F64(tenths) / 10.0))
   rehearsal = rehearse(one_spike, field + [star(0, 0, 20.0)])
@@ -119,7 +167,8 @@ fn draw_star(edit rng: random.Rng, near: Direction, pixels: F64) -> Star {
   Star { name: "", direction, magnitude: between(edit rng, 16.0, 25.0) }
 }
 
-// A crowded field on a small sensor of up to three strips. The target is anywhere in the list.
+// A crowded field on a small sensor of up to three strips. The target is anywhere in the list, and
+// the sky is black.
 pub fn draw_field(seed: u64) -> Field {
   var rng = random.new(seed)
   supports = ["none", "0", "20 110", "0 120 240"][rng.below(4)]
@@ -150,6 +199,21 @@ pub fn draw_field(seed: u64) -> Field {
   }
 }
 
+// The same, under a sky that gives a pixel from one electron to a little over its capacity.
+pub fn draw_moonlit_field(seed: u64) -> Field {
+  var rng = random.new(~seed), field = draw_field(seed)
+  field.request.sky = sky_giving(1 + rng.below(Int(field.camera.sensor.capacity) + 2))
+  field
+}
+
+// A test that calls this is run with both.
+pub fn each_field(seed: u64) -> Field { each(draw_field(seed), draw_moonlit_field(seed)) }
+
+fn Field.plain_sky(self) -> Int {
+  magnitude = @request.sky else return 0
+  (12.96 * F64(100).pow((25.0 - magnitude) / 5.0)).round().to_int() else panic("it's faint")
+}
+
 fn Field.plain_source(self, star: Star) -> Source {
   (right, down) = plain.landing(star.direction, @request.axis, @angle.degrees(), @camera.scale)
   x = ((F64(@camera.sensor.width) / 2.0 + right) * 8.0).round().to_int() else panic("it's near")
@@ -160,15 +224,17 @@ fn Field.plain_source(self, star: Star) -> Source {
 
 // Exposes the whole sensor three times: with all the stars, the target alone, and the others.
 fn Field.plain_trial(self, layers: [sensor.Layer]) -> Trial {
-  (chip, radius) = (@camera.sensor, @request.radius)
+  (chip, radius, glow) = (@camera.sensor, @request.radius, @plain_sky())
   var others = @stars.map(star => @plain_source(star))
-  (columns, lost) = plain.exposed(chip, layers, others)
+  (columns, lost) = plain.exposed(chip, layers, others, glow)
   target = others.remove(@request.target)
   (x, y) = (Int(target.position.x), Int(target.position.y))
   var reading: Reading? = none
   if min(min(x, 8 * chip.width - x), min(y, 8 * chip.height - y)) >= radius {
-    signal = plain.in_circle(plain.exposed(chip, layers, [target]).0, target.position, radius)
-    unwanted = plain.in_circle(plain.exposed(chip, layers, others).0, target.position, radius)
+    signal =
+      plain.in_circle(plain.exposed(chip, layers, [target], glow).0, target.position, radius, glow)
+    unwanted =
+      plain.in_circle(plain.exposed(chip, layers, others, glow).0, target.position, radius, glow)
     is_saturated = plain.is_saturated(columns, Int(chip.capacity), target.position, radius)
     reading = Reading { signal: Charge(signal), unwanted: Charge(unwanted), is_saturated }
   }
@@ -186,12 +252,12 @@ fn Field.trials(self) -> (Trial, Trial) {
 }
 
 test "any field's trial matches the plain one, with both of its readings" (seed: u64) {
-  (trial, plain_trial) = draw_field(seed).trials()
+  (trial, plain_trial) = each_field(seed).trials()
   expect trial == plain_trial
 }
 
 test "a target's brightness doesn't change its unwanted charge" (seed: u64) {
-  var field = draw_field(seed)
+  var field = each_field(seed)
   before = field.trials().0.reading?.unwanted
   field.stars[field.request.target].magnitude = each(15.0, 40.0)
   expect field.trials().0.reading?.unwanted == before
@@ -215,8 +281,37 @@ test "the drawn fields have each kind of reading" {
   expect kinds.size == 4
 }
 
+// Returns which of three things the sky does to the field's trial, and checks that it does no more.
+fn check_sky(seed: u64) -> Text {
+  field = draw_moonlit_field(seed)
+  (chip, glow) = (field.camera.sensor, Charge(field.plain_sky()))
+  (dark, lit) = (draw_field(seed).trials().0, field.trials().0)
+  added = glow * Charge(chip.width * chip.height)
+  expect lit.on_sensor + lit.lost == dark.on_sensor + dark.lost + added
+  expect lit.peak == min(dark.peak + glow, chip.capacity)
+  if dark.peak + glow < chip.capacity {
+    expect lit == Trial { ..dark, on_sensor: dark.on_sensor + added, peak: dark.peak + glow }
+    return "it fits"
+  }
+
+  if glow < chip.capacity { return "it fills some pixels" }
+  expect lit.reading
+    == dark.reading.map(_ => Reading { signal: 0, unwanted: 0, is_saturated: true })
+  "it fills them all"
+}
+
+test "a sky that fits adds to the peak and the sensor's charge, and changes nothing else" (
+  seed: u64,
+) {
+  _ = check_sky(seed)
+}
+
+test "the drawn skies fit, fill some pixels and fill them all" {
+  expect Set.of(List.filled_by(30, seed => check_sky(u64(seed)))).size == 3
+}
+
 test "any field's angles read the same as when they're tried" (seed: u64) {
-  field = draw_field(seed)
+  field = each_field(seed)
   rehearsal = Rehearsal(field.camera, blur.parse("0 9\n1 3\n2 0"), field.stars, field.request)
   angles = [field.angle, degrees(0), degrees(100)]
   expect rehearsal.read_angles(angles)
@@ -250,8 +345,8 @@ pub fn Field.plain_blame(self, layers: [sensor.Layer]) -> Text? {
   var name: Text? = none, most = 0
   for at, neighbor in @stars {
     if at == @request.target { continue }
-    (columns, _) = plain.exposed(@camera.sensor, layers, [@plain_source(neighbor)])
-    amount = plain.in_circle(columns, center, @request.radius)
+    (columns, _) = plain.exposed(@camera.sensor, layers, [@plain_source(neighbor)], @plain_sky())
+    amount = plain.in_circle(columns, center, @request.radius, @plain_sky())
     if amount > most {
       name = neighbor.name
       most = amount
@@ -262,7 +357,7 @@ pub fn Field.plain_blame(self, layers: [sensor.Layer]) -> Text? {
 }
 
 test "any field's blame matches the plain one" (seed: u64, twin: u8) {
-  var field = draw_field(seed)
+  var field = each_field(seed)
   field.stars.push(field.stars[Int(twin) % field.stars.size])
   for at, edit listed in field.stars { listed.name = "star {at}" }
   stamps = blur.parse("0 9\n1 3\n2 0")

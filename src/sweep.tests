@@ -12,8 +12,7 @@ fn plain_state(reading: rehearsal.Reading?, percent: u64) -> Text {
 fn on_circle(one: Swept) -> Angle { Angle { hundredths: one.turned.floor_mod(36_000) } }
 
 // Sweeps a drawn field all the way round, and checks the findings against a trial of each angle.
-fn check_sweep(seed: u64, percent: u64) -> Findings {
-  var field = rehearsal.draw_field(seed)
+fn check_sweep(take field: rehearsal.Field, percent: u64) -> Findings {
   for at, edit star in field.stars { star.name = "star {at}" }
   stamps = Frozen.of(blur.parse(profile))
   prepared = Rehearsal(field.camera, blur.parse(profile), field.stars, field.request)
@@ -47,13 +46,15 @@ fn check_sweep(seed: u64, percent: u64) -> Findings {
 }
 
 test "any field's sweep shows what trying each of its angles does" (seed: u64, percent: u8) {
-  _ = check_sweep(seed, u64(percent))
+  _ = check_sweep(rehearsal.each_field(seed), u64(percent))
 }
 
 test "the drawn sweeps have each state, and a neighbor to blame" {
   var kinds = Set<(State, Bool)>()
   for seed in 0..20 {
-    for row in check_sweep(u64(seed), 20).rows { _ = kinds.add((row.state, row.blame is not none)) }
+    for row in check_sweep(rehearsal.draw_field(u64(seed)), 20).rows {
+      _ = kinds.add((row.state, row.blame is not none))
+    }
   }
 
   expect kinds.has_all(Set.of([
