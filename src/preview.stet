@@ -44,7 +44,7 @@ fn draw(exposure: Exposure) -> Picture {
 
 fn draw_overview(exposure: Exposure) -> Picture {
   overview = exposure.overview
-  shades = shade_columns(overview.columns, exposure.scene.sensor.capacity)
+  shades = shade_columns(overview.columns, exposure.scene.sensor.capacity, exposure.scene.sky)
   var picture = blank(shades.size, shades[0].size)
   for y in 0..picture.height {
     for x in 0..picture.width { picture.pixels[y * picture.width + x] = shades[x][y] }
@@ -75,7 +75,11 @@ fn draw_close_up(scene: Scene, target: Aperture) -> Picture {
   })
 
   var picture = blank(close_up_side, close_up_side)
-  for i, shades in shade_columns(strips.flat_map(columns => columns), scene.sensor.capacity) {
+  for i, shades in shade_columns(
+    strips.flat_map(columns => columns),
+    scene.sensor.capacity,
+    scene.sky,
+  ) {
     for j, shade in shades {
       fill_square(
         edit picture,
@@ -94,13 +98,14 @@ fn draw_close_up(scene: Scene, target: Aperture) -> Picture {
   picture
 }
 
-// The scale is logarithmic, so that a faint target shows beside a star that fills its pixels.
-fn shade_columns(columns: [List<Charge>], capacity: Charge) -> List<List<u8>> {
+// The scale is logarithmic, so that a faint target shows beside a star that fills its pixels. It
+// shows the charge above the sky, but the sky's counts toward filling a pixel.
+fn shade_columns(columns: [List<Charge>], capacity: Charge, sky: Charge) -> List<List<u8>> {
   shades_per_log = F64(shade_count - 1) / F64(capacity).log1p()
   parallel.map(columns, pixels => pixels.map(pixel => {
-    if pixel == 0 { return u8(0) }
     if pixel == capacity { return full }
-    u8((F64(pixel).log1p() * shades_per_log).ceil().to_int_clamped(1, shade_count - 1))
+    if pixel == sky { return u8(0) }
+    u8((F64(pixel - sky).log1p() * shades_per_log).ceil().to_int_clamped(1, shade_count - 1))
   }))
 }
 

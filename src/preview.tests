@@ -1,4 +1,4 @@
-import ./rehearsal { degrees, no_spikes, rehearse, star }
+import ./rehearsal { degrees, no_spikes, rehearse, sky_giving, star }
 
 fn Picture.at(self, x: Int, y: Int) -> u8 { @pixels[y * @width + x] }
 
@@ -33,6 +33,28 @@ test "a target that's off the sensor has an empty close-up" {
 
 test "the least charge is lighter than none, and only a full pixel looks full" {
   capacity = each(Charge(3), 1000, charge.max_charge)
-  [shades] = shade_columns([[0, 1, capacity - 1, capacity]], capacity) else panic("one column")
+  sky = each(0, capacity - 3)
+  [shades] =
+    shade_columns([[sky, sky + 1, capacity - 1, capacity]], capacity, sky) else panic("one column")
   expect shades[0] == 0 and 0 < shades[1] < shades[2] < full and shades[3] == full
+}
+
+// The target's pixel has 100 electrons, and its neighbor's has 631.
+fn drawn_under(sky: F64?) -> Picture {
+  stars = [star(0, 0, 20.0), star(20, 20, 18.0)]
+  draw(rehearse(no_spikes, stars, sky: sky).try_angle(degrees(0)))
+}
+
+test "a sky that fills no pixel leaves the picture as it was" {
+  expect drawn_under(sky_giving(each(1, 368))) == drawn_under(none)
+}
+
+test "a pixel that the sky helps to fill looks full, in both views" {
+  picture = drawn_under(sky_giving(369))
+  expect picture.at(30, 235) == full and picture.at(109 + 176, 176) == full
+  expect picture.at(50, 255) == 169 and picture.at(109 + 256, 256) == 169
+  expect picture.at(0, 225) == 0 and picture.at(109 + 56, 256) == 0
+
+  flooded = drawn_under(sky_giving(each(1000, 1001)))
+  expect flooded.at(0, 225) == full and flooded.at(109 + 56, 256) == full
 }
