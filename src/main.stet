@@ -28,6 +28,7 @@ data Options {
   aperture: F64 = 4.0,        // the radius of the circle that's measured around the target
   limit: Text?,               // sweep, accepting this much unwanted charge, as in 50 or 2.5%
   sweep: Text?,               // the degrees to sweep, if not 0:360:0.25
+  sky: Magnitude?,            // the sky's brightness per square arcsecond, if it isn't black
 }
 
 Options is cli.Cli {
@@ -38,12 +39,14 @@ Options is cli.Cli {
   angles as "--angles LIST",
   aperture as "--aperture PIXELS",
   limit as "--limit CHARGE",
-  sweep as "--sweep FIRST:LAST:STEP"
+  sweep as "--sweep FIRST:LAST:STEP",
+  sky as "--sky MAGNITUDE"
 }
 
 const default_sweep = "0:360:0.25"
 
 type Seconds = F64 where it > 0.0 and it.is_finite(), "has to be above 0"
+type Magnitude = F64 where it.is_finite(), "has to be a finite number"
 
 // Each case holds the message for the user.
 type Failure = bad_input(Text) | write_failed(Text)
@@ -101,7 +104,7 @@ fn prepare(options: Options) -> Rehearsal {
     none => stars[target].direction
   }
 
-  request = rehearsal.Request { target, axis, seconds: options.seconds, radius }
+  request = rehearsal.Request { target, axis, seconds: options.seconds, radius, sky: options.sky }
   Rehearsal(instrument, stamps, stars, request) catch e {
     cause: Text = match e {
       rehearsal.TooBright(star) => star.name
@@ -134,7 +137,7 @@ fn try_angles(prepared: Rehearsal, angles: [angle.Angle], folder: Path) -> List<
 fn run(options: Options) -> Bool {
   // The report has a trial for the safest angle and each that was asked for, and recommends the
   // best of those.
-  claim before report.text(total, trials, best, findings) {
+  claim before report.text(total, glow, trials, best, findings) {
     last angle.parse_list(asked) returned some(angles)
       and asked == options.angles
       and last prepare returned prepared
@@ -142,13 +145,14 @@ fn run(options: Options) -> Bool {
       and last try_angles returned made
       and made == trials
       and total == prepared.total_charge
+      and glow == (if options.sky is none { none } else { prepared.sky })
       and best == rehearsal.recommend(trials)
       and last sweep_request returned request
       and identical(findings, request.map(wanted => sweep.run(prepared, wanted)))
   }
 
   claim if succeeds {
-    last report.text(_, trials, _, findings) returned _
+    last report.text(_, _, trials, _, findings) returned _
       and result
         == ((any trial in trials { trial.reading is not none })
           and if findings is some(found) { found.safest is not none } else { true })
@@ -165,7 +169,10 @@ fn run(options: Options) -> Bool {
   }
 
   best = rehearsal.recommend(trials)
-  io.with_stdout(add => add(report.text(prepared.total_charge, trials, best, findings))) catch e {
+  glow = options.sky.map(_ => prepared.sky)
+  io.with_stdout(
+    add => add(report.text(prepared.total_charge, glow, trials, best, findings))
+  ) catch e {
     fail Failure.write_failed("the report is incomplete: {e}")
   }
 

@@ -531,6 +531,192 @@ test "a bad sweep or limit is refused by name" with scenarios {
   })
 }
 
+const moonlit_stars =
+  "quasar, 10.008, 0, 17\nglare, 10.008, 0.009, 9.5\nsecond, 10.003, 0.001, 11.5\n"
+
+const moonlit_settings = "width 120\nheight 56\ncapacity 1000000\n{crossed_spikes}"
+
+test "the sky adds to the peak and the sensor's charge, but not to the readings" with scenarios {
+  options = "--center 10,0 --angles 0,55,90 --aperture 2 --sky 22.5"
+  report = """
+    angle  unwanted  signal  on_sensor     lost   peak
+        0         0    1094     334192  1570675  21986
+       55        89    1076     320942  1583925  21095
+       90       off     off     767865  1137002  92631
+
+    The stars give 1837667 electrons in all.
+    The sky gives 67200 more, 10 in each pixel.
+    Recommended angle: 0 (0 unwanted electrons, 1094 from the target)
+
+    """
+  with_tool(() => {
+    expect run_sweep(moonlit_stars, moonlit_settings, options) == CommandResult { stdout: report }
+  })
+}
+
+test "a sweep's limit is compared with the charge above the sky" with scenarios {
+  options = "--center 10,0 --angles 20 --aperture 2 --limit 5% --sweep 0:180:5 --sky 15"
+  report = """
+    angle  unwanted  signal  on_sensor     lost   peak
+       25         0    1095   67454027  1583640  31084
+       20         0    1095   67454632  1583035  30614
+
+    The stars give 1837667 electrons in all.
+    The sky gives 67200000 more, 10000 in each pixel.
+    Recommended angle: 25 (0 unwanted electrons, 1095 from the target)
+
+    from   to    state  worst   blame
+       0   50    clear     32       -
+      55   60  blocked     89  second
+      65  115      off      -       -
+     120  140    clear     32       -
+     145  150  blocked     89  second
+     155  180    clear     11       -
+
+    Safest angle: 25 (give or take 25)
+
+    """
+  with_tool(() => {
+    expect run_sweep(moonlit_stars, moonlit_settings, options) == CommandResult { stdout: report }
+  })
+}
+
+// Runs a close pair of stars on a small sensor, whose pixels are 0.4 arcseconds.
+fn run_pair(options: Str) -> CommandResult {
+  write_file("stars", "quasar, 10, 0, 17\nnear, 10, 0.0005, 16\n")
+  write_file(
+    "camera",
+    "width 30\nheight 20\ncapacity 100000\nscale 0.4\nzero_point 20\nsupports none\n",
+  )
+  write_file("blur", "0 1\n3 0\n")
+  run_command(command.replace("faint --seconds 1", "quasar {options}"))
+}
+
+test "the sky's charge goes by the time and a pixel's area" with scenarios {
+  report = """
+    angle  unwanted  signal  on_sensor  lost  peak
+        0        47     418     220069     0   466
+       30        47     418     220069     0   468
+
+    The stars give 1669 electrons in all.
+    The sky gives 218400 more, 364 in each pixel.
+    Recommended angle: 0 (47 unwanted electrons, 418 from the target)
+
+    """
+  with_tool(() => {
+    expect run_pair("--seconds 30 --angles 0,30 --aperture 2.5 --sky 15.3")
+      == CommandResult { stdout: report }
+  })
+}
+
+test "a sky that gives nothing still has its line" with scenarios {
+  report = """
+    angle  unwanted  signal  on_sensor  lost  peak
+        0      1186    1585       5566     0   340
+
+    The stars give 5566 electrons in all.
+    The sky gives 0 more, 0 in each pixel.
+    Recommended angle: 0 (1186 unwanted electrons, 1585 from the target)
+
+    """
+  with_tool(() => {
+    expect run_pair("--seconds 100 --angles 0 --sky 30") == CommandResult { stdout: report }
+    expect run_pair("--seconds 100 --angles 0 --sky 1e308") == CommandResult { stdout: report }
+  })
+}
+
+test "a sky's magnitude may be negative" with scenarios {
+  report = """
+    angle  unwanted  signal  on_sensor  lost   peak
+        0       off     off   24114000     0  40190
+
+    The stars give 0 electrons in all.
+    The sky gives 24114000 more, 40190 in each pixel.
+    No angle that was tried keeps the target on the sensor.
+
+    """
+  with_tool(() => {
+    expect run_pair("--seconds 0.001 --center 10,0.1 --angles 0 --sky -1")
+      == CommandResult { exit_code: 1, stdout: report }
+  })
+}
+
+// The bright star fills its column, and the other 100 have the sky's 130 in each pixel. At angle 0,
+// the circle has 8 full pixels, each with 870 above the sky.
+test "a sky takes no pixel above capacity, and what it pushes off the sensor is lost"
+    with scenarios {
+  report = """
+    angle  unwanted  signal  on_sensor   lost  peak
+        0      6960     100     854000  47030  1000
+       90         0     100     854100  46930  1000
+
+    The stars give 100100 electrons in all.
+    The sky gives 800930 more, 130 in each pixel.
+    Recommended angle: 90 (0 unwanted electrons, 100 from the target)
+
+    """
+  with_tool(() => {
+    expect run_command("{command} --angles 0,90 --sky 22.5") == CommandResult { stdout: report }
+  })
+}
+
+test "a sky that overfills every pixel leaves nothing to read, and no clear angle" with scenarios {
+  report = """
+    angle  unwanted  signal  on_sensor     lost  peak
+        0         0       0    6161000  1923756  1000
+
+    The stars give 100100 electrons in all.
+    The sky gives 7984656 more, 1296 in each pixel.
+    Recommended angle: 0 (0 unwanted electrons, 0 from the target)
+
+    from  to      state  worst  blame
+       0  90  saturated      0      -
+
+    No angle in the sweep is clear.
+
+    """
+  with_tool(() => {
+    expect run_command("{command} --angles 0 --limit 5% --sweep 0:90:45 --sky 20")
+      == CommandResult { exit_code: 1, stdout: report, stderr: saturation_warning(0) }
+  })
+}
+
+test "a sky that isn't a finite number is refused by name" with scenarios {
+  with_tool(() => {
+    for value in ["dark", "nan", "inf", "-inf", "1e999", "18,5"] {
+      result = run_pair("--seconds 100 --sky {value}")
+      expect result.exit_code == 2 and result.stdout == "" and result.stderr.contains("--sky")
+    }
+  })
+}
+
+test "a sky is refused by name if it takes the exposure past its limit" with scenarios {
+  settings = "width 30\nheight 20\ncapacity 4611686018427387904\nsupports none"
+  with_tool(() => {
+    for value in ["-14", "-1e308"] {
+      expect run_sweep("quasar, 10, 0, -21", settings, "--angles 0 --sky {value}")
+        == refusal("with --sky, the exposure has more than 2^62 electrons")
+    }
+
+    expect run_sweep("quasar, 10, 0, -22", settings, "--angles 0 --sky -14")
+      == refusal("with quasar, the exposure has more than 2^62 electrons")
+  })
+}
+
+// The sky gives each of four pixels 2^60 electrons. The star gives none, and then one.
+test "the stars and the sky may come to just 2^62" with scenarios {
+  with_tool(() => {
+    write_file("camera", "width 2\nheight 2\ncapacity 9\nscale 1\nzero_point 20\nsupports none")
+    brightest =
+      command.replace("--seconds 1", "--seconds {1 << 60} --angles 0 --aperture 1 --sky 20")
+    write_file("stars", "faint, 10, 0, 99")
+    expect run_command(brightest).stdout.contains(" 36  {(1 << 62) - 36}     9\n")
+    write_file("stars", "faint, 10, 0, 65")
+    expect run_command(brightest)
+      == refusal("with --sky, the exposure has more than 2^62 electrons")
+  })
+}
+
 test "it exits with 1 if no angle keeps the target on the sensor" with scenarios {
   with_tool(() => {
     result = run_command("{command} --center 10.04,0 --angles 90,270")

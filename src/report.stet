@@ -1,18 +1,20 @@
 // The tables that are printed at the end.
 import unicode
 import ./charge { Charge }
-import ./rehearsal { Recommendation, Trial }
+import ./rehearsal { Glow, Recommendation, Trial }
 import ./sweep { Findings, Row }
 
 pub fn text(
   total_charge: Charge,
+  sky: Glow?,
   trials: [Trial],
   best: Recommendation?,
   findings: Findings?,
 ) -> Text {
   header: List<Text> = ["angle", "unwanted", "signal", "on_sensor", "lost", "peak"]
   table = aligned(header, trials.map(trial => row(trial)))
-  tried = "{table}\nThe stars give {total_charge} electrons in all.\n{verdict(best)}\n"
+  tried =
+    "{table}\nThe stars give {total_charge} electrons in all.\n{sky_line(sky)}{verdict(best)}\n"
   if findings is some(found) { "{tried}\n{sweep_text(found)}" } else { tried }
 }
 
@@ -27,6 +29,11 @@ fn row(trial: Trial) -> List<Text> {
   }
 
   ["{trial.angle}", unwanted, signal, "{trial.on_sensor}", "{trial.lost}", "{trial.peak}"]
+}
+
+fn sky_line(sky: Glow?) -> Text {
+  glow = sky else return ""
+  "The sky gives {glow.total} more, {glow.per_pixel} in each pixel.\n"
 }
 
 fn verdict(best: Recommendation?) -> Text {
