@@ -91,6 +91,35 @@ alone, so it may be another angle, with less room. If no swept angle is clear, t
 angles is missed, even inside the "give or take". A bright star that's far from the target crosses it
 quickest, so use a finer step for those.
 
+## The sky's glow
+The sky is black unless you give `--sky`, its brightness in magnitudes per square arcsecond.
+
+    tmp/rehearse example/stars.csv --camera example/camera.txt --blur example/blur.txt \
+      --target quasar --seconds 60 --center 83.6,22 --angles 0,45,60,105 --sky 18.5 --out tmp/previews
+
+That prints:
+
+    angle  unwanted  signal  on_sensor       lost    peak
+        0   2512292     763  678764941   37147765  100000
+       45       789     761  614234319  101678387  100000
+       60         0     762  581787881  134124825  100000
+      105       off     off  541051648  174861058  100000
+
+    The stars give 466875906 electrons in all.
+    The sky gives 249036800 more, 380 in each pixel.
+    Recommended angle: 60 (0 unwanted electrons, 762 from the target)
+
+The sky gives every pixel `seconds × scale² × 10^(0.4 × (zero_point − MAGNITUDE))` electrons, rounded
+to a whole number. `peak` and `on_sensor` include that. `unwanted`, `signal`, `--limit` and the previews
+go by the charge above it. Any finite magnitude will do, so long as the stars and the sky give no more
+than 2^62 electrons together.
+
+**The sky takes up room in each pixel.** While no pixel overflows, it just adds to `peak` and
+`on_sensor`. But `peak` stops at capacity, as it does here. A bright star's spill then reaches further,
+and more of it is `lost`. Where a spill crosses the circle, `unwanted` can go up, or down as it does here
+at 0°, since a full pixel has less above the sky. A sky that fills the pixels by itself leaves nothing
+above it, so the readings are 0, the target is saturated and the preview is all orange.
+
 ## Warnings
 A warning is one line on standard error. It doesn't change the report, the recommendation or the
 exit code.
@@ -113,6 +142,7 @@ In each file, `#` starts a comment. There's one of each in example/.
 | `--aperture` | The circle's radius in pixels. By default, 4 |
 | `--limit` | Whole electrons, or a percentage of the signal at the same angle, such as `2.5%`. Without it, there's no sweep |
 | `--sweep` | The angles to sweep, as one range `FIRST:LAST:STEP`, which stops short of a whole turn. By default, `0:360:0.25` |
+| `--sky` | The sky's brightness in magnitudes per square arcsecond, such as `18.5`. By default, it's black |
 
 With the example's optics on a sensor of 4096 by 4096, an angle takes about 0.02 s for a thousand
 stars, 0.1 s for 100,000 and 0.8 s for a million, on four cores. The default sweep takes about 0.3 s for

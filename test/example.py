@@ -44,6 +44,7 @@ def check_shown(*options):
 check_shown("--angles", "4", "--limit", "5%", "--out", "swept")
 assert sorted(os.listdir("swept")) == ["angle-004.png", "angle-072.75.png"]
 
+check_shown("--angles", "0,45,60,105", "--sky", "18.5", "--out", "moonlit")
 check_shown("--angles", "0,45,60,105", "--out", "previews")
 previews = {path.name: read_png(path) for path in pathlib.Path("previews").iterdir()}
 assert sorted(previews) == ["angle-000.png", "angle-045.png", "angle-060.png", "angle-105.png"]
@@ -55,3 +56,8 @@ assert rows[460][209] == FULL and rows[460][212 + 12] == MARKER
 
 # At the recommended angle, no pixel near the middle of the close-up is full.
 assert all(FULL not in row[1268:1308] for row in previews["angle-060.png"][300:340])
+
+# The sky isn't drawn, so there the target looks just as it does without one.
+moonlit = read_png(pathlib.Path("moonlit/angle-060.png"))
+assert all(row[1268:1308] == dark[1268:1308]
+           for row, dark in zip(moonlit[300:340], previews["angle-060.png"][300:340]))

@@ -1,6 +1,6 @@
 #!/usr/bin/env python3
 # Runs the built program on a million stars, on the largest sensor with nearly the most charge, and
-# with the largest circle.
+# with the largest circle. The sky is black, bright, or enough to overfill every pixel.
 import os, pathlib, random, subprocess
 
 example = pathlib.Path(__file__).resolve().parent.parent / "example"
@@ -12,7 +12,7 @@ def write_camera(side):
     pathlib.Path("camera").write_text(camera)
 
 
-def check(side, magnitudes, angles):
+def check(side, magnitudes, angles, sky=None):
     write_camera(side)
 
     # The field is a little wider than the sensor.
@@ -22,14 +22,23 @@ def check(side, magnitudes, angles):
             ra, dec = (random.uniform(-reach, reach) if index else 0 for _ in range(2))
             print(f"s{index},{10 + ra:.6f},{dec:.6f},{magnitude}", file=stars)
 
-    *table, _, total_line, verdict = subprocess.check_output(
+    report = subprocess.check_output(
         [os.environ["PROGRAM"], "stars", "--camera", "camera", "--blur", example / "blur.txt",
-         "--target", "s0", "--seconds", "1", "--angles", ",".join(angles), "--out", "previews"],
+         "--target", "s0", "--seconds", "1", "--angles", ",".join(angles), "--out", "previews",
+         *([] if sky is None else ["--sky", str(sky)])],
         text=True,
-    ).splitlines()
+    )
+    table, (total_line, *sky_lines, verdict) = (part.splitlines() for part in report.split("\n\n"))
 
     total = sum(round(10 ** (0.4 * (24 - magnitude))) for magnitude in magnitudes)
     assert total_line == f"The stars give {total} electrons in all.", (total, total_line)
+    if sky is None:
+        assert sky_lines == []
+    else:
+        each = round(0.2**2 * 10 ** (0.4 * (24 - sky)))
+        assert sky_lines == [f"The sky gives {each * side**2} more, {each} in each pixel."], sky_lines
+        total += each * side**2
+
     rows = [[int(cell) for cell in line.split()] for line in table[1:]]
     assert [str(row[0]) for row in rows] == angles
     for _, _, _, on_sensor, lost, peak in rows:
@@ -53,6 +62,9 @@ def check_largest_circle():
 
 
 random.seed(1)
-check(4096, [19] + random.choices([19, 16.5, 14, 6.5], [900, 90, 9, 1], k=1_000_000), ["0", "30"])
+crowd = [19] + random.choices([19, 16.5, 14, 6.5], [900, 90, 9, 1], k=1_000_000)
+check(4096, crowd, ["0", "30"])
 check(65_536, [19] + [-11] * 46_000, ["20"])
+check(4096, crowd, ["0"], sky=9)
+check(65_536, [19] + [-11] * 28_000, ["20"], sky=-1)
 check_largest_circle()
