@@ -149,24 +149,27 @@ stars, 0.1 s for 100,000 and 0.8 s for a million, on four cores. The default swe
 5,000 stars and 20 s for a million. If the supports turn with the sky, it takes 3 s more.
 
 ## How sure it is
-**Proved,** for every input. The proofs start from each star's charge and place on the sensor, and
-from the stamps. Working those out takes floats, and is only tested.
-- Every unit of the listed stars' charge is in a pixel or is counted as lost. `on_sensor` is the sum
-  of the pixels, and `lost` is the rest. No pixel ends above capacity, and nor does `peak`.
-- Each pixel gets just what the stamps of every star's blur and spikes give it, even from a star
-  that's off the sensor, and whichever strip it's in. [src/model.stet](src/model.stet) says what that
-  is. The blur and the spikes have all of a star's charge between them, and no pixel's part is
-  negative. Rounding changes a blur's or a spike's charge, and each pixel's part of that, by less
-  than an electron.
+**Proved,** for every input. The proofs start from each star's charge and place on the sensor, the
+sky's charge in a pixel, and the stamps. Working those out takes floats, and is only tested.
+- Every unit of the listed stars' charge and the sky's is in a pixel or is counted as lost. `on_sensor`
+  is the sum of the pixels, and `lost` is the rest. No pixel ends above capacity, and nor does `peak`.
+- Each pixel gets just the sky's charge and what the stamps of every star's blur and spikes give it,
+  even from a star that's off the sensor, and whichever strip it's in.
+  [src/model.stet](src/model.stet) says what that is. The blur and the spikes have all of a star's
+  charge between them, and no pixel's part is negative. Rounding changes a blur's or a spike's charge,
+  and each pixel's part of that, by less than an electron.
 - A pixel's excess spills along its own column, half down and half up, with an odd unit going down.
   No pixel gives up charge that it had room for, nothing passes a pixel that ends with room, and a
   column with no overfull pixel is left alone.
-- `unwanted` is the charge in the target's circle, counted by squares and rounded as above, when all
-  the other stars are exposed without the target. `signal` is the same for the target alone. A star
-  is only left out, and lost whole, if it was given no place on the sensor's plane.
+- `unwanted` is the charge above the sky in the target's circle, counted by squares and rounded as
+  above, when all the other stars are exposed without the target. `signal` is the same for the target
+  alone. A star is only left out, and lost whole, if it was given no place on the sensor's plane.
+- The sky's own light is never in a reading. With no stars, the circle reads 0 under any sky. With
+  stars, it reads what they would under a black sky if each pixel held only what the sky leaves room
+  for. If no pixel is overfull, the sky doesn't change a reading at all.
 - An angle has those two readings if every point of the circle is on the sensor, and only then.
 - If each pixel that counts toward the circle has the same charge, the reading depends only on that
-  charge and the radius, wherever the circle falls.
+  charge, the sky and the radius, wherever the circle falls.
 - A reading is marked as saturated if a pixel that counts toward the circle is at capacity with all
   the stars exposed, and only then. Printing the warning for it is only tested.
 - Each angle in the ranges of `--angles` is tried once. So is a sweep's safest angle, which goes
@@ -180,8 +183,8 @@ from the stamps. Working those out takes floats, and is only tested.
   reported, and no clear angle has more.
 - No star reads more alone than a group that it's in. The search for `blame` relies on that to skip
   most stars, but is itself only tested.
-- Those trials, that recommendation and that sweep are what the report is made from. Its text is only
-  tested.
+- Those trials, that recommendation and that sweep are what the report is made from, with the sky's
+  charge just if `--sky` was given. Its text is only tested.
 
 The proofs are about runs that finish. They don't rule out a panic, or running out of memory.
 
@@ -192,7 +195,7 @@ The proofs are about runs that finish. They don't rule out a panic, or running o
 
 **Only tested**
 - Reading the options and the files, finding the comments that read as stars, and turning a
-  magnitude into electrons.
+  star's or the sky's magnitude into electrons.
 - Where a star lands, and that it has no place only if it's behind the telescope or very far off.
   Drawn stars, across a wide field, are compared with another formula for the projection.
 - The shapes of the stamps, whose formulas are in NOTES.md, and how the spikes turn and share their
@@ -210,4 +213,5 @@ The tests also compare whole trials of drawn fields, with both readings, against
 src/plain.tests. Those use the program's stamps and its choice of how each star rounds, but none of
 its other code. Drawn blurs, of bright stars and of faint crowds, are compared with their unrounded
 light. Drawn fields' sweeps are compared with a trial of each angle, and their blame with an exposure
-of each neighbor.
+of each neighbor. Those trials and sweeps are run under a black sky, and under one that may fill the
+pixels.

@@ -180,6 +180,46 @@ pub proof fn group_reads_more(circle: Aperture, alone: Scene, group: Scene) {
   }
 }
 
+// The sky's own light is never read. With no stars, the circle reads 0 under any sky.
+pub proof fn empty_sky_reads_nothing(circle: Aperture, scene: Scene) {
+  require scene.sources.is_empty()
+  claim circle.charge_in(scene) == 0
+
+  prove every column in 0..scene.sensor.width {
+    circle.parts_in_column(column, scene.exposed_column(column), scene.sky) == 0
+  } by {
+    sensor.none_above_empty_sky(scene, column)
+  }
+}
+
+// With stars, it reads what they would under a black sky, if each pixel held that much less.
+pub proof fn sky_only_takes_room(circle: Aperture, scene: Scene, dark: Scene) {
+  require scene.has_stars_of(dark),
+    dark.sensor.capacity == max(scene.sensor.capacity - scene.sky, 0)
+  claim circle.charge_in(scene) == circle.charge_in(dark)
+
+  prove every column in 0..scene.sensor.width {
+    circle.parts_in_column(column, scene.exposed_column(column), scene.sky)
+      == circle.parts_in_column(column, dark.exposed_column(column), 0)
+  } by {
+    sensor.sky_takes_room(scene, dark, column)
+  }
+}
+
+// If no pixel is overfull, the sky doesn't change the reading at all.
+pub proof fn sky_that_fits_reads_alike(circle: Aperture, scene: Scene, dark: Scene) {
+  require scene.has_stars_of(dark), dark.sensor == scene.sensor
+  require every column in 0..scene.sensor.width { scene.has_room_in(column) }
+  claim circle.charge_in(scene) == circle.charge_in(dark)
+
+  prove every column in 0..scene.sensor.width {
+    circle.parts_in_column(column, scene.exposed_column(column), scene.sky)
+      == circle.parts_in_column(column, dark.exposed_column(column), 0)
+  } by {
+    sensor.sky_adds_evenly(scene, dark, column)
+  }
+}
+
 // Exposes just the columns that the circle touches, and adds up the parts of their pixels in it.
 pub fn Aperture.measure(self, scene: Scene) -> Charge {
   require @is_on(scene.sensor)

@@ -91,3 +91,55 @@ proof fn group_gives_more(
     prove every source in group { layer.charge_on(source, column, row) >= 0 }
   }
 }
+
+// `dark` has the same stars on a sensor of the same size, under a black sky.
+pub spec fn Scene.has_stars_of(self, dark: Scene) -> Bool {
+  dark.sky == 0
+    and dark.sensor.width == @sensor.width
+    and dark.sensor.height == @sensor.height
+    and identical(dark.layers, @layers)
+    and dark.sources == @sources
+}
+
+// The dark sensor's pixels hold just what the sky leaves room for.
+pub proof fn sky_takes_room(scene: Scene, dark: Scene, column: Int) {
+  require scene.has_stars_of(dark),
+    dark.sensor.capacity == max(scene.sensor.capacity - scene.sky, 0)
+  claim every row in 0..scene.sensor.height {
+    above_sky(scene.exposed_column(column)[row], scene.sky)
+      == above_sky(dark.exposed_column(column)[row], 0)
+  } by {
+    spill.even_charge_takes_room(
+      scene.before_spilling(column),
+      dark.before_spilling(column),
+      scene.sky,
+      scene.sensor.capacity,
+      row,
+    )
+  }
+}
+
+// No pixel of the column is given more than it can hold.
+pub spec fn Scene.has_room_in(self, column: Int) -> Bool {
+  every row in 0..@sensor.height { @sky + @charge_on(column, row) <= @sensor.capacity }
+}
+
+// Where there's room for it, the sky adds its charge to each pixel and does nothing else.
+pub proof fn sky_adds_evenly(scene: Scene, dark: Scene, column: Int) {
+  require scene.has_stars_of(dark), dark.sensor == scene.sensor, scene.has_room_in(column)
+  claim spill.is_raised(scene.exposed_column(column), dark.exposed_column(column), scene.sky)
+
+  spill.stays_if_it_fits(scene.before_spilling(column), scene.sensor.capacity)
+  spill.stays_if_it_fits(dark.before_spilling(column), scene.sensor.capacity)
+}
+
+pub proof fn none_above_empty_sky(scene: Scene, column: Int) {
+  require scene.sources.is_empty()
+  claim every pixel in scene.exposed_column(column) { pixel <= scene.sky }
+
+  prove every row in 0..scene.sensor.height { scene.charge_on(column, row) == 0 }
+
+  if scene.sky <= scene.sensor.capacity {
+    spill.stays_if_it_fits(scene.before_spilling(column), scene.sensor.capacity)
+  }
+}
