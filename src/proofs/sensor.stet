@@ -138,8 +138,4 @@ pub proof fn none_above_empty_sky(scene: Scene, column: Int) {
   claim every pixel in scene.exposed_column(column) { pixel <= scene.sky }
 
   prove every row in 0..scene.sensor.height { scene.charge_on(column, row) == 0 }
-
-  if scene.sky <= scene.sensor.capacity {
-    spill.stays_if_it_fits(scene.before_spilling(column), scene.sensor.capacity)
-  }
 }

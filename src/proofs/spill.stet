@@ -63,7 +63,6 @@ pub proof fn even_charge_takes_room(
   require is_raised(raised, column, level), 0 <= row < column.size
   claim settled(raised, capacity, row) == level + settled(column, capacity - level, row)
 
-  same_goes_down(raised, column, level, capacity, row)
   same_goes_up(raised, column, level, capacity, row + 1)
 }
 
@@ -71,26 +70,15 @@ pub spec fn is_raised(raised: [Int], column: [Int], level: Int) -> Bool {
   raised.size == column.size and every row in 0..column.size { raised[row] == level + column[row] }
 }
 
-proof fn same_goes_down(raised: [Int], column: [Int], level: Int, capacity: Int, row: Int) {
-  require is_raised(raised, column, level)
-  claim going_down(raised, capacity, row) == going_down(column, capacity - level, row)
-
-  if row > 0 { same_goes_down(raised, column, level, capacity, row - 1) }
-}
-
 proof fn same_goes_up(raised: [Int], column: [Int], level: Int, capacity: Int, row: Int) {
   require is_raised(raised, column, level)
   decreases column.size - row
   claim going_up(raised, capacity, row) == going_up(column, capacity - level, row)
 
-  same_goes_down(raised, column, level, capacity, row)
   if row < column.size { same_goes_up(raised, column, level, capacity, row + 1) }
 }
 
 pub proof fn stays_if_it_fits(column: [Int], capacity: Int) {
   require every row in 0..column.size { column[row] <= capacity }
   claim every row in 0..column.size { settled(column, capacity, row) == column[row] }
-
-  nothing_goes_down(column, capacity, column.size)
-  nothing_goes_up(column, capacity, 0)
 }
