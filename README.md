@@ -149,44 +149,48 @@ stars, 0.1 s for 100,000 and 0.8 s for a million, on four cores. The default swe
 5,000 stars and 20 s for a million. If the supports turn with the sky, it takes 3 s more.
 
 ## How sure it is
-**Proved,** for every input. The proofs start from each star's charge and place on the sensor, the
-sky's charge in a pixel, and the stamps. Working those out takes floats, and is only tested.
-- Every unit of the listed stars' charge and the sky's is in a pixel or is counted as lost. `on_sensor`
-  is the sum of the pixels, and `lost` is the rest. No pixel ends above capacity, and nor does `peak`.
-- Each pixel gets just the sky's charge and what the stamps of every star's blur and spikes give it,
-  even from a star that's off the sensor, and whichever strip it's in.
-  [src/model.stet](src/model.stet) says what that is. The blur and the spikes have all of a star's
-  charge between them, and no pixel's part is negative. Rounding changes a blur's or a spike's charge,
-  and each pixel's part of that, by less than an electron.
+**Proved,** for every input. The proofs start from each star's charge and place, the sky's charge in
+a pixel, and the stamps, which are the shapes of the blur and the spikes. Working those out from your
+options and files is only tested. The report is made from the proved results, but printing it is only
+tested too. The proofs don't rule out a panic, or running out of memory.
+
+The exposure:
+- Every electron from the listed stars and the sky is in a pixel or is counted as lost. `on_sensor` is
+  the sum of the pixels, and `lost` is the rest. No pixel ends above capacity, and nor does `peak`.
+- Before it spills, a pixel has just the sky's charge and its part of every star's blur and spikes,
+  even from a star that's off the sensor. [src/model.stet](src/model.stet) has the exact rule. Only a
+  star with no place, such as one behind the telescope, is left out, and it's counted as lost.
+- A star's blur and spikes have all of its charge between them, and no pixel's part is negative.
+  Rounding changes each shape's charge, and each pixel's part of that, by less than an electron. Those
+  errors can add up in a reading, which has many pixels and stars.
 - A pixel's excess spills along its own column, half down and half up, with an odd unit going down.
   No pixel gives up charge that it had room for, nothing passes a pixel that ends with room, and a
   column with no overfull pixel is left alone.
+
+The readings:
 - `unwanted` is the charge above the sky in the target's circle, counted by squares and rounded as
   above, when all the other stars are exposed without the target. `signal` is the same for the target
-  alone. A star is only left out, and lost whole, if it was given no place on the sensor's plane.
-- The sky's own light is never in a reading. With no stars, the circle reads 0 under any sky. With
-  stars, it reads what they would under a black sky if each pixel held only what the sky leaves room
-  for. If no pixel is overfull, the sky doesn't change a reading at all.
-- An angle has those two readings if every point of the circle is on the sensor, and only then.
-- If each pixel that counts toward the circle has the same charge, the reading depends only on that
-  charge, the sky and the radius, wherever the circle falls.
-- A reading is marked as saturated if a pixel that counts toward the circle is at capacity with all
-  the stars exposed, and only then. Printing the warning for it is only tested.
-- Each angle in the ranges of `--angles` is tried once. So is a sweep's safest angle, which goes
-  first, and no other is. Reading a range's numbers, and the order of the rest, are only tested.
-- The recommended angle has the least unwanted charge of those that have a reading, and of any that
-  tie it's the first that was tried. There's a recommendation unless none has a reading.
-- A sweep has its range's angles, as far as they stop short of a whole turn. Each is in exactly one
-  stretch, going by `from` and `to`, and that stretch's state is what trying the angle would show.
-  The limit is compared exactly.
-- If any swept angle is clear there's a safest one. It's a clear swept angle, it has the room that's
-  reported, and no clear angle has more.
+  alone.
+- An angle has those two readings if the whole circle is on the sensor, and only then.
+- The sky's own light is never in a reading, and if no pixel overflows, the sky changes no reading.
+  Otherwise it can, by taking up room: the circle reads what it would under a black sky, if each
+  pixel's capacity were less by the sky's charge.
+- A circle whose pixels all have the same charge reads the same wherever it falls.
+- The target counts as saturated if a pixel that counts toward the circle is at capacity with all the
+  stars exposed, and only then.
 - No star reads more alone than a group that it's in. The search for `blame` relies on that to skip
-  most stars, but is itself only tested.
-- Those trials, that recommendation and that sweep are what the report is made from, with the sky's
-  charge just if `--sky` was given. Its text is only tested.
+  most stars.
 
-The proofs are about runs that finish. They don't rule out a panic, or running out of memory.
+The angles:
+- The angles that are tried are a sweep's safest, which goes first, and those of `--angles`. Each is
+  tried once.
+- The recommended angle has the least `unwanted` of the tried angles that have a reading, and of any
+  that tie it's the first. There's a recommendation unless none has a reading.
+- A sweep has the angles of its range, stopping short of a whole turn. Each is in exactly one stretch,
+  whose state is what trying that angle would show. The limit is compared exactly.
+- If any swept angle is clear, there's a safest one, and it's clear. Its "give or take" is the distance
+  to the nearer end of its stretch, or 180 if that goes all the way round, and no clear swept angle has
+  more. **That doesn't prove the angles between the steps clear.**
 
 **Checked as it runs,** which stops with a panic if one fails
 - No running total overflows, and no index is out of range.
@@ -194,8 +198,9 @@ The proofs are about runs that finish. They don't rule out a panic, or running o
 - No spike's or blur's part of the light is negative.
 
 **Only tested**
-- Reading the options and the files, finding the comments that read as stars, and turning a
-  star's or the sky's magnitude into electrons.
+- Reading the options and the files, and passing on what they say, such as the target, the circle's
+  radius, the limit and the sky.
+- Finding the comments that read as stars, and turning a star's or the sky's magnitude into electrons.
 - Where a star lands, and that it has no place only if it's behind the telescope or very far off.
   Drawn stars, across a wide field, are compared with another formula for the projection.
 - The shapes of the stamps, whose formulas are in NOTES.md, and how the spikes turn and share their
@@ -204,6 +209,7 @@ The proofs are about runs that finish. They don't rule out a panic, or running o
   light falls.
 - Which pixel a star is in, and which stamp its place in that pixel picks.
 - That `peak` is the fullest pixel.
+- That the angles of `--angles` are tried in the order that you gave.
 - That the report's stretches are as long as they can be and in order, their `worst` and `blame`, and
   which of several angles with equal room is the safest. Parts of these have claims in
   src/chart.stet.
