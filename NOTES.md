@@ -1,11 +1,7 @@
 # Notes
 
 ## Open questions about the spec
-- **What should `--sky` do to a pixel that has no room for it?** Its ticket says that `peak` goes up by
-  the sky's charge, and `on_sensor` by that much for each pixel. But the spec says that no pixel ends
-  above capacity, and that wins. The sky falls with the stars' light, and they spill together. So if
-  that overfills a pixel, `peak` stops at capacity, a spill reaches further and can change `unwanted`
-  and `signal`, and what runs off a column is `lost`. If it overfills none, it's all as the ticket says.
+None.
 
 ## Rules that must always hold
 1. Every unit of charge, from my stars or the sky, is either on the sensor or counted as lost past
@@ -56,6 +52,9 @@
   There's no photon or read noise, or dark current.
 - The sky gives every pixel `seconds × scale² × 10^(0.4 × (zero_point − MAGNITUDE))` electrons at every
   angle, rounded once in the same way.
+- The sky falls with the stars' light, and they spill together. So if that overfills a pixel, `peak`
+  stops at capacity, a spill reaches further and can change `unwanted` and `signal`, and what runs off
+  a column is `lost`.
 - Whether a pixel is full goes by all of its charge, the sky's included. A sky that fills the pixels by
   itself is accepted. Nothing is then above it, so both readings are 0 and the target is saturated.
 - A preview's shade for some charge above the sky is the same under any sky.
