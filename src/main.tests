@@ -767,6 +767,33 @@ test "a mistake in a file is reported with its place" with scenarios {
   })
 }
 
+test "stars on lines that end in CR alone are exposed, even after a comment" with scenarios {
+  stars = "quasar, 10, 0, 17\n# The catalog\rglare, 10, 0.005, 8.5\rfaint, 10.003, 0, 18\r"
+  settings = "width 60\nheight 60\ncapacity 10000\nsupports none"
+  report = """
+    angle  unwanted  signal  on_sensor     lost   peak
+        0    306875    1585    2452565  1530723  10000
+       90         0    1585    2734940  1248348  10000
+
+    The stars give 3983288 electrons in all.
+    Recommended angle: 90 (0 unwanted electrons, 1585 from the target)
+
+    """
+  with_tool(() => {
+    expect run_sweep(stars, settings, "--angles 0,90") == CommandResult { stdout: report }
+  })
+}
+
+test "a mistake's line is counted by LF, CR LF and CR alone" with scenarios {
+  with_tool(() => {
+    write_file("stars", "# The catalog\r\nfaint, 10, 0, 17\r\rglare, 10, north, 8.5\n")
+    write_file("camera", "# Ours\r" + camera_file.replace("\n", "\r"))
+    write_file("blur", "# Measured\r0 1\r3 0\r")
+    expect run_command(command)
+      == refusal("stars:4: ra has to be from 0 to 360, and dec from -90 to 90")
+  })
+}
+
 // Changes one byte of the text, or cuts it off there.
 fn damaged(text: Str, position: u8, new_byte: u8?) -> List<u8> {
   var bytes = copy text.bytes
