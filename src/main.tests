@@ -794,6 +794,43 @@ test "a mistake's line is counted by LF, CR LF and CR alone" with scenarios {
   })
 }
 
+// Puts blank lines and comments among the lines, and one time in five a mistake.
+fn with_clutter(edit rng: random.Rng, text: Str) -> List<Text> {
+  var lines = text.lines().map(line => if rng.below(3) == 0 { "{line} # why" } else { "{line}" })
+  for _ in 0..rng.below(5) {
+    lines.insert(rng.below(lines.size + 1), ["", " ", "# Ours", "#1, 10, 0, 20"][rng.below(4)])
+  }
+
+  if rng.below(5) == 0 { lines.insert(rng.below(lines.size + 1), "oops") }
+  lines
+}
+
+fn with_any_endings(edit rng: random.Rng, lines: [Text]) -> Text {
+  var text = ""
+  for line in lines {
+    text.add(line)
+
+    // An LF right after a CR would be the rest of that ending, and not one of its own.
+    text.add(["\r", "\r\n", "\n"][rng.below(if text.ends_with("\r") { 2 } else { 3 })])
+  }
+
+  text
+}
+
+test "how the lines end changes no report, warning or refusal" (seed: u64) with scenarios {
+  var rng = random.new(seed), files = List<(Str, List<Text>)>()
+  for (name, text) in [("stars", stars_file), ("camera", camera_file), ("blur", blur_file)] {
+    files.push((name, with_clutter(edit rng, text)))
+  }
+
+  with_tool(() => {
+    for (name, lines) in files { write_file(name, lines.join("\n")) }
+    with_lf = run_command("{command} --angles 0")
+    for (name, lines) in files { write_file(name, with_any_endings(edit rng, lines)) }
+    expect run_command("{command} --angles 0") == with_lf
+  })
+}
+
 // Changes one byte of the text, or cuts it off there.
 fn damaged(text: Str, position: u8, new_byte: u8?) -> List<u8> {
   var bytes = copy text.bytes
