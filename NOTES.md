@@ -20,6 +20,7 @@ None.
 9. If any swept angle is clear I get a safest one, and no clear angle has more room.
 10. The sky's own light never counts as unwanted charge or as my target's signal.
 11. Without `--sky` the sky is black, and the report has no line about it.
+12. How my lines end never changes the answer.
 
 ## Other rules
 - `unwanted` is what the other stars leave in the circle, after spilling, when they're exposed

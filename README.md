@@ -130,7 +130,8 @@ exit code.
   part, is at capacity when all the stars are exposed together. Other angles give no warning.
 
 ## Inputs
-In each file, `#` starts a comment. There's one of each in example/.
+In each file, `#` starts a comment. LF, CR LF and a lone CR each end one line, in any mix, and messages
+number the lines that way. There's one of each file in example/.
 
 | Input | What it is |
 |-|-|
@@ -199,7 +200,7 @@ The angles:
 
 **Only tested**
 - Reading the options and the files, and passing on what they say, such as the target, the circle's
-  radius, the limit and the sky.
+  radius, the limit and the sky. Drawn files give the same answer however their lines end.
 - Finding the comments that read as stars, and turning a star's or the sky's magnitude into electrons.
 - Where a star lands, and that it has no place only if it's behind the telescope or very far off.
   Drawn stars, across a wide field, are compared with another formula for the projection.

@@ -15,10 +15,15 @@ pub fn commented_out(text: Str) -> List<Line> {
 
 // `part_of` picks what to read of each line, whose leading blanks are gone.
 fn read_lines(text: Str, part_of: fn(Str) -> Str) -> List<Line> {
-  var found = List<Line>()
-  for index, line in text.trim_prefix("\u{feff}").lines() {
-    content = part_of(line.trim_start()).cut('#').0.trim()
-    if not content.is_empty() { found.push(Line { number: index + 1, text: content }) }
+  var found = List<Line>(), number = 0
+
+  // LF, CR LF and a lone CR each end one line, but `Str.lines` only knows the first two.
+  for piece in text.trim_prefix("\u{feff}").lines() {
+    for line in piece.split('\r') {
+      number += 1
+      content = part_of(line.trim_start()).cut('#').0.trim()
+      if not content.is_empty() { found.push(Line { number, text: content }) }
+    }
   }
 
   found
