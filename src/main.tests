@@ -515,6 +515,51 @@ test "the first of two twins is blamed, and neither if they only block together"
   })
 }
 
+fn coarse_warning(name: Str, step: Str) -> Text {
+  "rehearse: warning: the sweep is too coarse for the spill of {name}; use a step of {step}\n"
+}
+
+test "a sweep that steps over a spill is warned of, with a step that finds it" with scenarios {
+  stars = "quasar, 10, 0, 17\nglare, 10.0018, 0.02495, 6.5\nfaint, 10, -0.03, 15\n"
+  settings = "width 200\nheight 240\ncapacity 10000\nsupports none"
+  options = "--angles 4 --aperture 2 --limit 5% --sweep -20:20"
+  coarse_report = """
+    angle  unwanted  signal  on_sensor      lost   peak
+        0         0    1141   10760726  14369723  10000
+        4    126875    1141   10951365  14179084  10000
+
+    The stars give 25130449 electrons in all.
+    Recommended angle: 0 (0 unwanted electrons, 1141 from the target)
+
+    from  to  state  worst  blame
+     340  20  clear      0      -
+
+    Safest angle: 0 (give or take 20)
+
+    """
+  fine_report = """
+     angle  unwanted  signal  on_sensor      lost   peak
+    350.16         0    1141   11012017  14118432  10000
+         4    126875    1141   10951365  14179084  10000
+
+    The stars give 25130449 electrons in all.
+    Recommended angle: 350.16 (0 unwanted electrons, 1141 from the target)
+
+    from    to    state  worst  blame
+     340  0.32    clear      0      -
+    2.86   5.4  blocked  63438  glare
+    7.94  18.1    clear      0      -
+
+    Safest angle: 350.16 (give or take 10.16)
+
+    """
+  with_tool(() => {
+    expect run_sweep(stars, settings, "{options}:10")
+      == CommandResult { stdout: coarse_report, stderr: coarse_warning("glare", "2.54") }
+    expect run_sweep(stars, settings, "{options}:2.54") == CommandResult { stdout: fine_report }
+  })
+}
+
 test "a bad sweep or limit is refused by name" with scenarios {
   with_tool(() => {
     expect run_command("{command} --sweep 0:90:10") == refusal("--sweep needs --limit")
