@@ -560,6 +560,30 @@ test "a sweep that steps over a spill is warned of, with a step that finds it" w
   })
 }
 
+// The neighbor is from 20 to 110 pixels away, so only its spill can reach the target. That runs
+// right through the circle at the neighbor's bearing, which the sweep passes.
+test "a sweep shows any spill that runs through the circle, or else warns of it" (seed: u64)
+    with scenarios {
+  var rng = random.new(seed)
+  (distance, bearing) = (F64(rng.between(20, 110)), rng.below(360))
+  (east, north) = (F64(bearing).to_radians().sin(), F64(bearing).to_radians().cos())
+  magnitude = 25.0 - 2.5 * (distance * 10_000.0 * F64(rng.between(12, 500))).log10()
+  stars = """
+    quasar, 10, 0, 17
+    glare, {10.0 + east * distance / 3600.0}, {north * distance / 3600.0}, {magnitude}
+    """
+  settings = "width 24\nheight 240\ncapacity 10000\nsupports none"
+  step = rng.between(1, 60)
+  first = bearing - rng.below(2 * step)
+  options = "--aperture {rng.between(1, 4)} --angles {bearing}"
+  with_tool(() => {
+    expect not run_sweep(stars, settings, options).stdout.contains("(0 unwanted")
+    swept =
+      run_sweep(stars, settings, "{options} --limit 0 --sweep {first}:{first + 3 * step}:{step}")
+    expect swept.stdout.contains("blocked") or swept.stderr.contains("for the spill of glare;")
+  })
+}
+
 test "a bad sweep or limit is refused by name" with scenarios {
   with_tool(() => {
     expect run_command("{command} --sweep 0:90:10") == refusal("--sweep needs --limit")
