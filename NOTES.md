@@ -45,6 +45,9 @@ None.
 - Of clear angles with equal room, the safest has the least `unwanted`, and then was swept first.
 - The safest angle is tried first, and only once, so it wins a tie for the recommendation. The other
   swept angles get no row, preview or warning, unless `--angles` has them.
+- The warning of a coarse sweep comes after the report, and before that of a saturated target. It goes
+  by the step as it was given, whatever the range, and by the circle's radius once that's rounded. A
+  star that's behind the telescope has no distance, so it gives none.
 - The target's name has to be in the star list exactly once. Other names may repeat.
 - The warning of commented stars comes once the list has been read, so it's also given if the run
   then fails, as when the target is one of them. Only one run of `#` signs is taken off a line, so

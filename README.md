@@ -89,7 +89,8 @@ alone, so it may be another angle, with less room. If no swept angle is clear, t
 
 **Nothing between the steps is checked.** A spike or a spill that crosses the circle between two swept
 angles is missed, even inside the "give or take". A bright star that's far from the target crosses it
-quickest, so use a finer step for those.
+quickest, so use a finer step for those. There's a [warning](#warnings) for some such spills, but its
+silence doesn't promise that the angles between the steps are clear.
 
 ## The sky's glow
 The sky is black unless you give `--sky`, its brightness in magnitudes per square arcsecond.
@@ -128,6 +129,16 @@ exit code.
   signs, one warning gives the first one's number and how many there are.
 - **A saturated target.** At the recommended angle, a pixel that counts toward the circle, even in
   part, is at capacity when all the stars are exposed together. Other angles give no warning.
+- **A sweep that's too coarse for a spill.** Let d be a neighbor's distance from the target in pixels,
+  before positions are rounded. The step is too coarse for that neighbor if all of these hold:
+  - d is at most the sensor's height.
+  - Its charge is more than d times the room that the sky leaves in a pixel, which is never below 0.
+  - d times the step, in radians, is more than the circle's diameter.
+
+  One warning names the farthest such neighbor, or the first listed of any that tie. It gives the
+  largest step in hundredths of a degree that isn't too coarse, or 0.01 if none is. The rule doesn't
+  look at spikes, or at a spill that takes several stars, so silence doesn't promise that the angles
+  between the steps are clear.
 
 ## Inputs
 In each file, `#` starts a comment. LF, CR LF and a lone CR each end one line, in any mix, and messages

@@ -118,7 +118,7 @@ fn parse_range(text: Str) -> Range? {
 
 // The angles of one range, as far as they stop short of a whole turn. Each has a place, which
 // counts from 0.
-pub type Sweep { first: Angle, step: Int, pub readonly size: Int }
+pub type Sweep { first: Angle, pub readonly step: Int, pub readonly size: Int }
   claim @step > 0 and @size > 0 and @step * (@size - 1) < full_turn
 
 // The sweep has the range's angles in order, up to its last or to the last before a whole turn.
@@ -145,6 +145,9 @@ pub fn parse_sweep(text: Str) -> Sweep? {
     size: span / range.step + 1,
   }
 }
+
+// A step in hundredths of a degree, as `--sweep` would be given it. It may be more than a turn.
+pub fn step_text(step: Int) -> Text { Degrees.units(step).text().without_trailing_zeros() }
 
 // Whether one more step would reach or pass a whole turn.
 pub fn Sweep.goes_round(self) -> Bool { @step * @size >= full_turn }

@@ -78,3 +78,8 @@ test "any sweep has the angles that stepping through it does" (range: AnyRange) 
   expect sweep.angles().map(angle => Int(angle.hundredths)) == expected
   expect sweep.goes_round() == (next >= first + 36_000)
 }
+
+test "a step is written with no more places than it needs" {
+  expect [1, 10, 254, 1000, 50_000].map(step => step_text(step))
+    == ["0.01", "0.1", "2.54", "10", "500"]
+}

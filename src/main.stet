@@ -70,6 +70,12 @@ fn warn_of_commented_stars(name: Str, text: Str) {
   warn("{name}:{first}: warning: this comment reads as a star, and is left out ({count})")
 }
 
+fn warn_of_coarse_sweep(prepared: Rehearsal, range: angle.Sweep) {
+  skipped = prepared.skipped_spill(range.step) else return
+  step = angle.step_text(skipped.step)
+  warn("warning: the sweep is too coarse for the spill of {skipped.name}; use a step of {step}")
+}
+
 // Returns none if there's to be no sweep.
 fn sweep_request(options: Options) -> sweep.Request? {
   limit_text = options.limit else {
@@ -176,6 +182,7 @@ fn run(options: Options) -> Bool {
     fail Failure.write_failed("the report is incomplete: {e}")
   }
 
+  if request is some(wanted) { warn_of_coarse_sweep(prepared, wanted.sweep) }
   if best is some(chosen) and chosen.reading.is_saturated {
     warn(
       "warning: the target's circle has a saturated pixel at the recommended angle, {chosen.angle}"

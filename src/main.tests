@@ -746,7 +746,11 @@ test "a sky that overfills every pixel leaves nothing to read, and no clear angl
     """
   with_tool(() => {
     expect run_command("{command} --angles 0 --limit 5% --sweep 0:90:45 --sky 20")
-      == CommandResult { exit_code: 1, stdout: report, stderr: saturation_warning(0) }
+      == CommandResult {
+        exit_code: 1,
+        stdout: report,
+        stderr: coarse_warning("bright", "22.91") + saturation_warning(0),
+      }
   })
 }
 

@@ -1,5 +1,5 @@
 // Tries an exposure at one camera angle, and picks the best of the angles that were tried.
-part blame
+part blame, coarse
 
 import parallel
 import ./angle { Angle }
