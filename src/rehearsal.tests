@@ -319,6 +319,19 @@ test "any field's angles read the same as when they're tried" (seed: u64) {
     == angles.map(angle => rehearsal.try_angle(angle).trial.reading)
 }
 
+// A turning spike is drawn again at each angle, and that's nearly all of a sweep's work.
+test "no angle draws a turning spike more often than there are stars" (seed: u64) {
+  var field = draw_field(seed)
+  edit spikes = field.camera.spikes else return
+  spikes.frame = :sky
+  rehearsal = Rehearsal(field.camera, blur.parse("0 9\n1 3\n2 0"), field.stars, field.request)
+  counts = rehearsal.map_angles(
+    [field.angle, degrees(0), degrees(100)],
+    (layers, _) => layers[..layers.size - 1].map(layer => stamp.count_drawn(layer.stamps)),
+  )
+  for count in counts.flat_map(of_angle => of_angle) { expect count <= field.stars.size }
+}
+
 fn blamed(stars: [Star]) -> Text? { rehearse(no_spikes, stars).blame([degrees(0)])[0] }
 
 test "the neighbor that reads most is blamed, and not the brightest or the nearest" {

@@ -18,6 +18,9 @@ pub fn cells_at(set: StampSet, position: Position) -> List<Cell> {
   cells
 }
 
+// How many of a set's stamps have more than one cell.
+pub fn count_drawn(set: StampSet) -> Int { set.stamps.count(stamp => stamp.light_before.size > 2) }
+
 // Shares the light among the four nearest pixels, by how near each is.
 pub fn tent() -> StampSet {
   StampSet.draw(1.0, _ => (-1.0, 1.0), (x, y) => max(1.0 - x.abs(), 0.0) * max(1.0 - y.abs(), 0.0))
