@@ -21,6 +21,7 @@ None.
 10. The sky's own light never counts as unwanted charge or as my target's signal.
 11. Without `--sky` the sky is black, and the report has no line about it.
 12. How my lines end never changes the answer.
+13. Every swept angle reads exactly as it would if I tried it.
 
 ## Other rules
 - `unwanted` is what the other stars leave in the circle, after spilling, when they're exposed
@@ -90,5 +91,5 @@ None.
 - A run replaces the previews of the angles that it tries, and leaves other files alone.
 - The spec gives no limits. These keep the arithmetic exact and the stamps in memory: 65,536 pixels
   on a side or in a spike's length or falloff, 64 in its width, 512 in the blur's radius, and 2^62
-  electrons in an exposure, stars and sky together. The longest and widest spike takes 9 GB for each
+  electrons in an exposure, stars and sky together. The longest and widest spike can take 9 GB for each
   support.

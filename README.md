@@ -160,6 +160,11 @@ With the example's optics on a sensor of 4096 by 4096, an angle takes about 0.02
 stars, 0.1 s for 100,000 and 0.8 s for a million, on four cores. The default sweep takes about 0.3 s for
 5,000 stars and 20 s for a million. If the supports turn with the sky, it takes 3 s more.
 
+Spikes that turn with the sky are drawn again at each angle, and that takes longer for each star up to
+about 64. With `supports 0 60 120` and `spike_length 4000`, `--sweep 0:360:0.1` takes about 5 s for two
+stars and 20 s for ten. A crowded field is still slow: 5,000 stars took 62 s for the default sweep, and
+230 s for that finer one.
+
 ## How sure it is
 **Proved,** for every input. The proofs start from each star's charge and place, the sky's charge in
 a pixel, and the stamps, which are the shapes of the blur and the spikes. Working those out from your
@@ -172,6 +177,8 @@ The exposure:
 - Before it spills, a pixel has just the sky's charge and its part of every star's blur and spikes,
   even from a star that's off the sensor. [src/model.stet](src/model.stet) has the exact rule. Only a
   star with no place, such as one behind the telescope, is left out, and it's counted as lost.
+- Spikes that turn are only drawn for the places in a pixel that the stars need, and no star is ever
+  given a stamp that wasn't drawn.
 - A star's blur and spikes have all of its charge between them, and no pixel's part is negative.
   Rounding changes each shape's charge, and each pixel's part of that, by less than an electron. Those
   errors can add up in a reading, which has many pixels and stars.
@@ -198,8 +205,9 @@ The angles:
   tried once.
 - The recommended angle has the least `unwanted` of the tried angles that have a reading, and of any
   that tie it's the first. There's a recommendation unless none has a reading.
-- A sweep has the angles of its range, stopping short of a whole turn. Each is in exactly one stretch,
-  whose state is what trying that angle would show. The limit is compared exactly.
+- A sweep has the angles of its range, stopping short of a whole turn. Each reads exactly as it would if
+  it were tried, and is in exactly one stretch, whose state is what that reading shows. The limit is
+  compared exactly.
 - If any swept angle is clear, there's a safest one, and it's clear. Its "give or take" is the distance
   to the nearer end of its stretch, or 180 if that goes all the way round, and no clear swept angle has
   more. **That doesn't prove the angles between the steps clear.**

@@ -7,9 +7,9 @@ data Suspect { index: Int, amount: Charge }
 // Returns that neighbor's name for each angle, or none if each alone reads 0. Of any that tie, it
 // takes the first in the star list. The angles have to keep the target on the sensor.
 pub fn Rehearsal.blame(self, angles: [Angle]) -> List<Text?> {
-  @map_angles(angles, (layers, angle) => {
-    found = try @search(layers, angle, 0, @neighbors.size, none)
-    some(copy @neighbor_names[found.index])
+  @map_angles(angles, (prepared, layers, angle) => {
+    found = try prepared.search(layers, angle, 0, prepared.neighbors.size, none)
+    some(copy prepared.neighbor_names[found.index])
   })
 }
 
@@ -26,7 +26,7 @@ fn Rehearsal.search(
   best: Suspect?,
 ) -> Suspect? {
   require 0 <= start <= end <= @neighbors.size
-  proved require sensor.divide_light(layers)
+  proved require @can_expose(layers, angle)
 
   amount = @measure_group(layers, angle, @neighbors[start..end])
   if amount <= (best?.amount else 0) { return best }
@@ -37,7 +37,7 @@ fn Rehearsal.search(
 }
 
 fn Rehearsal.measure_group(self, layers: [Layer], angle: Angle, group: [Light]) -> Charge {
-  proved require sensor.divide_light(layers)
+  proved require sensor.divide_light(layers) and @can_stamp(layers, group, angle)
   proved require group.sum(light => light.charge) <= @total_charge
 
   circle = @aperture_around(@place([@target], angle).0) else panic("the target is on the sensor")

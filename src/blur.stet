@@ -12,6 +12,8 @@ data Point { radius: F64, brightness: F64 }
 
 // Reads lines of a radius in pixels and a relative brightness, and returns the profile's stamps.
 pub fn parse(text: Str) -> StampSet {
+  claim if succeeds { result.is_complete() }
+
   var points = read_points(text)
   peak = points.map(point => point.brightness).max() else 0.0
   if points.size < 2 or peak == 0.0 {

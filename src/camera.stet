@@ -5,7 +5,7 @@ import ./input { Line, Mistake }
 import ./sensor { Layer, Sensor }
 import ./sky { Offset }
 import ./spike
-import ./stamp { Position, StampSet }
+import ./stamp { Phase, Position, StampSet }
 
 const max_spike_width = 64.0
 
@@ -61,21 +61,33 @@ pub inline fn Camera.position_of(self, offset: Offset, angle: Angle) -> Position
 // If they don't, every angle has the same layers.
 pub fn Camera.spikes_turn_on_sensor(self) -> Bool { @spikes?.frame == :sky }
 
-pub fn Camera.layers(self, blur: Frozen<StampSet>, angle: Angle) -> List<Layer> {
+// The spikes are only drawn for stars that have those phases.
+pub fn Camera.layers(
+  self,
+  blur: Frozen<StampSet>,
+  angle: Angle,
+  phases: Set<Phase> = stamp.all_phases(),
+) -> List<Layer> {
   claim sensor.divide_light(result)
+  claim if blur.is_complete() {
+    every phase in phases { sensor.are_drawn_for(result, phase) }
+  }
 
-  @draw_layers(blur, if @spikes_turn_on_sensor() { angle.degrees() } else { 0.0 })
+  @draw_layers(blur, if @spikes_turn_on_sensor() { angle.degrees() } else { 0.0 }, phases)
 }
 
 // Gives each support's spike an equal part of the spikes' light, and the blur the rest.
-fn Camera.draw_layers(self, blur: Frozen<StampSet>, turn: F64) -> List<Layer> {
+fn Camera.draw_layers(self, blur: Frozen<StampSet>, turn: F64, phases: Set<Phase>) -> List<Layer> {
   claim sensor.divide_light(result)
+  claim if blur.is_complete() {
+    every phase in phases { sensor.are_drawn_for(result, phase) }
+  }
 
   var layers = List<Layer>(), from: charge.Fraction = 0
   if @spikes is some(spikes) {
     for index, support in spikes.supports {
       to = charge.nearest_fraction(spikes.light * (F64(index + 1) / F64(spikes.supports.size)))
-      layers.push(Layer { stamps: Frozen.of(spikes.shape.draw(support - turn)), from, to })
+      layers.push(Layer { stamps: Frozen.of(spikes.shape.draw(support - turn, phases)), from, to })
       from = to
     }
   }

@@ -77,6 +77,15 @@ pub spec fn divide_light(layers: [Layer]) -> Bool {
     and every i in 1..layers.size { layers[i - 1].to == layers[i].from }
 }
 
+// Each layer's stamp for this phase was drawn, and isn't a placeholder.
+pub spec fn are_drawn_for(layers: [Layer], phase: Phase) -> Bool {
+  every layer in layers { layer.stamps.phases.has(phase) }
+}
+
+pub spec fn have_stamps(layers: [Layer], sources: [Source]) -> Bool {
+  every source in sources { are_drawn_for(layers, source.position.phase()) }
+}
+
 pub spec fn total_of(sources: [Source]) -> Int { sources.sum(source => source.charge) }
 
 // What a sky that gives each pixel this much gives some of the sensor's columns.

@@ -6,9 +6,9 @@ import ./angle { Angle }
 import ./aperture { Aperture, Radius }
 import ./camera { Camera }
 import ./charge { Charge, StarCharge }
-import ./sensor { Layer, Scene, Source, can_count, total_of }
+import ./sensor { Layer, Scene, Source, can_count, have_stamps, total_of }
 import ./sky { Direction, Offset, Star }
-import ./stamp { StampSet }
+import ./stamp { Phase, StampSet, phase_count }
 import ./survey
 
 const overview_side = 1024
@@ -29,6 +29,7 @@ pub type Rehearsal {
 }
   claim @total_charge == @target.charge + @neighbors.sum(light => light.charge)
   claim @neighbor_names.size == @neighbors.size
+  claim @blur.is_complete()
   claim @sky.total == @camera.sensor.sky_on(@camera.sensor.width, @sky.per_pixel)
   claim @total_charge + @sky.total <= charge.max_charge
 
@@ -63,6 +64,7 @@ pub fn Rehearsal.new(
   request: Request,
 ) -> Rehearsal {
   require 0 <= request.target < stars.size
+  proved require blur.is_complete()
 
   // Every listed star counts toward the total, and an exposure is only refused if that and the sky
   // come to too much.
@@ -190,7 +192,7 @@ pub fn Rehearsal.try_angle(self, angle: Angle) -> Exposure {
   claim result.trial.on_sensor == result.scene.held_between(0, @camera.sensor.width)
   claim @is_trial_of(angle, result.trial)
   claim @shows(result.scene, @neighbors + [@target], angle)
-  claim identical(result.scene.layers, @camera.layers(@blur, angle))
+  claim identical(result.scene.layers, @layers_at(angle))
   claim result.aperture == @aperture_at(angle)
 
   // The target's own light is never unwanted, and every neighbor's always is.
@@ -203,9 +205,9 @@ pub fn Rehearsal.try_angle(self, angle: Angle) -> Exposure {
   }
 
   // A sweep, which skips the rest of the sensor, reads the same.
-  claim result.trial.reading == @read_angle(@camera.layers(@blur, angle), angle)
+  claim result.trial.reading == @read_angle(@layers_at(angle), angle)
 
-  layers = @camera.layers(@blur, angle)
+  layers = @layers_at(angle)
   (target, far_target) = @place([@target], angle)
   (neighbors, far_neighbors) = @place(@neighbors, angle)
   scene = Scene.new(@camera.sensor, layers, neighbors + target, @sky.per_pixel)
@@ -229,32 +231,93 @@ pub fn Rehearsal.read_angles(self, angles: [Angle]) -> List<Reading?> {
     if @try_angle(angles[at]) returns exposure { reading == exposure.trial.reading }
   }
 
-  @map_angles(angles, (layers, angle) => @read_angle(layers, angle))
+  @map_angles(angles, (prepared, layers, angle) => prepared.read_angle(layers, angle))
 }
 
-// Returns what `measure` makes of each angle and its layers.
-fn Rehearsal.map_angles<T: Owned>(
+// Returns what `measure` makes of each angle and its layers. It's passed the rehearsal too, so that
+// it can rely on the layers having stamps for that one's stars.
+fn Rehearsal.map_angles<T: Owned + Copy>(
   self,
   angles: [Angle],
-  measure: pure fn([Layer], Angle) -> T,
+  measure: pure fn(Rehearsal, [Layer], Angle) -> T,
 ) -> List<T> {
   claim result.size == angles.size
   claim every at, found in result {
-    identical(found, measure(@camera.layers(@blur, angles[at]), angles[at]))
+    identical(found, measure(self, @layers_at(angles[at]), angles[at]))
   }
 
-  // Drawing the spikes is most of the work, and is done on all cores. They can take gigabytes, so
-  // only one angle's are kept at a time.
-  if @camera.spikes_turn_on_sensor() {
-    return angles.map(angle => measure(@camera.layers(@blur, angle), angle))
+  if not @camera.spikes_turn_on_sensor() {
+    layers = @fixed_layers()
+    return parallel.map(angles, angle => measure(self, layers, angle))
   }
 
-  layers = @camera.layers(@blur, Angle { hundredths: 0 })
-  parallel.map(angles, angle => measure(layers, angle))
+  // Drawing the spikes is most of the work. A spike's stamps for every phase can take gigabytes, so
+  // the angles take turns in few enough lanes to have no more than that at once.
+  lanes = phase_count / @most_phases()
+  found = parallel.filled_by(
+    lanes,
+    lane => List.filled_by((angles.size - lane).ceil_div(lanes), turn => {
+      angle = angles[turn * lanes + lane]
+      measure(self, @layers_at(angle), angle)
+    }),
+  )
+  List.filled_by(angles.size, at => found[at % lanes][at / lanes])
+}
+
+// The layers have a stamp for each of these stars that has a position at this angle.
+spec fn Rehearsal.can_stamp(self, layers: [Layer], lights: [Light], angle: Angle) -> Bool {
+  every light in lights {
+    if @source_of(light, angle) is some(source) {
+      sensor.are_drawn_for(layers, source.position.phase())
+    }
+  }
+}
+
+spec fn Rehearsal.can_expose(self, layers: [Layer], angle: Angle) -> Bool {
+  opaque
+  sensor.divide_light(layers)
+    and @can_stamp(layers, [@target], angle)
+    and @can_stamp(layers, @neighbors, angle)
+}
+
+// Spikes that turn are drawn again for each angle, so they only get the stamps that its stars need.
+fn Rehearsal.layers_at(self, angle: Angle) -> List<Layer> {
+  claim @can_expose(result, angle)
+
+  if not @camera.spikes_turn_on_sensor() { return @fixed_layers() }
+  @camera.layers(@blur, angle, @phases_at(angle))
+}
+
+// Spikes that don't turn are drawn just once, for stars at any phase.
+fn Rehearsal.fixed_layers(self) -> List<Layer> {
+  claim every angle: Angle { @can_expose(result, angle) }
+
+  @camera.layers(@blur, Angle { hundredths: 0 })
+}
+
+// The most that `phases_at` gives for any angle.
+fn Rehearsal.most_phases(self) -> Int { min(@neighbors.size + 1, phase_count) }
+
+fn Rehearsal.phases_at(self, angle: Angle) -> Set<Phase> {
+  claim every light in @neighbors + [@target] {
+    if @source_of(light, angle) is some(source) { result.has(source.position.phase()) }
+  }
+
+  // A crowd has stars at most phases, so it isn't worth finding which.
+  if @most_phases() == phase_count { return stamp.all_phases() }
+
+  var phases = Set<Phase>()
+  for light in @neighbors + [@target] {
+    if light.offset is some(offset) and @camera.position_of(offset, angle) is some(position) {
+      phases.add(position.phase())
+    }
+  }
+
+  phases
 }
 
 fn Rehearsal.read_angle(self, layers: [Layer], angle: Angle) -> Reading? {
-  proved require sensor.divide_light(layers)
+  proved require @can_expose(layers, angle)
 
   (target, _) = @place([@target], angle)
   circle = try @aperture_around(target)
@@ -278,6 +341,7 @@ fn read_circle(
   take neighbors: List<Source>,
 ) -> Reading {
   proved require can_count(scene.sensor, total_of(target) + total_of(neighbors), scene.sky)
+  proved require have_stamps(scene.layers, target) and have_stamps(scene.layers, neighbors)
 
   Reading {
     signal: circle.measure(Scene.new(scene.sensor, scene.layers, target, scene.sky)),

@@ -327,9 +327,24 @@ test "no angle draws a turning spike more often than there are stars" (seed: u64
   rehearsal = Rehearsal(field.camera, blur.parse("0 9\n1 3\n2 0"), field.stars, field.request)
   counts = rehearsal.map_angles(
     [field.angle, degrees(0), degrees(100)],
-    (layers, _) => layers[..layers.size - 1].map(layer => stamp.count_drawn(layer.stamps)),
+    (_, layers, _) => layers[..layers.size - 1].map(layer => stamp.count_drawn(layer.stamps)),
   )
   for count in counts.flat_map(of_angle => of_angle) { expect count <= field.stars.size }
+}
+
+// The stars are counted to give many lanes, a few and one, and then to be a crowd.
+test "turning spikes read as they would with every stamp drawn, for few stars or many" {
+  var rng = random.new(7), field = draw_field(0)
+  field.camera = camera.parse("{plain_camera}{one_spike}\nsupports_turn_with sky")
+  count = each(2, 20, 63, 64)
+  field.stars = List.filled_by(count, _ => draw_star(edit rng, field.request.axis, 2.0))
+  field.request.target = count / 2
+  rehearsal = Rehearsal(field.camera, blur.parse("0 9\n1 3\n2 0"), field.stars, field.request)
+  angles = List.filled_by(7, i => degrees(50 * i))
+  expected =
+    angles.map(angle => rehearsal.read_angle(field.camera.layers(rehearsal.blur, angle), angle))
+  expect rehearsal.read_angles(angles) == expected
+  expect expected.any(reading => (reading?.unwanted else 0) > 0)
 }
 
 fn blamed(stars: [Star]) -> Text? { rehearse(no_spikes, stars).blame([degrees(0)])[0] }

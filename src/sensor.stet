@@ -6,7 +6,7 @@ import parallel
 import splitmix
 import ./charge { Charge, Dither, Fraction, StarCharge, Supply, exact_share, share, small_share }
 import ./spill
-import ./stamp { Position, Stamp, StampSet, charge_grows, none_between }
+import ./stamp { Phase, Position, Stamp, StampSet, charge_grows, none_between }
 
 pub const max_side = 65_536
 
@@ -58,6 +58,7 @@ pub type Scene {
   pub readonly sky: StarCharge,
 }
   claim divide_light(@layers) and can_count(@sensor, total_of(@sources), @sky)
+  claim have_stamps(@layers, @sources)
   claim @sources.sorted((a, b) => a.position.column() < b.position.column())
 
 pub fn Scene.new(
@@ -70,6 +71,7 @@ pub fn Scene.new(
   require every i in 1..layers.size { layers[i - 1].to == layers[i].from }
   require sources.sum(source => source.charge) <= charge.max_charge
   proved require divide_light(layers) and can_count(sensor, total_of(sources), sky)
+  proved require have_stamps(layers, sources)
   claim result.sensor == sensor and identical(result.layers, old layers) and result.sky == sky
   claim is_permutation(result.sources, old sources)
   claim total_of(result.sources) == total_of(old sources)

@@ -1,5 +1,5 @@
 // The spike that a mirror support draws: a line through the star, at right angles to the support.
-import ./stamp { StampSet }
+import ./stamp { Phase, StampSet }
 
 // All three are in pixels. A spike is half as bright at `width / 2` from its middle, and about half
 // as bright at `falloff` from the star. It fades out at `length` on each side of the star.
@@ -7,7 +7,9 @@ pub data Shape { length: F64, width: F64, falloff: F64 }
   where length >= 1.0 and width >= 1.0 and falloff >= 1.0
 
 // The support's direction is in degrees counterclockwise from the top of the sensor.
-pub fn Shape.draw(self, support_degrees: F64) -> StampSet {
+pub fn Shape.draw(self, support_degrees: F64, phases: Set<Phase> = stamp.all_phases()) -> StampSet {
+  claim result.phases == phases
+
   radians = support_degrees.to_radians()
   (along_x, along_y) = (radians.cos(), -radians.sin())
   radius = @length + @width
@@ -21,6 +23,7 @@ pub fn Shape.draw(self, support_degrees: F64) -> StampSet {
       (min(one_side, other_side), max(one_side, other_side))
     },
     (x, y) => @brightness(x * along_x + y * along_y, x * along_y - y * along_x),
+    phases,
   ) catch _ {
     panic("a shape of this size lights the pixel that its star is in")
   }

@@ -1,5 +1,5 @@
 // A stamp says how a star's charge is divided among the pixels around it. Stamps are worked out
-// once, for each eighth of a pixel in both directions, so depositing a star takes only integers.
+// ahead, for each eighth of a pixel in both directions, so depositing a star takes only integers.
 part proofs/stamp
 
 import parallel
@@ -12,6 +12,22 @@ pub data Position { x: i32, y: i32 }
 
 pub fn Position.column(self) -> Int { Int(@x).floor_div(steps_per_pixel) }
 pub fn Position.row(self) -> Int { Int(@y).floor_div(steps_per_pixel) }
+
+// Which of a pixel's steps a place is at, counting across and then down. Each has its own stamp.
+pub const phase_count = steps_per_pixel * steps_per_pixel
+pub type Phase = Int where 0 <= it < phase_count
+
+pub inline fn Position.phase(self) -> Phase {
+  Int(@y).floor_mod(steps_per_pixel) * steps_per_pixel + Int(@x).floor_mod(steps_per_pixel)
+}
+
+pub fn all_phases() -> Set<Phase> {
+  claim every phase: Phase { result.has(phase) }
+
+  var phases = Set<Phase>()
+  for phase in 0..phase_count { phases.add(phase) }
+  phases
+}
 
 // Converts a number of pixels to a Position's coordinate, if it fits in one.
 pub fn nearest_step(pixels: F64) -> i32? {
@@ -49,13 +65,17 @@ pub type Stamp {
   claim cover_cells(@runs, @light_before.size - 1)
   claim every run in @runs { @light_before.get(run.end()) == run.light_after }
 
-// One shape's stamps, for each position inside a pixel. None has a cell that's more than `reach`
-// columns from the star's.
-pub type StampSet { stamps: List<Stamp>, pub readonly reach: Int }
-  claim @stamps.size == steps_per_pixel * steps_per_pixel
+// One shape's stamps, by phase. Only those of `phases` are drawn, and the rest just hold their
+// places. None has a cell that's more than `reach` columns from the star's.
+pub type StampSet { stamps: List<Stamp>, pub readonly phases: Set<Phase>, pub readonly reach: Int }
+  claim @stamps.size == phase_count
   claim every stamp in @stamps {
     -@reach <= stamp.left and stamp.left + stamp.runs.size <= @reach
   }
+
+pub spec fn StampSet.is_complete(self) -> Bool {
+  every phase: Phase { @phases.has(phase) }
+}
 
 type Brightness = F64 where it >= 0.0
 
@@ -68,8 +88,13 @@ pub fn StampSet.draw(
   radius: F64,
   rows: pure fn(F64) -> (F64, F64),
   light: pure fn(F64, F64) -> F64,
+  phases: Set<Phase> = all_phases(),
 ) -> StampSet {
-  stamps = parallel.filled_by(steps_per_pixel * steps_per_pixel, phase => {
+  claim if succeeds { result.phases == phases }
+
+  stamps = parallel.filled_by(phase_count, phase => {
+    if not phases.has(Phase(phase)) { return Stamp.placeholder() }
+
     x = F64(phase % steps_per_pixel) / F64(steps_per_pixel)
     y = F64(phase / steps_per_pixel) / F64(steps_per_pixel)
     Stamp.draw(0.5 - x, 0.5 - y, radius, rows, light)
@@ -80,13 +105,11 @@ pub fn StampSet.draw(
     reach = max(reach, max(-Int(stamp.left), stamp.left + stamp.runs.size))
   }
 
-  StampSet { stamps, reach }
+  StampSet { stamps, phases, reach }
 }
 
 pub inline fn StampSet.stamp_at(self, position: Position) -> read Stamp {
-  phase_x = Int(position.x).floor_mod(steps_per_pixel)
-  phase_y = Int(position.y).floor_mod(steps_per_pixel)
-  @stamps[phase_y * steps_per_pixel + phase_x]
+  @stamps[position.phase()]
 }
 
 // Returns the fraction of the light that's to the left of a column, counting from the star's.
@@ -129,6 +152,12 @@ pub proof fn pixel_is_close(stamp: Stamp, supply: Supply, column: Int, row: Int)
   spec before = stamp.light_before[stamp.cells_before(column, row)]
   spec after = stamp.light_before[stamp.cells_before(column, row + 1)]
   claim charge.is_rounded_part(stamp.charge_on(supply, column, row), supply.total, after - before)
+}
+
+// Stands where a stamp wasn't drawn. No star gets it, as a claim on `sensor.Scene` proves.
+fn Stamp.placeholder() -> Stamp {
+  run = Run { top: 0, first_cell: 0, size: 1, light_after: charge.whole }
+  Stamp { left: 0, runs: [run], light_before: [0, charge.whole] }
 }
 
 // The center of the star's own pixel is at (center_x, center_y) from the star.
