@@ -867,6 +867,16 @@ test "a mistake's line is counted by LF, CR LF and CR alone" with scenarios {
   })
 }
 
+test "a blur with a very narrow core is refused, even if it has a halo" with scenarios {
+  stars = "quasar, 10, 0, 17\nglare, 10, 0.002, 10\n"
+  settings = "width 60\nheight 60\ncapacity 100000\nsupports none"
+  profile = each("0 1\n0.2 0.00001\n20 0.00001\n21 0\n", "0 1\n0.15 1e-6\n60 1e-6\n61 0\n")
+  with_tool(() => {
+    expect run_sweep(stars, settings, "--angles 0", profile)
+      == refusal("blur: the profile is too narrow to sample")
+  })
+}
+
 // Puts blank lines and comments among the lines, and one time in five a mistake.
 fn with_clutter(edit rng: random.Rng, text: Str) -> List<Text> {
   var lines = text.lines().map(line => if rng.below(3) == 0 { "{line} # why" } else { "{line}" })
