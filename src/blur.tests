@@ -1,3 +1,5 @@
+import random
+
 test "a cone puts its light where the geometry says" {
   // A cone of radius 10 has a volume of 104.7, and is half as bright at a radius of 5.
   cells = stamp.cells_at(parse("0 8\n10 0"), stamp.Position { x: 4, y: 4 })
@@ -56,4 +58,74 @@ test "a profile that can miss every point is too narrow" {
   expect parse("0 1\n0.177 0") succeeds
   narrow = each("0 1\n0.176 1", "0 1\n0.01 0\n3 0", "0 0\n0.3 0\n0.31 1\n0.32 0")
   expect parse(narrow) fails Mistake { line: none, message: "the profile is too narrow to sample" }
+}
+
+// A cone or a disk, on an even halo that ends at a radius of 4.
+data Cored { radius: F64, is_disk: Bool, halo: F64 }
+
+fn draw_cored(seed: u64) -> Cored {
+  var rng = random.new(seed)
+  Cored {
+    radius: 0.05 + 0.7 * rng.float(),
+    is_disk: rng.below(2) == 0,
+    halo: F64(10).pow(-1.0 - 6.0 * rng.float()),
+  }
+}
+
+fn Cored.lines(self) -> Text {
+  rim = if @is_disk { "{@radius - 1e-12} 1\n" } else { "" }
+  "0 1\n{rim}{@radius} {@halo}\n4 {@halo}"
+}
+
+// Adds up every point that's sampled, for a star that's some eighths of a pixel across and down.
+fn Cored.plain_sum(self, x: Int, y: Int) -> F64 {
+  var sum = 0.0
+  for across in -33..=41 by 2 {
+    for down in -33..=41 by 2 {
+      distance = F64(across - x).hypot(F64(down - y)) / 8.0
+      core = if distance >= @radius {
+        0.0
+      } else if @is_disk {
+        1.0
+      } else {
+        1.0 - distance / @radius
+      }
+
+      if distance < 4.0 { sum += core + (1.0 - core) * @halo }
+    }
+  }
+
+  sum
+}
+
+fn is_even(amounts: [F64]) -> Bool {
+  amounts.all(one => amounts.all(other => one <= 1.25 * other))
+}
+
+// Returns whether it's accepted.
+fn check_cored(profile: Cored) -> Bool {
+  is_sampled_evenly = is_even(List.filled_by(64, at => profile.plain_sum(at % 8, at / 8)))
+  set = parse(profile.lines()) catch _ {
+    expect not is_sampled_evenly
+    return false
+  }
+
+  // This pixel is all in the halo, wherever the star is in its own.
+  expect is_even(List.filled_by(64, at => {
+    cells = stamp.cells_at(set, stamp.Position { x: i32(at % 8), y: i32(at / 8) })
+    cells.first_where(cell => cell.column == 2 and cell.row == 0)?.light else panic("it's lit")
+  }))
+
+  expect is_sampled_evenly
+  true
+}
+
+test "a halo gets about the same light wherever its star is, or else the profile is refused" (
+  seed: u64,
+) {
+  _ = check_cored(draw_cored(seed))
+}
+
+test "some of the drawn cores are accepted, and some are refused" {
+  expect Set.of(List.filled_by(10, seed => check_cored(draw_cored(u64(seed))))).size == 2
 }
