@@ -83,8 +83,8 @@ None.
   7/8 of the pixel's width and height. The profile is dark at its last radius, as well as past it.
 - A pixel's part of a blur or a spike is its brightness over that of all the shape's pixels, on the
   sensor or off it. So no light is lost where a shape ends.
-- A profile is refused as too narrow if it lights none of those points for a star at some eighth of a
-  pixel. That happens if it's dark from a radius of √2/8 pixels, about 0.177, or is only a thin ring.
+- README.md's limit on a narrow profile goes by the sums of those points. So it can also refuse a thin
+  ring, or a small disk with a hard edge. It doesn't apply to spikes.
 - An odd unit of excess spills down. Charge that's going down settles before any goes up.
 - In the picture of a sensor that's over 1024 pixels on a side, each dot shows the fullest of a
   square of pixels.

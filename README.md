@@ -156,6 +156,10 @@ number the lines that way. There's one of each file in example/.
 | `--sweep` | The angles to sweep, as one range `FIRST:LAST:STEP`, which stops short of a whole turn. By default, `0:360:0.25` |
 | `--sky` | The sky's brightness in magnitudes per square arcsecond, such as `18.5`. By default, it's black |
 
+A blur is sampled at 16 points in each pixel, which can miss much of a very narrow core. So its sampled
+brightness is added up over all of its pixels, for a star at each eighth of a pixel, across and down.
+It's refused as too narrow if the greatest sum is more than 1.25 times the least, or if any is 0.
+
 With the example's optics on a sensor of 4096 by 4096, an angle takes about 0.02 s for a thousand
 stars, 0.1 s for 100,000 and 0.8 s for a million, on four cores. The default sweep takes about 0.3 s for
 5,000 stars and 20 s for a million. If the supports turn with the sky, it takes 3 s more.
@@ -225,6 +229,7 @@ The angles:
   Drawn stars, across a wide field, are compared with another formula for the projection.
 - The shapes of the stamps, whose formulas are in NOTES.md, and how the spikes turn and share their
   light.
+- Which blurs are too narrow. Drawn cores are compared with sums that are worked out another way.
 - That rounding to whole electrons is fair, so that a crowd of faint stars puts its charge where its
   light falls.
 - Which pixel a star is in, and which stamp its place in that pixel picks.

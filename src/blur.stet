@@ -8,6 +8,9 @@ const max_radius = 512.0
 // The profile is sampled on a grid of this many points across each pixel.
 const samples_per_side = 4
 
+// The samples may add up to at most this many times as much for one star as for another.
+const max_unevenness = 1.25
+
 data Point { radius: F64, brightness: F64 }
 
 // Reads lines of a radius in pixels and a relative brightness, and returns the profile's stamps.
@@ -24,9 +27,24 @@ pub fn parse(text: Str) -> StampSet {
   for edit point in points { point.brightness /= peak }
 
   radius = points[points.size - 1].radius + 1.0
-  StampSet.draw(radius, _ => (-radius, radius), (x, y) => pixel_light(points, x, y)) catch _ {
-    fail Mistake { line: none, message: "the profile is too narrow to sample" }
+  stamps = StampSet.draw(
+    radius,
+    _ => (-radius, radius),
+    (x, y) => pixel_light(points, x, y),
+  ) catch _ {
+    fail too_narrow()
   }
+
+  // Each stamp is scaled to hold all of a star. So where the samples miss some of a narrow core,
+  // its light would go to the wings.
+  sums = stamps.brightnesses()
+  least = sums.min() else panic("every phase was drawn")
+  if sums.any(sum => sum > max_unevenness * least) { fail too_narrow() }
+  stamps
+}
+
+fn too_narrow() -> Mistake {
+  Mistake { line: none, message: "the profile is too narrow to sample" }
 }
 
 fn read_points(text: Str) -> List<Point> {

@@ -49,14 +49,23 @@ test "a pixel is sampled on a grid of four by four points" {
 }
 
 test "a profile is dark at its last radius" {
-  // The star is on one of the points, and the nearest four are exactly 0.25 away.
-  expect stamp.cells_at(parse("0 1\n0.25 1"), stamp.Position { x: 1, y: 1 })
-    == [stamp.Cell { column: 0, row: 0, light: 1.0 }]
+  // The star is on one of the points. The disk has 69 of them inside it, and 12 exactly on its
+  // edge.
+  cells = stamp.cells_at(parse("0 1\n1.25 1"), stamp.Position { x: 1, y: 1 })
+  own = cells.first_where(cell => cell.column == 0 and cell.row == 0) else panic("unlit")
+  expect own.light.is_near(16.0 / 69.0, 1e-12)
 }
 
 test "a profile that can miss every point is too narrow" {
-  expect parse("0 1\n0.177 0") succeeds
   narrow = each("0 1\n0.176 1", "0 1\n0.01 0\n3 0", "0 0\n0.3 0\n0.31 1\n0.32 0")
+  expect parse(narrow) fails Mistake { line: none, message: "the profile is too narrow to sample" }
+}
+
+// A star that's on a point lights just that one, and one that's amid four gives each 0.25. One
+// that's between two gives each the brightness at 0.125.
+test "a profile is too narrow if its samples add up to over 1.25 times as much at some place" {
+  expect parse("0 1\n0.125 0.625\n0.15 0.25\n0.2 0.25\n0.24 0") succeeds
+  narrow = each("0 1\n0.125 0.626\n0.15 0.25\n0.2 0.25\n0.24 0", "0 1\n0.177 0", "0 1\n0.25 1")
   expect parse(narrow) fails Mistake { line: none, message: "the profile is too narrow to sample" }
 }
 
@@ -127,5 +136,5 @@ test "a halo gets about the same light wherever its star is, or else the profile
 }
 
 test "some of the drawn cores are accepted, and some are refused" {
-  expect Set.of(List.filled_by(10, seed => check_cored(draw_cored(u64(seed))))).size == 2
+  expect Set.of(List.filled_by(20, seed => check_cored(draw_cored(u64(seed))))).size == 2
 }

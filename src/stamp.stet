@@ -58,6 +58,8 @@ pub type Stamp {
 
   // For each cell, the fraction of the light that's in earlier cells. The whole comes last.
   pub readonly light_before: List<Fraction>,
+
+  brightness: F64,  // of all the cells together, before it was turned into fractions
 }
   // The cells have all of the light between them, and none has less than nothing.
   claim @light_before.size > 0 and charge.never_shrinks(@light_before)
@@ -108,6 +110,10 @@ pub fn StampSet.draw(
   StampSet { stamps, phases, reach }
 }
 
+// The shape's relative light in all of its pixels together, for a star at each phase that was
+// drawn.
+pub fn StampSet.brightnesses(self) -> List<F64> { @phases.map(phase => @stamps[phase].brightness) }
+
 pub inline fn StampSet.stamp_at(self, position: Position) -> read Stamp {
   @stamps[position.phase()]
 }
@@ -157,7 +163,7 @@ pub proof fn pixel_is_close(stamp: Stamp, supply: Supply, column: Int, row: Int)
 // Stands where a stamp wasn't drawn. No star gets it, as a claim on `sensor.Scene` proves.
 fn Stamp.placeholder() -> Stamp {
   run = Run { top: 0, first_cell: 0, size: 1, light_after: charge.whole }
-  Stamp { left: 0, runs: [run], light_before: [0, charge.whole] }
+  Stamp { left: 0, runs: [run], light_before: [0, charge.whole], brightness: 0.0 }
 }
 
 // The center of the star's own pixel is at (center_x, center_y) from the star.
@@ -204,7 +210,12 @@ fn Stamp.draw(
 
   light_before = charge.running_fractions(totals)
   for edit run in runs { run.light_after = light_before[run.first_cell + run.size] }
-  Stamp { left: i32(first_column + first_lit), runs: runs.split_off(first_lit), light_before }
+  Stamp {
+    left: i32(first_column + first_lit),
+    runs: runs.split_off(first_lit),
+    light_before,
+    brightness: total,
+  }
 }
 
 fn whole_pixels(distance: F64) -> Int {
