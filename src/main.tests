@@ -515,6 +515,63 @@ test "the first of two twins is blamed, and neither if they only block together"
   })
 }
 
+test "a faint neighbor isn't blamed for a double star's spill" with scenarios {
+  stars = """
+    quasar, 10, 0, 17
+    faint, 10.0008, 0, 19
+    pair-a, 10, 0.005, 10.6
+    pair-b, 10, 0.005, 10.6
+    """
+  settings = "width 60\nheight 60\ncapacity 10000\nsupports none"
+  options = "--angles 0 --aperture 2 --limit 100 --sweep -30:30:10"
+  report = """
+    angle  unwanted  signal  on_sensor   lost   peak
+       20        41    1141    1082541  70175  10000
+        0     10360    1141    1061526  91190  10000
+
+    The stars give 1152716 electrons in all.
+    Recommended angle: 20 (41 unwanted electrons, 1141 from the target)
+
+    from   to    state  worst  blame
+     330  350    clear     44      -
+       0    0  blocked  10360      -
+      10   30    clear     42      -
+
+    Safest angle: 20 (give or take 10)
+
+    """
+  with_tool(() => {
+    expect run_sweep(stars, settings, options) == CommandResult { stdout: report }
+  })
+}
+
+test "one of ten equal neighbors is blamed, but not one of eleven" with scenarios {
+  var stars = "quasar, 10, 0, 17\n"
+  for n in 1..=10 { stars.add("north-{n}, 10, 0.005, 9.01\n") }
+  for n in 1..=11 { stars.add("west-{n}, 9.995, 0, 9.01\n") }
+  settings = "width 60\nheight 60\ncapacity 100000000\n" + crossed_spikes.replace("45 135", "90")
+  options = "--angles 45 --aperture 2 --limit 100 --sweep 0:90:45"
+  report = """
+    angle  unwanted  signal  on_sensor   lost      peak
+       45         0    1485   52206158  61424  23854828
+
+    The stars give 52267582 electrons in all.
+    Recommended angle: 45 (0 unwanted electrons, 1485 from the target)
+
+    from  to    state  worst    blame
+       0   0  blocked  19220  north-1
+      45  45    clear      0        -
+      90  90  blocked  21132        -
+
+    Safest angle: 45 (give or take 0)
+
+    """
+  with_tool(() => {
+    expect run_sweep(stars, settings, options, "0 1\n0.3 0.001\n3 0")
+      == CommandResult { stdout: report }
+  })
+}
+
 fn coarse_warning(name: Str, step: Str) -> Text {
   "rehearse: warning: the sweep is too coarse for the spill of {name}; use a step of {step}\n"
 }
