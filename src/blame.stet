@@ -4,6 +4,13 @@ part of rehearsal
 // A position among the neighbors, and what that one reads alone.
 data Suspect { index: Int, amount: Charge }
 
+// A neighbor with this name reads that much in the exposure's circle when it's exposed alone.
+pub spec fn Rehearsal.reads_alone(self, exposure: Exposure, name: Text, amount: Int) -> Bool {
+  any index, light in @neighbors {
+    @neighbor_names[index] == name and @measures(exposure, [light], amount)
+  }
+}
+
 // Returns that neighbor's name for each angle, or none if each alone reads 0. Of any that tie, it
 // takes the first in the star list. The angles have to keep the target on the sensor.
 pub fn Rehearsal.blame(self, angles: [Angle]) -> List<Text?> {

@@ -5,7 +5,7 @@ import ./angle { Angle, Sweep }
 import ./charge { Charge }
 import ./chart { Chart, Safest, Stretch }
 import ./limit { Limit, State }
-import ./rehearsal { Rehearsal }
+import ./rehearsal { Exposure, Rehearsal }
 
 pub data Request { sweep: Sweep, limit: Limit }
 
@@ -46,6 +46,16 @@ spec fn Findings.is_clear_with_room(self, range: Sweep, best: Safest) -> Bool {
   }
 }
 
+// The exposure reads the row's `worst`, and the star that's blamed gives a tenth of that by itself.
+spec fn Row.is_fair(self, prepared: Rehearsal, exposure: Exposure) -> Bool {
+  @blame is some(name)
+    and @worst is some(worst)
+    and exposure.trial.reading?.unwanted == worst
+    and any amount: Int {
+      prepared.reads_alone(exposure, name, amount) and 10 * amount >= worst
+    }
+}
+
 pub fn run(prepared: Rehearsal, request: Request) -> Findings {
   spec range = request.sweep
   claim result.has_most_room(range)
@@ -62,6 +72,16 @@ pub fn run(prepared: Rehearsal, request: Request) -> Findings {
         if row.has(range.angle_of(place)) {
           row.state == request.limit.state_of(exposure.trial.reading)
         }
+      }
+    }
+  }
+
+  // Nobody is blamed unfairly.
+  claim every row in result.rows {
+    if row.blame is not none {
+      any angle: Angle {
+        row.has(angle)
+          and if prepared.try_angle(angle) returns exposure { row.is_fair(prepared, exposure) }
       }
     }
   }
