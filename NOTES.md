@@ -22,6 +22,7 @@ None.
 11. Without `--sky` the sky is black, and the report has no line about it.
 12. How my lines end never changes the answer.
 13. Every swept angle reads exactly as it would if I tried it.
+14. A star that's blamed gives at least a tenth of its stretch's `worst` by itself.
 
 ## Other rules
 - `unwanted` is what the other stars leave in the circle, after spilling, when they're exposed
@@ -40,7 +41,8 @@ None.
 - If a sweep goes all the way round, and its last and first stretches have the same state, they're
   one, listed last. A sweep with only one state is one stretch, from its first angle to its last.
 - A blocked stretch's blame is found at its first angle, counting from `from`, that reads `worst`. Of
-  neighbors that tie there, it goes to the first in the star list. If each alone reads 0, it's `-`.
+  neighbors that tie there, it goes to the first in the star list. Its reading is compared exactly with
+  a tenth of `worst`, and one that equals that is named.
 - Room is measured along the stretch, to its first or last swept angle. If the sweep goes all the way
   round and is all clear, every angle's room is 180.
 - Of clear angles with equal room, the safest has the least `unwanted`, and then was swept first.

@@ -81,7 +81,8 @@ stretch is a longest run of swept angles with one state, and may run through 0°
 | `clear` | None of those |
 
 `worst` is a stretch's greatest `unwanted`. `blame` is the neighbor that reads most at a blocked
-stretch's worst angle when it's exposed alone, spill included.
+stretch's worst angle when it's exposed alone, spill included. It's only named if that's at least a
+tenth of `worst`. Otherwise `blame` is `-`, as when it takes a double star's spill to reach the circle.
 
 The safest angle is the clear one that's farthest from the nearer end of its stretch. It's tried
 ahead of `--angles`, so it gets a row and a preview. The recommendation still goes by `unwanted`
@@ -215,6 +216,9 @@ The angles:
 - If any swept angle is clear, there's a safest one, and it's clear. Its "give or take" is the distance
   to the nearer end of its stretch, or 180 if that goes all the way round, and no clear swept angle has
   more. **That doesn't prove the angles between the steps clear.**
+- A star that's blamed gives at least a tenth of its stretch's `worst` by itself, at an angle of that
+  stretch that reads `worst`. That it's the neighbor that gives most, and that one is named whenever it
+  gives a tenth, are only tested.
 
 **Checked as it runs,** which stops with a panic if one fails
 - No running total overflows, and no index is out of range.
@@ -235,9 +239,9 @@ The angles:
 - Which pixel a star is in, and which stamp its place in that pixel picks.
 - That `peak` is the fullest pixel.
 - That the angles of `--angles` are tried in the order that you gave.
-- That the report's stretches are as long as they can be and in order, their `worst` and `blame`, and
-  which of several angles with equal room is the safest. Parts of these have claims in
-  src/chart.stet.
+- That the report's stretches are as long as they can be and in order, that `worst` is a stretch's
+  greatest reading, and which of several angles with equal room is the safest. Parts of these have
+  claims in src/chart.stet.
 - The report's text, the warnings, the exit codes and the pictures.
 
 The tests also compare whole trials of drawn fields, with both readings, against the slow versions in

@@ -4,20 +4,46 @@ part of rehearsal
 // A position among the neighbors, and what that one reads alone.
 data Suspect { index: Int, amount: Charge }
 
+// The same, once that neighbor has been found.
+pub data Culprit { name: Text, amount: Charge }
+
 // A neighbor with this name reads that much in the exposure's circle when it's exposed alone.
-pub spec fn Rehearsal.reads_alone(self, exposure: Exposure, name: Text, amount: Int) -> Bool {
+pub spec fn Rehearsal.reads_alone(self, exposure: Exposure, culprit: Culprit) -> Bool {
+  opaque
   any index, light in @neighbors {
-    @neighbor_names[index] == name and @measures(exposure, [light], amount)
+    @neighbor_names[index] == culprit.name and @measures(exposure, [light], culprit.amount)
   }
 }
 
-// Returns that neighbor's name for each angle, or none if each alone reads 0. Of any that tie, it
-// takes the first in the star list. The angles have to keep the target on the sensor.
-pub fn Rehearsal.blame(self, angles: [Angle]) -> List<Text?> {
+// Returns that neighbor for each angle, or none if each alone reads 0. Of any that tie, it takes
+// the first in the star list. The angles have to keep the target on the sensor.
+pub fn Rehearsal.blame(self, angles: [Angle]) -> List<Culprit?> {
+  claim result.size == angles.size
+  claim every at, found in result {
+    if found is some(culprit) {
+      if @try_angle(angles[at]) returns exposure { @reads_alone(exposure, culprit) }
+    }
+  }
+
   @map_angles(angles, (prepared, layers, angle) => {
     found = try prepared.search(layers, angle, 0, prepared.neighbors.size, none)
-    some(copy prepared.neighbor_names[found.index])
+    some(Culprit { name: prepared.neighbor_names[found.index], amount: found.amount })
   })
+}
+
+// The amount is the charge in the circle, when just these stars go through these layers.
+spec fn Rehearsal.group_reads(
+  self,
+  layers: [Layer],
+  angle: Angle,
+  group: [Light],
+  amount: Int,
+) -> Bool {
+  @aperture_at(angle) is some(circle) and any scene: Scene {
+    @shows(scene, group, angle)
+      and identical(scene.layers, layers)
+      and amount == circle.charge_in(scene)
+  }
 }
 
 // Returns `best`, unless a neighbor from `start` up to `end` reads more.
@@ -34,6 +60,10 @@ fn Rehearsal.search(
 ) -> Suspect? {
   require 0 <= start <= end <= @neighbors.size
   proved require @can_expose(layers, angle)
+  claim if result is some(found) and result != best {
+    start <= found.index < end
+      and @group_reads(layers, angle, [@neighbors[found.index]], found.amount)
+  }
 
   amount = @measure_group(layers, angle, @neighbors[start..end])
   if amount <= (best?.amount else 0) { return best }
@@ -46,6 +76,7 @@ fn Rehearsal.search(
 fn Rehearsal.measure_group(self, layers: [Layer], angle: Angle, group: [Light]) -> Charge {
   proved require sensor.divide_light(layers) and @can_stamp(layers, group, angle)
   proved require group.sum(light => light.charge) <= @total_charge
+  claim @group_reads(layers, angle, group, result)
 
   circle = @aperture_around(@place([@target], angle).0) else panic("the target is on the sensor")
   circle.measure(Scene.new(@camera.sensor, layers, @place(group, angle).0, @sky.per_pixel))

@@ -30,8 +30,7 @@ fn Rehearsal.distance_to(self, neighbor: Light) -> F64? {
   (to.east - from.east).hypot(to.north - from.north) / @camera.scale
 }
 
-// Whether a column is that long, and the neighbor has more than the charge to fill that much of
-// one.
+// Whether a column is that long, and the neighbor's charge would more than fill that many pixels.
 fn Rehearsal.may_spill_over(self, neighbor: Light, distance: F64) -> Bool {
   capacity = @camera.sensor.capacity
   room = capacity - min(@sky.per_pixel, capacity)

@@ -89,6 +89,12 @@ pub fn Rehearsal.new(
   }
 
   claim if succeeds {
+    every at, name in result.neighbor_names {
+      name == stars[if at < request.target { at } else { at + 1 }].name
+    }
+  }
+
+  claim if succeeds {
     identical(result.camera, old camera)
       and identical(result.blur, Frozen.of(old blur))
       and result.radius == request.radius

@@ -145,7 +145,7 @@ test "the sky makes a neighbor's spill reach further, and that's unwanted and bl
     peak: 1000,
   }
 
-  expect moonlit.blame([degrees(0)]) == ["at 0 8"]
+  expect moonlit.blame([degrees(0)]) == [Culprit { name: "at 0 8", amount: 1875 }]
 }
 
 test "any field's charge is accounted for" (stars: List<(i8, i8, u8)>, angle: Angle) {
@@ -347,7 +347,7 @@ test "turning spikes read as they would with every stamp drawn, for few stars or
   expect expected.any(reading => (reading?.unwanted else 0) > 0)
 }
 
-fn blamed(stars: [Star]) -> Text? { rehearse(no_spikes, stars).blame([degrees(0)])[0] }
+fn blamed(stars: [Star]) -> Text? { rehearse(no_spikes, stars).blame([degrees(0)])[0]?.name }
 
 test "the neighbor that reads most is blamed, and not the brightest or the nearest" {
   (target, near, bright) = (star(0, 0, 20.0), star(0, 1, 20.0), star(20, 0, 10.0))
@@ -369,20 +369,19 @@ test "nobody is blamed if the neighbors only reach the circle together" {
 }
 
 // Exposes the whole sensor once for each neighbor.
-pub fn Field.plain_blame(self, layers: [sensor.Layer]) -> Text? {
+pub fn Field.plain_blame(self, layers: [sensor.Layer]) -> Culprit? {
   center = @plain_source(@stars[@request.target]).position
-  var name: Text? = none, most = 0
+  var culprit: Culprit? = none
   for at, neighbor in @stars {
     if at == @request.target { continue }
     (columns, _) = plain.exposed(@camera.sensor, layers, [@plain_source(neighbor)], @plain_sky())
     amount = plain.in_circle(columns, center, @request.radius, @plain_sky())
-    if amount > most {
-      name = neighbor.name
-      most = amount
+    if amount > (culprit?.amount else 0) {
+      culprit = Culprit { name: neighbor.name, amount: Charge(amount) }
     }
   }
 
-  name
+  culprit
 }
 
 test "any field's blame matches the plain one" (seed: u64, twin: u8) {

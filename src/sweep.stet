@@ -5,7 +5,7 @@ import ./angle { Angle, Sweep }
 import ./charge { Charge }
 import ./chart { Chart, Safest, Stretch }
 import ./limit { Limit, State }
-import ./rehearsal { Exposure, Rehearsal }
+import ./rehearsal { Culprit, Exposure, Rehearsal }
 
 pub data Request { sweep: Sweep, limit: Limit }
 
@@ -48,12 +48,11 @@ spec fn Findings.is_clear_with_room(self, range: Sweep, best: Safest) -> Bool {
 
 // The exposure reads the row's `worst`, and the star that's blamed gives a tenth of that by itself.
 spec fn Row.is_fair(self, prepared: Rehearsal, exposure: Exposure) -> Bool {
-  @blame is some(name)
-    and @worst is some(worst)
-    and exposure.trial.reading?.unwanted == worst
-    and any amount: Int {
-      prepared.reads_alone(exposure, name, amount) and 10 * amount >= worst
-    }
+  @worst is some(worst) and exposure.trial.reading?.unwanted == worst and any culprit: Culprit {
+    prepared.reads_alone(exposure, culprit)
+      and @blame == culprit.name
+      and 10 * culprit.amount >= worst
+  }
 }
 
 pub fn run(prepared: Rehearsal, request: Request) -> Findings {
@@ -76,12 +75,14 @@ pub fn run(prepared: Rehearsal, request: Request) -> Findings {
     }
   }
 
-  // Nobody is blamed unfairly.
+  // A star that's blamed gives at least a tenth of its row's `worst` by itself.
   claim every row in result.rows {
     if row.blame is not none {
-      any angle: Angle {
-        row.has(angle)
-          and if prepared.try_angle(angle) returns exposure { row.is_fair(prepared, exposure) }
+      any place in 0..range.size {
+        row.has(range.angle_of(place))
+          and if prepared.try_angle(range.angle_of(place)) returns exposure {
+            row.is_fair(prepared, exposure)
+          }
       }
     }
   }
@@ -104,35 +105,103 @@ pub fn run(prepared: Rehearsal, request: Request) -> Findings {
 }
 
 fn rows_of(prepared: Rehearsal, swept: Chart, stretches: [Stretch]) -> List<Row> {
+  spec range = swept.sweep
   proved require every stretch in stretches { swept.is_run(stretch) }
-  claim result.size == stretches.size
-    and every at, row in result { row.shows(swept.sweep, stretches[at]) }
+  proved require every order in 0..range.size {
+    if prepared.try_angle(range.angle_of(order)) returns exposure {
+      swept.readings[order] == exposure.trial.reading
+    }
+  }
 
-  names = blame_by_start(prepared, swept, stretches.filter(stretch => stretch.state == :blocked))
-  stretches.map(stretch => Row {
+  claim result.size == stretches.size
+    and every at, row in result { row.shows(range, stretches[at]) }
+  claim every row in result {
+    if row.blame is not none {
+      any order in 0..range.size {
+        row.has(range.angle_of(order))
+          and if prepared.try_angle(range.angle_of(order)) returns exposure {
+            row.is_fair(prepared, exposure)
+          }
+      }
+    }
+  }
+
+  culprits =
+    culprits_by_angle(prepared, swept, stretches.filter(stretch => stretch.state == :blocked))
+  rows = stretches.map(stretch => row_of(swept, stretch, culprits))
+  prove every row in rows {
+    if row.blame is not none {
+      any order in 0..range.size { row.blames_at(swept, culprits, order) }
+    }
+  }
+
+  prove every row in rows {
+    every order in 0..range.size {
+      if row.blames_at(swept, culprits, order)
+          and culprits.get(range.angle_of(order)) is some(culprit) {
+        if prepared.try_angle(range.angle_of(order)) returns exposure {
+          prepared.reads_alone(exposure, culprit) and row.is_fair(prepared, exposure)
+        }
+      }
+    }
+  }
+
+  rows
+}
+
+fn row_of(swept: Chart, stretch: Stretch, culprits: Map<Angle, Culprit>) -> Row {
+  proved require swept.is_run(stretch)
+  claim result.shows(swept.sweep, stretch)
+  claim if result.blame is not none {
+    any order in 0..swept.sweep.size { result.blames_at(swept, culprits, order) }
+  }
+
+  var row = Row {
     from: swept.sweep.angle_at(stretch.start),
     to: swept.sweep.angle_at(stretch.end - 1),
     state: stretch.state,
-    worst: swept.worst_place(stretch).map(place => swept.unwanted_at(place)),
-    blame: names.get(stretch.start),
-  })
+    worst: none,
+    blame: none,
+  }
+
+  place = swept.worst_place(stretch) else return row
+  worst = swept.unwanted_at(place)
+  row.worst = worst
+  if culprits.get(swept.sweep.angle_at(place)) is some(culprit) {
+    row.blame = name_to_blame(culprit, worst)
+  }
+
+  proof row_matches(swept, stretch, row, swept.order_of(place))
+  prove if row.blame is not none { row.blames_at(swept, culprits, swept.order_of(place)) }
+  row
 }
 
-// Returns the name for each stretch that has one, by the place where the stretch starts.
-fn blame_by_start(prepared: Rehearsal, swept: Chart, blocked: [Stretch]) -> Map<Int, Text> {
+// A spill can take several stars to reach the circle, and then the one that reads most alone may
+// have next to no part in it.
+fn name_to_blame(culprit: Culprit, worst: Charge) -> Text? {
+  if 10 * i128(culprit.amount) >= worst { culprit.name } else { none }
+}
+
+// Returns the neighbor that reads most alone at each stretch's worst angle, where there is one.
+fn culprits_by_angle(prepared: Rehearsal, swept: Chart, blocked: [Stretch]) -> Map<Angle, Culprit> {
   proved require every stretch in blocked { swept.is_run(stretch) }
+  claim every angle: Angle {
+    if result.get(angle) is some(culprit) {
+      if prepared.try_angle(angle) returns exposure { prepared.reads_alone(exposure, culprit) }
+    }
+  }
 
   worst_angles = blocked.map(
     stretch => swept.sweep.angle_at(
       swept.worst_place(stretch) else panic("a blocked stretch has readings")
     )
   )
-  var names = Map<Int, Text>()
-  for at, culprit in prepared.blame(worst_angles) {
-    if culprit is some(name) { names[blocked[at].start] = name }
+  var culprits = Map<Angle, Culprit>()
+  for at, found in prepared.blame(worst_angles) {
+    if found is some(culprit) { culprits[worst_angles[at]] = culprit }
   }
 
-  names
+  culprits
 }
 
 // The safest angle goes ahead of those that were asked for, and isn't tried twice.

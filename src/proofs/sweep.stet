@@ -7,6 +7,17 @@ spec fn Row.shows(self, range: Sweep, stretch: Stretch) -> Bool {
     and @state == stretch.state
 }
 
+// The row has this swept angle, which reads its `worst`, and it blames that angle's culprit.
+spec fn Row.blames_at(self, swept: Chart, culprits: Map<Angle, Culprit>, order: Int) -> Bool {
+  here = swept.sweep.angle_of(order)
+  @has(here)
+    and swept.readings.get(order) is some(some(reading))
+    and @worst == reading.unwanted
+    and culprits.get(here) is some(culprit)
+    and @blame == culprit.name
+    and 10 * culprit.amount >= reading.unwanted
+}
+
 // The angle's place in the turn that begins at `start`.
 spec fn place_from(start: Int, range: Sweep, order: Int) -> Int {
   if order >= start { order } else { order + range.size }
