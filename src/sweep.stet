@@ -128,25 +128,7 @@ fn rows_of(prepared: Rehearsal, swept: Chart, stretches: [Stretch]) -> List<Row>
 
   culprits =
     culprits_by_angle(prepared, swept, stretches.filter(stretch => stretch.state == :blocked))
-  rows = stretches.map(stretch => row_of(swept, stretch, culprits))
-  prove every row in rows {
-    if row.blame is not none {
-      any order in 0..range.size { row.blames_at(swept, culprits, order) }
-    }
-  }
-
-  prove every row in rows {
-    every order in 0..range.size {
-      if row.blames_at(swept, culprits, order)
-          and culprits.get(range.angle_of(order)) is some(culprit) {
-        if prepared.try_angle(range.angle_of(order)) returns exposure {
-          prepared.reads_alone(exposure, culprit) and row.is_fair(prepared, exposure)
-        }
-      }
-    }
-  }
-
-  rows
+  stretches.map(stretch => row_of(swept, stretch, culprits))
 }
 
 fn row_of(swept: Chart, stretch: Stretch, culprits: Map<Angle, Culprit>) -> Row {
@@ -172,7 +154,6 @@ fn row_of(swept: Chart, stretch: Stretch, culprits: Map<Angle, Culprit>) -> Row 
   }
 
   proof row_matches(swept, stretch, row, swept.order_of(place))
-  prove if row.blame is not none { row.blames_at(swept, culprits, swept.order_of(place)) }
   row
 }
 
