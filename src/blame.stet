@@ -4,7 +4,7 @@ part of rehearsal
 // A position among the neighbors, and what that one reads alone.
 data Suspect { index: Int, amount: Charge }
 
-// The same, once that neighbor has been found.
+// A neighbor's name, and what it reads alone.
 pub data Culprit { name: Text, amount: Charge }
 
 // A neighbor with this name reads that much in the exposure's circle when it's exposed alone.
@@ -15,8 +15,8 @@ pub spec fn Rehearsal.reads_alone(self, exposure: Exposure, culprit: Culprit) ->
   }
 }
 
-// Returns that neighbor for each angle, or none if each alone reads 0. Of any that tie, it takes
-// the first in the star list. The angles have to keep the target on the sensor.
+// Returns the neighbor that reads most alone at each angle, or none if each reads 0. Of any that
+// tie, it takes the first in the star list. The angles have to keep the target on the sensor.
 pub fn Rehearsal.blame(self, angles: [Angle]) -> List<Culprit?> {
   claim result.size == angles.size
   claim every at, found in result {

@@ -332,7 +332,8 @@ test "no angle draws a turning spike more often than there are stars" (seed: u64
   for count in counts.flat_map(of_angle => of_angle) { expect count <= field.stars.size }
 }
 
-// The stars are counted to give many lanes, a few and one, and then to be a crowd.
+// Two stars' angles go in 32 lanes, twenty's in three and 63's in one. With 64, every stamp is
+// drawn.
 test "turning spikes read as they would with every stamp drawn, for few stars or many" {
   var rng = random.new(7), field = draw_field(0)
   field.camera = camera.parse("{plain_camera}{one_spike}\nsupports_turn_with sky")
