@@ -182,8 +182,8 @@ The exposure:
 - Before it spills, a pixel has just the sky's charge and its part of every star's blur and spikes,
   even from a star that's off the sensor. [src/model.stet](src/model.stet) has the exact rule. Only a
   star with no place, such as one behind the telescope, is left out, and it's counted as lost.
-- Spikes that turn are only drawn for the places in a pixel that the stars need, and no star is ever
-  given a stamp that wasn't drawn.
+- Spikes that turn may be drawn for only some of the places in a pixel, but no star is ever given a
+  stamp that wasn't drawn. That each is the same as when they're all drawn is only tested.
 - A star's blur and spikes have all of its charge between them, and no pixel's part is negative.
   Rounding changes each shape's charge, and each pixel's part of that, by less than an electron. Those
   errors can add up in a reading, which has many pixels and stars.
