@@ -3,16 +3,42 @@ import random
 import server/scenarios { CommandResult, read_file_bytes, run_command, write_file }
 import ./plain
 
+// The text of the three input files, and the options that every run needs.
+data Setup { stars: Text, camera: Text, blur: Text, target: Text, seconds: Text }
+
+fn with_tool(scene: fn()) { scenarios.run(main, autostart: false, scene) }
+
+fn Setup.write_files(self) {
+  for (name, text) in [("stars", @stars), ("camera", @camera), ("blur", @blur)] {
+    write_file(name, text)
+  }
+}
+
+fn Setup.arguments(self, options: Str, stars_path: Str = "stars") -> Text {
+  files = "{stars_path} --camera camera --blur blur --out out"
+  "{files} --target {@target} --seconds {@seconds} {options}"
+}
+
+// Call this inside `with_tool`.
+fn Setup.run(self, options: Str = "") -> CommandResult {
+  @write_files()
+  run_command(@arguments(options))
+}
+
 // A pixel is a thousandth of a degree. The bright star is 20 pixels north of the faint one, and has
 // enough charge to fill a column.
-const stars_file = "faint, 10, 0, 20\nbright, 10, 0.02, 12.5\n"
-const camera_file = "width 101\nheight 61\ncapacity 1000\nscale 3.6\nzero_point 25\nsupports none\n"
-const blur_file = "0 1\n0.5 0\n"
-const command = "stars --camera camera --blur blur --target faint --seconds 1 --out out"
+const full_column = Setup {
+  stars: "faint, 10, 0, 20\nbright, 10, 0.02, 12.5\n",
+  camera: "width 101\nheight 61\ncapacity 1000\nscale 3.6\nzero_point 25\nsupports none\n",
+  blur: "0 1\n0.5 0\n",
+  target: "faint",
+  seconds: "1",
+}
 
-fn with_tool(scene: fn()) {
-  files = [("stars", stars_file), ("camera", camera_file), ("blur", blur_file)]
-  scenarios.run(main, autostart: false, files: files.map(x => (x.0, x.1.bytes)), scene)
+// A pixel is an arcsecond, and the target is named quasar. The settings are the camera's others.
+fn quasar_field(stars: Str, settings: Str, blur: Str = "0 1\n3 0") -> Setup {
+  camera = "scale 1\nzero_point 20\n{settings}"
+  Setup { stars, camera, blur, target: "quasar", seconds: "100" }
 }
 
 fn refusal(message: Str) -> CommandResult {
@@ -30,13 +56,13 @@ test "it recommends an angle that takes the spill off the target" with scenarios
 
     """
   with_tool(() => {
-    expect run_command("{command} --angles 0,90") == CommandResult { stdout: report }
+    expect full_column.run("--angles 0,90") == CommandResult { stdout: report }
   })
 }
 
 test "a cleaner angle isn't recommended if it takes the target off the sensor" with scenarios {
   with_tool(() => {
-    result = run_command("{command} --center 10.04,0 --angles 90,0")
+    result = full_column.run("--center 10.04,0 --angles 90,0")
     expect result.exit_code == 0 and result.stdout.contains("90       off     off")
     expect result.stdout.ends_with("angle: 0 (8000 unwanted electrons, 100 from the target)\n")
   })
@@ -44,9 +70,8 @@ test "a cleaner angle isn't recommended if it takes the target off the sensor" w
 
 test "the telescope points at the target, wherever that is in the list" with scenarios {
   with_tool(() => {
-    listed_first = run_command("{command} --angles 0,90")
-    write_file("stars", "bright, 10, 0.02, 12.5\nfaint, 10, 0, 20\n")
-    expect run_command("{command} --angles 0,90") == listed_first
+    listed_last = Setup { ..full_column, stars: "bright, 10, 0.02, 12.5\nfaint, 10, 0, 20\n" }
+    expect listed_last.run("--angles 0,90") == full_column.run("--angles 0,90")
   })
 }
 
@@ -55,32 +80,27 @@ test "the telescope points at the target, wherever that is in the list" with sce
 test "the circle has the radius that's asked for, and has to fit on the sensor" with scenarios {
   with_tool(() => {
     for (radius, unwanted) in [("1", 1938), ("10", 20_000)] {
-      expect run_command("{command} --angles 0 --aperture {radius}").stdout
+      expect full_column.run("--angles 0 --aperture {radius}").stdout
         .ends_with("({unwanted} unwanted electrons, 100 from the target)\n")
     }
 
-    expect run_command("{command} --angles 0 --aperture 30.5").exit_code == 0
-    expect run_command("{command} --angles 0 --aperture 30.625").exit_code == 1
+    expect full_column.run("--angles 0 --aperture 30.5").exit_code == 0
+    expect full_column.run("--angles 0 --aperture 30.625").exit_code == 1
   })
 }
 
 test "of angles that tie, the first that's listed is recommended" with scenarios {
   with_tool(() => {
-    expect run_command("{command} --angles 0,270,90").stdout.contains("Recommended angle: 270 (0 ")
+    expect full_column.run("--angles 0,270,90").stdout.contains("Recommended angle: 270 (0 ")
   })
 }
 
-// The target is 18 pixels from where `--center 10,0` points, and well inside its neighbor's flat
-// glow.
-const glow_stars = "faint, 10.005, 0, 17\nglare, 10.005, 0.003, 10\n"
+// A blur that's even out to 20 pixels.
+const flat_disk = "0 1\n20 1\n"
 
-// Runs a field in which every star is a flat disk, and a pixel is an arcsecond.
-fn run_in_glow(stars: Str, settings: Str, options: Str) -> CommandResult {
-  write_file("stars", stars)
-  write_file("camera", "scale 1\nzero_point 20\n{settings}")
-  write_file("blur", "0 1\n20 1\n")
-  run_command(command.replace("--seconds 1", "--seconds 100 {options}"))
-}
+// The target is 18 pixels from where `--center 10,0` points, and well inside its neighbor's flat
+// disk.
+const overlapping_stars = "quasar, 10.005, 0, 17\nglare, 10.005, 0.003, 10\n"
 
 test "an angle with a spike through the circle doesn't win by measuring less" with scenarios {
   settings = """
@@ -103,12 +123,12 @@ test "an angle with a spike through the circle doesn't win by measuring less" wi
 
     """
   with_tool(() => {
-    expect run_in_glow(glow_stars, settings, "--center 10,0 --angles 0,100")
+    expect quasar_field(overlapping_stars, settings, flat_disk).run("--center 10,0 --angles 0,100")
       == CommandResult { stdout: report }
   })
 }
 
-test "an even glow reads about the same at every angle" with scenarios {
+test "even light reads about the same at every angle" with scenarios {
   settings = "width 100\nheight 100\ncapacity 100000\nsupports none"
   report = """
     angle  unwanted  signal  on_sensor  lost  peak
@@ -123,7 +143,8 @@ test "an even glow reads about the same at every angle" with scenarios {
 
     """
   with_tool(() => {
-    expect run_in_glow(glow_stars, settings, "--center 10,0 --angles 0:40:10 --aperture 1")
+    expect quasar_field(overlapping_stars, settings, flat_disk)
+        .run("--center 10,0 --angles 0:40:10 --aperture 1")
       == CommandResult { stdout: report }
   })
 }
@@ -141,13 +162,14 @@ test "a circle that touches either side of the sensor is measured whole" with sc
 
     """
   with_tool(() => {
-    expect run_in_glow(glow_stars, settings, "--center 10,0 --angles 0,90,180 --aperture 4.5")
+    expect quasar_field(overlapping_stars, settings, flat_disk)
+        .run("--center 10,0 --angles 0,90,180 --aperture 4.5")
       == CommandResult { stdout: report }
   })
 }
 
 test "a neighbor named #1 is left out with a warning" with scenarios {
-  stars = "name, ra, dec, magnitude\nfaint, 10, 0, 17\n#1, 10, 0.003, 10\n"
+  stars = "name, ra, dec, magnitude\nquasar, 10, 0, 17\n#1, 10, 0.003, 10\n"
   settings = "width 60\nheight 60\ncapacity 100000\nsupports none"
   report = """
     angle  unwanted  signal  on_sensor  lost  peak
@@ -160,7 +182,7 @@ test "a neighbor named #1 is left out with a warning" with scenarios {
   warning =
     "rehearse: stars:3: warning: this comment reads as a star, and is left out (1 such line)\n"
   with_tool(() => {
-    expect run_in_glow(stars, settings, "--angles 0")
+    expect quasar_field(stars, settings, flat_disk).run("--angles 0")
       == CommandResult { stdout: report, stderr: warning }
   })
 }
@@ -172,8 +194,8 @@ fn comment_warning(first: Int, count: Int) -> Text {
 
 test "a target that's commented out is warned of before it's missed" with scenarios {
   with_tool(() => {
-    write_file("stars", stars_file + "#1, 10, 0, 20\n".repeat(1200))
-    expect run_command(command.replace("faint", "#1")) == CommandResult {
+    stars = full_column.stars + "#1, 10, 0, 20\n".repeat(1200)
+    expect Setup { ..full_column, stars, target: "#1" }.run() == CommandResult {
       exit_code: 2,
       stderr: comment_warning(3, 1200) + "rehearse: stars: no star is named #1\n",
     }
@@ -216,10 +238,10 @@ test "each line that reads as a star is either exposed or counted in one warning
   count = lines.count(line => line.1 == :commented_star)
   warning: Text = if first is some(index) { comment_warning(index + 1, count) } else { "" }
   with_tool(() => {
-    write_file("stars", lines.filter(line => line.1 == :star).map(line => line.0).join("\n"))
-    without_comments = run_command("{command} --angles 0")
-    write_file("stars", mark + lines.map(line => line.0).join(ending))
-    expect run_command("{command} --angles 0")
+    just_stars = lines.filter(line => line.1 == :star).map(line => line.0).join("\n")
+    without_comments = Setup { ..full_column, stars: just_stars }.run("--angles 0")
+    stars = mark + lines.map(line => line.0).join(ending)
+    expect Setup { ..full_column, stars }.run("--angles 0")
       == CommandResult { stdout: without_comments.stdout, stderr: warning }
   })
 }
@@ -241,13 +263,14 @@ test "a saturated circle is warned of once, at the angle that's recommended" wit
 
     """
   with_tool(() => {
-    expect run_in_glow(glow_stars, settings, "--center 10,0 --angles 20,10,0 --aperture 1")
+    expect quasar_field(overlapping_stars, settings, flat_disk)
+        .run("--center 10,0 --angles 20,10,0 --aperture 1")
       == CommandResult { stdout: report, stderr: saturation_warning(20) }
   })
 }
 
 test "a target that only saturates along with its neighbor is warned of" with scenarios {
-  stars = "faint, 10, 0, 13\nglare, 10, 0.001, 13\n"
+  stars = "quasar, 10, 0, 13\nglare, 10, 0.001, 13\n"
   settings = "width 60\nheight 60\ncapacity 80\nsupports none"
   report = """
     angle  unwanted  signal  on_sensor  lost  peak
@@ -258,13 +281,13 @@ test "a target that only saturates along with its neighbor is warned of" with sc
 
     """
   with_tool(() => {
-    expect run_in_glow(stars, settings, "--angles 0 --aperture 2.5")
+    expect quasar_field(stars, settings, flat_disk).run("--angles 0 --aperture 2.5")
       == CommandResult { stdout: report, stderr: saturation_warning(0) }
   })
 }
 
 test "a target with nearly the most charge is measured exactly, and warned of" with scenarios {
-  settings = "width 2\nheight 2\ncapacity 500000000000000000\nscale 1\nzero_point 20\nsupports none"
+  settings = "width 2\nheight 2\ncapacity 500000000000000000\nsupports none"
   report = """
     angle  unwanted               signal            on_sensor                 lost                peak
         0         0  1625000000000000000  2000000000000000000  2000000000000000000  500000000000000000
@@ -274,10 +297,8 @@ test "a target with nearly the most charge is measured exactly, and warned of" w
 
     """
   with_tool(() => {
-    write_file("stars", "faint, 10, 0, 20\n")
-    write_file("camera", settings)
-    write_file("blur", "0 1\n0.9 1\n")
-    expect run_command(command.replace("--seconds 1", "--seconds 4e18 --angles 0 --aperture 1"))
+    field = quasar_field("quasar, 10, 0, 20\n", settings, "0 1\n0.9 1\n")
+    expect Setup { ..field, seconds: "4e18" }.run("--angles 0 --aperture 1")
       == CommandResult { stdout: report, stderr: saturation_warning(0) }
   })
 }
@@ -312,8 +333,8 @@ fn check_saturation(stars: [sky.Star]) -> (Bool, Bool) {
     "{name}, {stars[i].direction.ra}, {stars[i].direction.dec}, {stars[i].magnitude}"
   })
 
-  write_file("stars", lines.join("\n"))
-  result = run_command("{command} --center 10,0 --aperture 2 --angles 0,25,90")
+  setup = Setup { ..full_column, stars: lines.join("\n") }
+  result = setup.run("--center 10,0 --aperture 2 --angles 0,25,90")
   degrees = best.trial.angle.hundredths / 100
   is_saturated = is_plainly_saturated(best)
   expect result.exit_code == 0 and result.stdout.contains("Recommended angle: {degrees} (")
@@ -333,14 +354,6 @@ test "the drawn fields saturate at the recommended angle, only at another, and a
     for seed in 0..12 { _ = kinds.add(check_saturation(draw_stars(u64(seed)))) }
     expect kinds == Set.of([(true, true), (false, true), (false, false)])
   })
-}
-
-// Runs a field whose target is named quasar, and in which a pixel is an arcsecond.
-fn run_sweep(stars: Str, settings: Str, options: Str, profile: Str = "0 1\n3 0") -> CommandResult {
-  write_file("stars", stars)
-  write_file("camera", "scale 1\nzero_point 20\n{settings}")
-  write_file("blur", profile)
-  run_command(command.replace("faint --seconds 1", "quasar --seconds 100 {options}"))
 }
 
 const crossed_spikes =
@@ -376,7 +389,7 @@ test "a sweep lists its stretches, and the safest angle is tried first" with sce
 
     """
   with_tool(() => {
-    expect run_sweep(stars, settings, options) == CommandResult { stdout: report }
+    expect quasar_field(stars, settings).run(options) == CommandResult { stdout: report }
     expect [0, 5, 10, 15, 20, 55, 90].filter(
       n => read_file_bytes("out/angle-{n.zero_pad(3)}.png") is not none
     ) == [0, 10, 20, 90]
@@ -407,7 +420,7 @@ test "part of a turn has two ends, and a cleaner angle beats the safest" with sc
 
     """
   with_tool(() => {
-    expect run_sweep(stars, settings, options, "0 1\n3 0.001\n25 0")
+    expect quasar_field(stars, settings, "0 1\n3 0.001\n25 0").run(options)
       == CommandResult { stdout: report }
   })
 }
@@ -429,7 +442,7 @@ test "the default sweep of a lone star is clear all the way round" with scenario
 
     """
   with_tool(() => {
-    expect run_sweep("quasar, 10, 0, 17", settings, "--angles 90,0 --limit 0")
+    expect quasar_field("quasar, 10, 0, 17", settings).run("--angles 90,0 --limit 0")
       == CommandResult { stdout: report }
   })
 }
@@ -455,7 +468,8 @@ test "a sweep goes round with a short last step" with scenarios {
 
     """
   with_tool(() => {
-    expect run_sweep("quasar, 10.004, 0, 17", settings, options) == CommandResult { stdout: report }
+    expect quasar_field("quasar, 10.004, 0, 17", settings).run(options)
+      == CommandResult { stdout: report }
   })
 }
 
@@ -479,7 +493,7 @@ test "it exits with 1 if no swept angle is clear, and still recommends one" with
 
     """
   with_tool(() => {
-    expect run_sweep("quasar, 10.004, 0, 9", settings, options)
+    expect quasar_field("quasar, 10.004, 0, 9", settings).run(options)
       == CommandResult { exit_code: 1, stdout: report, stderr: saturation_warning(0) }
   })
 }
@@ -511,7 +525,7 @@ test "the first of two twins is blamed, and neither if they only block together"
 
     """
   with_tool(() => {
-    expect run_sweep(stars, settings, options) == CommandResult { stdout: report }
+    expect quasar_field(stars, settings).run(options) == CommandResult { stdout: report }
   })
 }
 
@@ -541,7 +555,7 @@ test "a faint neighbor isn't blamed for a double star's spill" with scenarios {
 
     """
   with_tool(() => {
-    expect run_sweep(stars, settings, options) == CommandResult { stdout: report }
+    expect quasar_field(stars, settings).run(options) == CommandResult { stdout: report }
   })
 }
 
@@ -567,7 +581,7 @@ test "one of ten equal neighbors is blamed, but not one of eleven" with scenario
 
     """
   with_tool(() => {
-    expect run_sweep(stars, settings, options, "0 1\n0.3 0.001\n3 0")
+    expect quasar_field(stars, settings, "0 1\n0.3 0.001\n3 0").run(options)
       == CommandResult { stdout: report }
   })
 }
@@ -611,9 +625,10 @@ test "a sweep that steps over a spill is warned of, with a step that finds it" w
 
     """
   with_tool(() => {
-    expect run_sweep(stars, settings, "{options}:10")
+    expect quasar_field(stars, settings).run("{options}:10")
       == CommandResult { stdout: coarse_report, stderr: coarse_warning("glare", "2.54") }
-    expect run_sweep(stars, settings, "{options}:2.54") == CommandResult { stdout: fine_report }
+    expect quasar_field(stars, settings).run("{options}:2.54")
+      == CommandResult { stdout: fine_report }
   })
 }
 
@@ -634,24 +649,24 @@ test "a sweep shows any spill that runs through the circle, or else warns of it"
   first = bearing - rng.below(2 * step)
   options = "--aperture {rng.between(1, 4)} --angles {bearing}"
   with_tool(() => {
-    expect not run_sweep(stars, settings, options).stdout.contains("(0 unwanted")
-    swept =
-      run_sweep(stars, settings, "{options} --limit 0 --sweep {first}:{first + 3 * step}:{step}")
+    expect not quasar_field(stars, settings).run(options).stdout.contains("(0 unwanted")
+    swept = quasar_field(stars, settings)
+      .run("{options} --limit 0 --sweep {first}:{first + 3 * step}:{step}")
     expect swept.stdout.contains("blocked") or swept.stderr.contains("for the spill of glare;")
   })
 }
 
 test "a bad sweep or limit is refused by name" with scenarios {
   with_tool(() => {
-    expect run_command("{command} --sweep 0:90:10") == refusal("--sweep needs --limit")
+    expect full_column.run("--sweep 0:90:10") == refusal("--sweep needs --limit")
     for value in ["1.5", "-1", "2.555%"] {
-      expect run_command("{command} --limit {value}") == refusal(
+      expect full_column.run("--limit {value}") == refusal(
         "--limit has to be whole electrons from 0 to 2^62, or from 0% to 10000% with at most two decimal places"
       )
     }
 
     for value in ["5", "0:90:0", "0:90:10,100"] {
-      expect run_command("{command} --limit 1 --sweep {value}")
+      expect full_column.run("--limit 1 --sweep {value}")
         == refusal("--sweep has to be one range like 0:360:0.25, with at most two decimal places")
     }
   })
@@ -676,7 +691,8 @@ test "the sky adds to the peak and the sensor's charge, but not to the readings"
 
     """
   with_tool(() => {
-    expect run_sweep(moonlit_stars, moonlit_settings, options) == CommandResult { stdout: report }
+    expect quasar_field(moonlit_stars, moonlit_settings).run(options)
+      == CommandResult { stdout: report }
   })
 }
 
@@ -703,19 +719,18 @@ test "a sweep's limit is compared with the charge above the sky" with scenarios 
 
     """
   with_tool(() => {
-    expect run_sweep(moonlit_stars, moonlit_settings, options) == CommandResult { stdout: report }
+    expect quasar_field(moonlit_stars, moonlit_settings).run(options)
+      == CommandResult { stdout: report }
   })
 }
 
-// Runs a close pair of stars on a small sensor, whose pixels are 0.4 arcseconds.
-fn run_pair(options: Str) -> CommandResult {
-  write_file("stars", "quasar, 10, 0, 17\nnear, 10, 0.0005, 16\n")
-  write_file(
-    "camera",
-    "width 30\nheight 20\ncapacity 100000\nscale 0.4\nzero_point 20\nsupports none\n",
-  )
-  write_file("blur", "0 1\n3 0\n")
-  run_command(command.replace("faint --seconds 1", "quasar {options}"))
+// A close pair of stars on a small sensor, whose pixels are 0.4 arcseconds.
+const close_pair = Setup {
+  stars: "quasar, 10, 0, 17\nnear, 10, 0.0005, 16\n",
+  camera: "width 30\nheight 20\ncapacity 100000\nscale 0.4\nzero_point 20\nsupports none\n",
+  blur: "0 1\n3 0\n",
+  target: "quasar",
+  seconds: "100",
 }
 
 test "the sky's charge goes by the time and a pixel's area" with scenarios {
@@ -730,7 +745,7 @@ test "the sky's charge goes by the time and a pixel's area" with scenarios {
 
     """
   with_tool(() => {
-    expect run_pair("--seconds 30 --angles 0,30 --aperture 2.5 --sky 15.3")
+    expect Setup { ..close_pair, seconds: "30" }.run("--angles 0,30 --aperture 2.5 --sky 15.3")
       == CommandResult { stdout: report }
   })
 }
@@ -746,8 +761,8 @@ test "a sky that gives nothing still has its line" with scenarios {
 
     """
   with_tool(() => {
-    expect run_pair("--seconds 100 --angles 0 --sky 30") == CommandResult { stdout: report }
-    expect run_pair("--seconds 100 --angles 0 --sky 1e308") == CommandResult { stdout: report }
+    expect close_pair.run("--angles 0 --sky 30") == CommandResult { stdout: report }
+    expect close_pair.run("--angles 0 --sky 1e308") == CommandResult { stdout: report }
   })
 }
 
@@ -762,7 +777,7 @@ test "a sky's magnitude may be negative" with scenarios {
 
     """
   with_tool(() => {
-    expect run_pair("--seconds 0.001 --center 10,0.1 --angles 0 --sky -1")
+    expect Setup { ..close_pair, seconds: "0.001" }.run("--center 10,0.1 --angles 0 --sky -1")
       == CommandResult { exit_code: 1, stdout: report }
   })
 }
@@ -782,7 +797,7 @@ test "a sky takes no pixel above capacity, and what it pushes off the sensor is 
 
     """
   with_tool(() => {
-    expect run_command("{command} --angles 0,90 --sky 22.5") == CommandResult { stdout: report }
+    expect full_column.run("--angles 0,90 --sky 22.5") == CommandResult { stdout: report }
   })
 }
 
@@ -802,19 +817,18 @@ test "a sky that overfills every pixel leaves nothing to read, and no clear angl
 
     """
   with_tool(() => {
-    expect run_command("{command} --angles 0 --limit 5% --sweep 0:90:45 --sky 20")
-      == CommandResult {
-        exit_code: 1,
-        stdout: report,
-        stderr: coarse_warning("bright", "22.91") + saturation_warning(0),
-      }
+    expect full_column.run("--angles 0 --limit 5% --sweep 0:90:45 --sky 20") == CommandResult {
+      exit_code: 1,
+      stdout: report,
+      stderr: coarse_warning("bright", "22.91") + saturation_warning(0),
+    }
   })
 }
 
 test "a sky that isn't a finite number is refused by name" with scenarios {
   with_tool(() => {
     for value in ["dark", "nan", "inf", "-inf", "1e999", "18,5"] {
-      result = run_pair("--seconds 100 --sky {value}")
+      result = close_pair.run("--sky {value}")
       expect result.exit_code == 2 and result.stdout == "" and result.stderr.contains("--sky")
     }
   })
@@ -824,32 +838,34 @@ test "a sky is refused by name if it takes the exposure past its limit" with sce
   settings = "width 30\nheight 20\ncapacity 4611686018427387904\nsupports none"
   with_tool(() => {
     for value in ["-14", "-1e308"] {
-      expect run_sweep("quasar, 10, 0, -21", settings, "--angles 0 --sky {value}")
+      expect quasar_field("quasar, 10, 0, -21", settings).run("--angles 0 --sky {value}")
         == refusal("with --sky, the exposure has more than 2^62 electrons")
     }
 
-    expect run_sweep("quasar, 10, 0, -22", settings, "--angles 0 --sky -14")
+    expect quasar_field("quasar, 10, 0, -22", settings).run("--angles 0 --sky -14")
       == refusal("with quasar, the exposure has more than 2^62 electrons")
   })
 }
 
 // The sky gives each of four pixels 2^60 electrons. The star gives none, and then one.
 test "the stars and the sky may come to just 2^62" with scenarios {
+  settings = "width 2\nheight 2\ncapacity 9\nsupports none"
+  dark_star = Setup {
+    ..quasar_field("quasar, 10, 0, 99", settings, full_column.blur),
+    seconds: "{1 << 60}",
+  }
+
+  options = "--angles 0 --aperture 1 --sky 20"
   with_tool(() => {
-    write_file("camera", "width 2\nheight 2\ncapacity 9\nscale 1\nzero_point 20\nsupports none")
-    brightest =
-      command.replace("--seconds 1", "--seconds {1 << 60} --angles 0 --aperture 1 --sky 20")
-    write_file("stars", "faint, 10, 0, 99")
-    expect run_command(brightest).stdout.contains(" 36  {(1 << 62) - 36}     9\n")
-    write_file("stars", "faint, 10, 0, 65")
-    expect run_command(brightest)
+    expect dark_star.run(options).stdout.contains(" 36  {(1 << 62) - 36}     9\n")
+    expect Setup { ..dark_star, stars: "quasar, 10, 0, 65" }.run(options)
       == refusal("with --sky, the exposure has more than 2^62 electrons")
   })
 }
 
 test "it exits with 1 if no angle keeps the target on the sensor" with scenarios {
   with_tool(() => {
-    result = run_command("{command} --center 10.04,0 --angles 90,270")
+    result = full_column.run("--center 10.04,0 --angles 90,270")
     expect result.exit_code == 1
     expect result.stdout.ends_with("No angle that was tried keeps the target on the sensor.\n")
   })
@@ -857,7 +873,7 @@ test "it exits with 1 if no angle keeps the target on the sensor" with scenarios
 
 test "each angle gets a preview, even if the target is off the sensor" with scenarios {
   with_tool(() => {
-    expect run_command("{command} --center 10.04,0 --angles 0,89.5").exit_code == 0
+    expect full_column.run("--center 10.04,0 --angles 0,89.5").exit_code == 0
     for name in ["angle-000.png", "angle-089.50.png"] {
       expect read_file_bytes("out/{name}") is some(file) and file[1..4] == "PNG".bytes
     }
@@ -867,33 +883,34 @@ test "each angle gets a preview, even if the target is off the sensor" with scen
 test "it exits with 3 if a preview can't be saved" with scenarios {
   with_tool(() => {
     write_file("out", "not a folder")
-    result = run_command(command)
+    result = full_column.run()
     expect result.exit_code == 3 and result.stdout == ""
   })
 }
 
 test "a bad option is refused" with scenarios {
   with_tool(() => {
-    expect run_command("{command} --center 10") == refusal("--center has to be RA,DEC in degrees")
-    expect run_command("{command} --aperture 0.5")
+    expect full_column.run("--center 10") == refusal("--center has to be RA,DEC in degrees")
+    expect full_column.run("--aperture 0.5")
       == refusal("--aperture has to be from 1 to 32768 pixels")
-    expect run_command("{command} --angles 1:2").exit_code == 2
+    expect full_column.run("--angles 1:2").exit_code == 2
     for seconds in ["0", "-1", "nan", "inf"] {
-      expect run_command(command.replace("--seconds 1", "--seconds {seconds}")).exit_code == 2
+      expect Setup { ..full_column, seconds }.run().exit_code == 2
     }
 
-    expect run_command(command.replace("--seconds 1", "--seconds 1e15"))
+    expect Setup { ..full_column, seconds: "1e15" }.run()
       == refusal("with bright, the exposure has more than 2^62 electrons")
   })
 }
 
 test "a mistake in a file is reported with its place" with scenarios {
   with_tool(() => {
-    expect run_command(command.replace("faint", "other"))
+    expect Setup { ..full_column, target: "other" }.run()
       == refusal("stars: no star is named other")
-    expect run_command(command.replace("stars", "x")) == refusal("\"x\": no such file or folder")
-    write_file("blur", "0 1\n\n2 -1")
-    expect run_command(command) == refusal("blur:3: the brightness can't be negative")
+    expect run_command(full_column.arguments("", stars_path: "x"))
+      == refusal("\"x\": no such file or folder")
+    expect Setup { ..full_column, blur: "0 1\n\n2 -1" }.run()
+      == refusal("blur:3: the brightness can't be negative")
   })
 }
 
@@ -910,17 +927,20 @@ test "stars on lines that end in CR alone are exposed, even after a comment" wit
 
     """
   with_tool(() => {
-    expect run_sweep(stars, settings, "--angles 0,90") == CommandResult { stdout: report }
+    expect quasar_field(stars, settings).run("--angles 0,90") == CommandResult { stdout: report }
   })
 }
 
 test "a mistake's line is counted by LF, CR LF and CR alone" with scenarios {
+  setup = Setup {
+    ..full_column,
+    stars: "# The catalog\r\nfaint, 10, 0, 17\r\rglare, 10, north, 8.5\n",
+    camera: "# Ours\r" + full_column.camera.replace("\n", "\r"),
+    blur: "# Measured\r0 1\r3 0\r",
+  }
+
   with_tool(() => {
-    write_file("stars", "# The catalog\r\nfaint, 10, 0, 17\r\rglare, 10, north, 8.5\n")
-    write_file("camera", "# Ours\r" + camera_file.replace("\n", "\r"))
-    write_file("blur", "# Measured\r0 1\r3 0\r")
-    expect run_command(command)
-      == refusal("stars:4: ra has to be from 0 to 360, and dec from -90 to 90")
+    expect setup.run() == refusal("stars:4: ra has to be from 0 to 360, and dec from -90 to 90")
   })
 }
 
@@ -929,7 +949,7 @@ test "a blur with a very narrow core is refused, even if it has a halo" with sce
   settings = "width 60\nheight 60\ncapacity 100000\nsupports none"
   profile = each("0 1\n0.2 0.00001\n20 0.00001\n21 0\n", "0 1\n0.15 1e-6\n60 1e-6\n61 0\n")
   with_tool(() => {
-    expect run_sweep(stars, settings, "--angles 0", profile)
+    expect quasar_field(stars, settings, profile).run("--angles 0")
       == refusal("blur: the profile is too narrow to sample")
   })
 }
@@ -958,17 +978,25 @@ fn with_any_endings(edit rng: random.Rng, lines: [Text]) -> Text {
 }
 
 test "how the lines end changes no report, warning or refusal" (seed: u64) with scenarios {
-  var rng = random.new(seed), files = List<(Str, List<Text>)>()
-  for (name, text) in [("stars", stars_file), ("camera", camera_file), ("blur", blur_file)] {
-    files.push((name, with_clutter(edit rng, text)))
+  var rng = random.new(seed)
+  stars = with_clutter(edit rng, full_column.stars)
+  camera = with_clutter(edit rng, full_column.camera)
+  blur = with_clutter(edit rng, full_column.blur)
+  with_lf = Setup {
+    ..full_column,
+    stars: stars.join("\n"),
+    camera: camera.join("\n"),
+    blur: blur.join("\n"),
   }
 
-  with_tool(() => {
-    for (name, lines) in files { write_file(name, lines.join("\n")) }
-    with_lf = run_command("{command} --angles 0")
-    for (name, lines) in files { write_file(name, with_any_endings(edit rng, lines)) }
-    expect run_command("{command} --angles 0") == with_lf
-  })
+  mixed = Setup {
+    ..full_column,
+    stars: with_any_endings(edit rng, stars),
+    camera: with_any_endings(edit rng, camera),
+    blur: with_any_endings(edit rng, blur),
+  }
+
+  with_tool(() => { expect mixed.run("--angles 0") == with_lf.run("--angles 0") })
 }
 
 // Changes one byte of the text, or cuts it off there.
@@ -985,8 +1013,14 @@ test "a damaged file is used or refused, without a panic" (
   new_byte: u8?,
 ) with scenarios {
   with_tool(() => {
-    (name, text) = if is_camera { ("camera", camera_file) } else { ("stars", stars_file) }
+    (name, text) = if is_camera {
+      ("camera", full_column.camera)
+    } else {
+      ("stars", full_column.stars)
+    }
+
+    full_column.write_files()
     write_file(name, damaged(text, position, new_byte))
-    expect run_command("{command} --angles 10").exit_code <= 2
+    expect run_command(full_column.arguments("--angles 10")).exit_code <= 2
   })
 }
