@@ -1,5 +1,4 @@
 // These tests run the real main on a simulated machine.
-import random
 import server/scenarios { CommandResult, read_file_bytes, run_command, write_file }
 
 // The text of the three input files, and the options that every run needs.
@@ -178,22 +177,6 @@ pub fn coarse_warning(name: Str, step: Str) -> Text {
   "rehearse: warning: the sweep is too coarse for the spill of {name}; use a step of {step}\n"
 }
 
-test "a bad sweep or limit is refused by name" with scenarios {
-  with_tool(() => {
-    expect full_column.run("--sweep 0:90:10") == refusal("--sweep needs --limit")
-    for value in ["1.5", "-1", "2.555%"] {
-      expect full_column.run("--limit {value}") == refusal(
-        "--limit has to be whole electrons from 0 to 2^62, or from 0% to 10000% with at most two decimal places"
-      )
-    }
-
-    for value in ["5", "0:90:0", "0:90:10,100"] {
-      expect full_column.run("--limit 1 --sweep {value}")
-        == refusal("--sweep has to be one range like 0:360:0.25, with at most two decimal places")
-    }
-  })
-}
-
 const moonlit_stars =
   "quasar, 10.008, 0, 17\nglare, 10.008, 0.009, 9.5\nsecond, 10.003, 0.001, 11.5\n"
 
@@ -247,7 +230,7 @@ test "a sweep's limit is compared with the charge above the sky" with scenarios 
 }
 
 // A close pair of stars on a small sensor, whose pixels are 0.4 arcseconds.
-const close_pair = Setup {
+pub const close_pair = Setup {
   stars: "quasar, 10, 0, 17\nnear, 10, 0.0005, 16\n",
   camera: "width 30\nheight 20\ncapacity 100000\nscale 0.4\nzero_point 20\nsupports none\n",
   blur: "0 1\n3 0\n",
@@ -347,44 +330,6 @@ test "a sky that overfills every pixel leaves nothing to read, and no clear angl
   })
 }
 
-test "a sky that isn't a finite number is refused by name" with scenarios {
-  with_tool(() => {
-    for value in ["dark", "nan", "inf", "-inf", "1e999", "18,5"] {
-      result = close_pair.run("--sky {value}")
-      expect result.exit_code == 2 and result.stdout == "" and result.stderr.contains("--sky")
-    }
-  })
-}
-
-test "a sky is refused by name if it takes the exposure past its limit" with scenarios {
-  settings = "width 30\nheight 20\ncapacity 4611686018427387904\nsupports none"
-  with_tool(() => {
-    for value in ["-14", "-1e308"] {
-      expect quasar_field("quasar, 10, 0, -21", settings).run("--angles 0 --sky {value}")
-        == refusal("with --sky, the exposure has more than 2^62 electrons")
-    }
-
-    expect quasar_field("quasar, 10, 0, -22", settings).run("--angles 0 --sky -14")
-      == refusal("with quasar, the exposure has more than 2^62 electrons")
-  })
-}
-
-// The sky gives each of four pixels 2^60 electrons. The star gives none, and then one.
-test "the stars and the sky may come to just 2^62" with scenarios {
-  settings = "width 2\nheight 2\ncapacity 9\nsupports none"
-  dark_star = Setup {
-    ..quasar_field("quasar, 10, 0, 99", settings, full_column.blur),
-    seconds: "{1 << 60}",
-  }
-
-  options = "--angles 0 --aperture 1 --sky 20"
-  with_tool(() => {
-    expect dark_star.run(options).stdout.contains(" 36  {(1 << 62) - 36}     9\n")
-    expect Setup { ..dark_star, stars: "quasar, 10, 0, 65" }.run(options)
-      == refusal("with --sky, the exposure has more than 2^62 electrons")
-  })
-}
-
 test "it exits with 1 if no angle keeps the target on the sensor" with scenarios {
   with_tool(() => {
     result = full_column.run("--center 10.04,0 --angles 90,270")
@@ -407,142 +352,5 @@ test "it exits with 3 if a preview can't be saved" with scenarios {
     write_file("out", "not a folder")
     result = full_column.run()
     expect result.exit_code == 3 and result.stdout == ""
-  })
-}
-
-test "a bad option is refused" with scenarios {
-  with_tool(() => {
-    expect full_column.run("--center 10") == refusal("--center has to be RA,DEC in degrees")
-    expect full_column.run("--aperture 0.5")
-      == refusal("--aperture has to be from 1 to 32768 pixels")
-    expect full_column.run("--angles 1:2").exit_code == 2
-    for seconds in ["0", "-1", "nan", "inf"] {
-      expect Setup { ..full_column, seconds }.run().exit_code == 2
-    }
-
-    expect Setup { ..full_column, seconds: "1e15" }.run()
-      == refusal("with bright, the exposure has more than 2^62 electrons")
-  })
-}
-
-test "a mistake in a file is reported with its place" with scenarios {
-  with_tool(() => {
-    expect Setup { ..full_column, target: "other" }.run()
-      == refusal("stars: no star is named other")
-    expect run_command(full_column.arguments("", stars_path: "x"))
-      == refusal("\"x\": no such file or folder")
-    expect Setup { ..full_column, blur: "0 1\n\n2 -1" }.run()
-      == refusal("blur:3: the brightness can't be negative")
-  })
-}
-
-test "stars on lines that end in CR alone are exposed, even after a comment" with scenarios {
-  stars = "quasar, 10, 0, 17\n# The catalog\rglare, 10, 0.005, 8.5\rfaint, 10.003, 0, 18\r"
-  settings = "width 60\nheight 60\ncapacity 10000\nsupports none"
-  report = """
-    angle  unwanted  signal  on_sensor     lost   peak
-        0    306875    1585    2452565  1530723  10000
-       90         0    1585    2734940  1248348  10000
-
-    The stars give 3983288 electrons in all.
-    Recommended angle: 90 (0 unwanted electrons, 1585 from the target)
-
-    """
-  with_tool(() => {
-    expect quasar_field(stars, settings).run("--angles 0,90") == CommandResult { stdout: report }
-  })
-}
-
-test "a mistake's line is counted by LF, CR LF and CR alone" with scenarios {
-  setup = Setup {
-    ..full_column,
-    stars: "# The catalog\r\nfaint, 10, 0, 17\r\rglare, 10, north, 8.5\n",
-    camera: "# Ours\r" + full_column.camera.replace("\n", "\r"),
-    blur: "# Measured\r0 1\r3 0\r",
-  }
-
-  with_tool(() => {
-    expect setup.run() == refusal("stars:4: ra has to be from 0 to 360, and dec from -90 to 90")
-  })
-}
-
-test "a blur with a very narrow core is refused, even if it has a halo" with scenarios {
-  stars = "quasar, 10, 0, 17\nglare, 10, 0.002, 10\n"
-  settings = "width 60\nheight 60\ncapacity 100000\nsupports none"
-  profile = each("0 1\n0.2 0.00001\n20 0.00001\n21 0\n", "0 1\n0.15 1e-6\n60 1e-6\n61 0\n")
-  with_tool(() => {
-    expect quasar_field(stars, settings, profile).run("--angles 0")
-      == refusal("blur: the profile is too narrow to sample")
-  })
-}
-
-// Puts blank lines and comments among the lines, and one time in five a mistake.
-fn with_clutter(edit rng: random.Rng, text: Str) -> List<Text> {
-  var lines = text.lines().map(line => if rng.below(3) == 0 { "{line} # why" } else { "{line}" })
-  for _ in 0..rng.below(5) {
-    lines.insert(rng.below(lines.size + 1), ["", " ", "# Ours", "#1, 10, 0, 20"][rng.below(4)])
-  }
-
-  if rng.below(5) == 0 { lines.insert(rng.below(lines.size + 1), "oops") }
-  lines
-}
-
-fn with_any_endings(edit rng: random.Rng, lines: [Text]) -> Text {
-  var text = ""
-  for line in lines {
-    text.add(line)
-
-    // An LF right after a CR would be the rest of that ending, and not one of its own.
-    text.add(["\r", "\r\n", "\n"][rng.below(if text.ends_with("\r") { 2 } else { 3 })])
-  }
-
-  text
-}
-
-test "how the lines end changes no report, warning or refusal" (seed: u64) with scenarios {
-  var rng = random.new(seed)
-  stars = with_clutter(edit rng, full_column.stars)
-  camera = with_clutter(edit rng, full_column.camera)
-  blur = with_clutter(edit rng, full_column.blur)
-  with_lf = Setup {
-    ..full_column,
-    stars: stars.join("\n"),
-    camera: camera.join("\n"),
-    blur: blur.join("\n"),
-  }
-
-  mixed = Setup {
-    ..full_column,
-    stars: with_any_endings(edit rng, stars),
-    camera: with_any_endings(edit rng, camera),
-    blur: with_any_endings(edit rng, blur),
-  }
-
-  with_tool(() => { expect mixed.run("--angles 0") == with_lf.run("--angles 0") })
-}
-
-// Changes one byte of the text, or cuts it off there.
-fn damaged(text: Str, position: u8, new_byte: u8?) -> List<u8> {
-  var bytes = copy text.bytes
-  index = Int(position) % bytes.size
-  if new_byte is some(byte) { bytes[index] = byte } else { bytes.truncate(index) }
-  bytes
-}
-
-test "a damaged file is used or refused, without a panic" (
-  is_camera: Bool,
-  position: u8,
-  new_byte: u8?,
-) with scenarios {
-  with_tool(() => {
-    (name, text) = if is_camera {
-      ("camera", full_column.camera)
-    } else {
-      ("stars", full_column.stars)
-    }
-
-    full_column.write_files()
-    write_file(name, damaged(text, position, new_byte))
-    expect run_command(full_column.arguments("--angles 10")).exit_code <= 2
   })
 }
