@@ -1,6 +1,6 @@
 // Runs the real main on a simulated machine. The tests that use this are in end_to_end/, with a
 // file for each subject.
-import server/scenarios { CommandResult, read_file_bytes, run_command, write_file }
+import server/scenarios { CommandResult, run_command, write_file }
 
 // The text of the three input files, and the options that every run needs.
 pub data Setup { stars: Text, camera: Text, blur: Text, target: Text, seconds: Text }

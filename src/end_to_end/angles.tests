@@ -52,6 +52,26 @@ test "of angles that tie, the first that's listed is recommended" with scenarios
   })
 }
 
+// The field lies across zero hours, and one of its stars is behind the telescope.
+test "an angle that comes up again is tried once, where it's first listed" with scenarios {
+  stars = "quasar, 359.999, 60, 17\nglare, 0.003, 60, 9\nbehind, 180, -60, 10\n"
+  settings = "width 60\nheight 60\ncapacity 10000\nsupports none"
+  report = """
+    angle  unwanted  signal  on_sensor     lost   peak
+       90    126875    1141    2249067  1264404  10000
+        0         0    1141    2287033  1226438  10000
+     22.5         0    1141    2289576  1223895  10000
+
+    The stars give 3513471 electrons in all.
+    Recommended angle: 0 (0 unwanted electrons, 1141 from the target)
+
+    """
+  with_tool(() => {
+    expect quasar_field(stars, settings).run("--angles 450,0,-270,360,22.5 --aperture 2")
+      == CommandResult { stdout: report }
+  })
+}
+
 test "an angle with a spike through the circle doesn't win by measuring less" with scenarios {
   settings = """
     width 100
@@ -136,9 +156,12 @@ test "each angle gets a preview, even if the target is off the sensor" with scen
 }
 
 test "it exits with 3 if a preview can't be saved" with scenarios {
+  stars = "quasar, 10, 0, 17\nglare, 10, 0.005, 10.6\n"
+  small_field = quasar_field(stars, "width 20\nheight 20\ncapacity 10000\nsupports none")
   with_tool(() => {
     write_file("out", "not a folder")
-    result = full_column.run()
-    expect result.exit_code == 3 and result.stdout == ""
+    for result in [full_column.run(), small_field.run("--angles 0")] {
+      expect result.exit_code == 3 and result.stdout == ""
+    }
   })
 }

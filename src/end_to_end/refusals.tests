@@ -82,6 +82,15 @@ test "a mistake in a file is reported with its place" with scenarios {
   })
 }
 
+test "a target that's listed twice is refused" with scenarios {
+  stars = "quasar, 10, 0, 17\nglare, 10, 0.005, 9\nquasar, 10.001, 0, 18\n"
+  settings = "width 20\nheight 20\ncapacity 10000\nsupports none"
+  with_tool(() => {
+    expect quasar_field(stars, settings).run("--angles 0")
+      == refusal("stars: more than one star is named quasar")
+  })
+}
+
 test "a blur with a very narrow core is refused, even if it has a halo" with scenarios {
   stars = "quasar, 10, 0, 17\nglare, 10, 0.002, 10\n"
   settings = "width 60\nheight 60\ncapacity 100000\nsupports none"

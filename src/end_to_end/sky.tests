@@ -125,6 +125,52 @@ test "a sky takes no pixel above capacity, and what it pushes off the sensor is 
   })
 }
 
+// The neighbor's spill stops short of the circle under a black sky.
+const nearly_spilling = quasar_field(
+  "quasar, 10, 0, 17\nglare, 10, 0.005, 10.6\n",
+  "width 60\nheight 60\ncapacity 10000\nsupports none",
+)
+
+test "a sky can push a neighbor's spill into the circle" with scenarios {
+  report = """
+    angle  unwanted  signal  on_sensor   lost   peak
+        0     28367    1141   23206477  86548  10000
+       90         0    1141   23293025      0  10000
+
+    The stars give 577025 electrons in all.
+    The sky gives 22716000 more, 6310 in each pixel.
+    Recommended angle: 90 (0 unwanted electrons, 1141 from the target)
+
+    """
+  with_tool(() => {
+    expect nearly_spilling.run("--angles 0,90 --aperture 2").stdout.contains("angle: 0 (0 unwanted")
+    expect nearly_spilling.run("--angles 0,90 --aperture 2 --sky 15.5")
+      == CommandResult { stdout: report }
+  })
+}
+
+test "a sky that leaves no room makes a sweep too coarse for that spill" with scenarios {
+  report = """
+    angle  unwanted  signal  on_sensor     lost   peak
+        0         0       0   36000000  4051025  10000
+
+    The stars give 577025 electrons in all.
+    The sky gives 39474000 more, 10965 in each pixel.
+    Recommended angle: 0 (0 unwanted electrons, 0 from the target)
+
+    from  to      state  worst  blame
+       0  90  saturated      0      -
+
+    No angle in the sweep is clear.
+
+    """
+  warnings = coarse_warning("glare", "12.73") + saturation_warning(0)
+  with_tool(() => {
+    expect nearly_spilling.run("--angles 0 --aperture 2 --limit 5% --sweep 0:90:45 --sky 14.9")
+      == CommandResult { exit_code: 1, stdout: report, stderr: warnings }
+  })
+}
+
 test "a sky that overfills every pixel leaves nothing to read, and no clear angle" with scenarios {
   report = """
     angle  unwanted  signal  on_sensor     lost  peak
