@@ -23,6 +23,7 @@
 These are the ones that neither SPEC.md nor README.md gives.
 
 ### Options and files
+- An option that's given twice keeps the last, with no warning. So `--angles 0 --angles 45` tries only 45°.
 - An angle has at most two decimal places. One that's repeated, even a whole turn later, is tried once.
 - `--limit` is whole electrons from 0 to 2^62, or a percentage from 0 to 10000 with at most two decimal
   places. It's compared with the readings as they'd be printed.

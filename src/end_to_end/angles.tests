@@ -52,6 +52,12 @@ test "of angles that tie, the first that's listed is recommended" with scenarios
   })
 }
 
+test "an option that's given twice keeps the last" with scenarios {
+  with_tool(() => {
+    expect full_column.run("--angles 0 --angles 45") == full_column.run("--angles 45")
+  })
+}
+
 // The field lies across zero hours, and one of its stars is behind the telescope.
 test "an angle that comes up again is tried once, where it's first listed" with scenarios {
   stars = "quasar, 359.999, 60, 17\nglare, 0.003, 60, 9\nbehind, 180, -60, 10\n"
