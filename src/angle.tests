@@ -1,3 +1,5 @@
+pub fn degrees(n: Int) -> Angle { Angle { hundredths: 100 * n } }
+
 fn listed(text: Str) -> Text? { (try parse_list(text)).map(angle => "{angle}").join(" ") }
 
 test "angles and ranges are tried in the order that they're given" {

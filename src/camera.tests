@@ -1,4 +1,5 @@
 import random
+import ./angle { degrees }
 import ./plain
 
 const without_spikes = """
@@ -14,8 +15,6 @@ fn with_spikes(extra_lines: Str) -> Camera {
   spikes = "0 90\nspike_light 0.25\nspike_length 9\nspike_width 1\nspike_falloff 3\n"
   parse(without_spikes.replace("none", spikes) + extra_lines)
 }
-
-fn degrees(n: Int) -> Angle { Angle { hundredths: 100 * n } }
 
 test "a camera file is read" {
   sensor = Sensor { width: 100, height: 60, capacity: 5000 }

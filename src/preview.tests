@@ -1,4 +1,5 @@
-import ./rehearsal { degrees, no_spikes, rehearse, sky_giving, star }
+import ./angle { degrees }
+import ./fields { no_spikes, rehearse, sky_giving, star }
 
 fn Picture.at(self, x: Int, y: Int) -> u8 { @pixels[y * @width + x] }
 

@@ -1,42 +1,12 @@
 import math
 import random
+import ./angle { degrees }
 import ./blur
+import ./fields {
+  Field, draw_field, draw_moonlit_field, draw_star, each_field, no_spikes, one_spike, rehearse,
+  sky_giving, small_camera, star,
+}
 import ./plain
-import ./stamp { Position }
-
-// A pixel is 3.6 arcseconds, or a thousandth of a degree. A star of magnitude 20 gives 100
-// electrons.
-const plain_camera = "width 101\nheight 61\ncapacity 1000\nscale 3.6\nzero_point 25\n"
-pub const no_spikes = "supports none"
-const one_spike = "supports 0\nspike_light 0.5\nspike_length 90\nspike_width 1\nspike_falloff 50"
-
-pub fn star(east: Int, north: Int, magnitude: F64) -> Star {
-  direction = Direction { ra: 10.0 + F64(east) / 1000.0, dec: F64(north) / 1000.0 }
-  Star { name: "at {east} {north}", direction, magnitude }
-}
-
-// The first star is the target.
-pub fn rehearse(
-  spikes: Str,
-  stars: [Star],
-  profile: Str = "0 1\n0.5 0",
-  sky: F64? = none,
-) -> Rehearsal {
-  request = Request {
-    target: 0,
-    axis: Direction { ra: 10.0, dec: 0.0 },
-    seconds: 1.0,
-    radius: 16,
-    sky,
-  }
-
-  Rehearsal(camera.parse(plain_camera + spikes), blur.parse(profile), stars, request)
-}
-
-// The magnitude of a sky that gives each pixel this many electrons.
-pub fn sky_giving(electrons: Int) -> F64 { 25.0 - 2.5 * (F64(electrons) / 12.96).log10() }
-
-pub fn degrees(n: Int) -> Angle { Angle { hundredths: 100 * n } }
 
 test "a target's own charge isn't unwanted, even when it spills" {
   expect rehearse(no_spikes, [star(0, 0, 20.0)]).try_angle(degrees(0)).trial.reading
@@ -155,76 +125,9 @@ test "any field's charge is accounted for" (stars: List<(i8, i8, u8)>, angle: An
   expect trial.on_sensor + trial.lost == rehearsal.total_charge and trial.peak <= 1000
 }
 
-// All that a user gives the program, but for the blur.
-pub data Field { camera: Camera, stars: List<Star>, request: Request, angle: Angle }
-
-fn between(edit rng: random.Rng, low: F64, high: F64) -> F64 { low + (high - low) * rng.float() }
-
-// A star within some pixels of a direction, with from 1 to 4,000 electrons.
-fn draw_star(edit rng: random.Rng, near: Direction, pixels: F64) -> Star {
-  east = between(edit rng, -pixels, pixels) / 1000.0 / near.dec.to_radians().cos()
-  north = between(edit rng, -pixels, pixels) / 1000.0
-  direction = Direction { ra: (near.ra + east + 360.0) % 360.0, dec: near.dec + north }
-  Star { name: "", direction, magnitude: between(edit rng, 16.0, 25.0) }
-}
-
-// A crowded field on a small sensor of up to three strips. The target is anywhere in the list, and
-// the sky is black.
-pub fn draw_field(seed: u64) -> Field {
-  var rng = random.new(seed)
-  supports = ["none", "0", "20 110", "0 120 240"][rng.below(4)]
-  settings = """
-    width {10 + rng.below(70)}
-    height {10 + rng.below(20)}
-    capacity {[5, 40, 5000][rng.below(3)]}
-    scale 3.6
-    zero_point 25
-    supports {supports}
-    supports_turn_with {["camera", "sky"][rng.below(2)]}
-    spike_light 0.4
-    spike_length 12
-    spike_width 1
-    spike_falloff 6
-    """
-  axis = Direction { ra: [0.0, 123.0][rng.below(2)], dec: between(edit rng, -80.0, 80.0) }
-  target = draw_star(edit rng, axis, 8.0)
-  var stars = List<Star>()
-  for _ in 0..rng.below(7) { stars.push(draw_star(edit rng, target.direction, 12.0)) }
-  at = rng.below(stars.size + 1)
-  stars.insert(at, target)
-  Field {
-    camera: camera.parse(settings),
-    stars,
-    request: Request { target: at, axis, seconds: 1.0, radius: Radius(8 + rng.below(30)) },
-    angle: Angle { hundredths: rng.below(36_000) },
-  }
-}
-
-// The same, under a sky that gives a pixel from one electron to a little over its capacity.
-pub fn draw_moonlit_field(seed: u64) -> Field {
-  var rng = random.new(~seed), field = draw_field(seed)
-  field.request.sky = sky_giving(1 + rng.below(Int(field.camera.sensor.capacity) + 2))
-  field
-}
-
-// A test that calls this is run with both.
-pub fn each_field(seed: u64) -> Field { each(draw_field(seed), draw_moonlit_field(seed)) }
-
-fn Field.plain_sky(self) -> Int {
-  magnitude = @request.sky else return 0
-  (12.96 * F64(100).pow((25.0 - magnitude) / 5.0)).round().to_int() else panic("it's faint")
-}
-
-fn Field.plain_source(self, star: Star) -> Source {
-  (right, down) = plain.landing(star.direction, @request.axis, @angle.degrees(), @camera.scale)
-  x = ((F64(@camera.sensor.width) / 2.0 + right) * 8.0).round().to_int() else panic("it's near")
-  y = ((F64(@camera.sensor.height) / 2.0 + down) * 8.0).round().to_int() else panic("it's near")
-  electrons = F64(100).pow((25.0 - star.magnitude) / 5.0).round().to_int() else panic("it's faint")
-  Source { position: Position { x: i32(x), y: i32(y) }, charge: StarCharge(electrons) }
-}
-
 // Exposes the whole sensor three times: with all the stars, the target alone, and the others.
-fn Field.plain_trial(self, layers: [sensor.Layer]) -> Trial {
+fn Field.plain_trial(self) -> Trial {
+  layers = @plain_layers()
   (chip, radius, glow) = (@camera.sensor, @request.radius, @plain_sky())
   var others = @stars.map(star => @plain_source(star))
   (columns, lost) = plain.exposed(chip, layers, others, glow)
@@ -246,11 +149,7 @@ fn Field.plain_trial(self, layers: [sensor.Layer]) -> Trial {
 }
 
 // Returns the program's trial, and the plain one.
-fn Field.trials(self) -> (Trial, Trial) {
-  stamps = blur.parse("0 9\n1 3\n2 0")
-  plain_trial = @plain_trial(@camera.layers(Frozen.of(stamps), @angle))
-  (Rehearsal(@camera, stamps, @stars, @request).try_angle(@angle).trial, plain_trial)
-}
+fn Field.trials(self) -> (Trial, Trial) { (@rehearsal().try_angle(@angle).trial, @plain_trial()) }
 
 test "any field's trial matches the plain one, with both of its readings" (seed: u64) {
   (trial, plain_trial) = each_field(seed).trials()
@@ -313,7 +212,7 @@ test "the drawn skies fit, fill some pixels and fill them all" {
 
 test "any field's angles read the same as when they're tried" (seed: u64) {
   field = each_field(seed)
-  rehearsal = Rehearsal(field.camera, blur.parse("0 9\n1 3\n2 0"), field.stars, field.request)
+  rehearsal = field.rehearsal()
   angles = [field.angle, degrees(0), degrees(100)]
   expect rehearsal.read_angles(angles)
     == angles.map(angle => rehearsal.try_angle(angle).trial.reading)
@@ -324,7 +223,7 @@ test "no angle draws a turning spike more often than there are stars" (seed: u64
   var field = draw_field(seed)
   edit spikes = field.camera.spikes else return
   spikes.frame = :sky
-  rehearsal = Rehearsal(field.camera, blur.parse("0 9\n1 3\n2 0"), field.stars, field.request)
+  rehearsal = field.rehearsal()
   counts = rehearsal.map_angles(
     [field.angle, degrees(0), degrees(100)],
     (_, layers, _) => layers[..layers.size - 1].map(layer => stamp.count_drawn(layer.stamps)),
@@ -336,14 +235,14 @@ test "no angle draws a turning spike more often than there are stars" (seed: u64
 // drawn.
 test "turning spikes read as they would with every stamp drawn, for few stars or many" {
   var rng = random.new(7), field = draw_field(0)
-  field.camera = camera.parse("{plain_camera}{one_spike}\nsupports_turn_with sky")
+  field.camera = camera.parse("{small_camera}{one_spike}\nsupports_turn_with sky")
   count = each(2, 20, 63, 64)
   field.stars = List.filled_by(count, _ => draw_star(edit rng, field.request.axis, 2.0))
   field.request.target = count / 2
-  rehearsal = Rehearsal(field.camera, blur.parse("0 9\n1 3\n2 0"), field.stars, field.request)
+  rehearsal = field.rehearsal()
   angles = List.filled_by(7, i => degrees(50 * i))
   expected =
-    angles.map(angle => rehearsal.read_angle(field.camera.layers(rehearsal.blur, angle), angle))
+    angles.map(angle => rehearsal.read_angle(Field { ..field, angle }.plain_layers(), angle))
   expect rehearsal.read_angles(angles) == expected
   expect expected.any(reading => (reading?.unwanted else 0) > 0)
 }
@@ -369,31 +268,12 @@ test "nobody is blamed if the neighbors only reach the circle together" {
   expect blamed(stars) is none and blamed(stars[..1]) is none
 }
 
-// Exposes the whole sensor once for each neighbor.
-pub fn Field.plain_blame(self, layers: [sensor.Layer]) -> Culprit? {
-  center = @plain_source(@stars[@request.target]).position
-  var culprit: Culprit? = none
-  for at, neighbor in @stars {
-    if at == @request.target { continue }
-    (columns, _) = plain.exposed(@camera.sensor, layers, [@plain_source(neighbor)], @plain_sky())
-    amount = plain.in_circle(columns, center, @request.radius, @plain_sky())
-    if amount > (culprit?.amount else 0) {
-      culprit = Culprit { name: neighbor.name, amount: Charge(amount) }
-    }
-  }
-
-  culprit
-}
-
 test "any field's blame matches the plain one" (seed: u64, twin: u8) {
   var field = each_field(seed)
-  field.stars.push(field.stars[Int(twin) % field.stars.size])
-  for at, edit listed in field.stars { listed.name = "star {at}" }
-  stamps = blur.parse("0 9\n1 3\n2 0")
-  expected = field.plain_blame(field.camera.layers(Frozen.of(stamps), field.angle))
-  rehearsal = Rehearsal(field.camera, stamps, field.stars, field.request)
+  field.stars.push(Star { ..field.stars[Int(twin) % field.stars.size], name: "twin" })
+  rehearsal = field.rehearsal()
   if rehearsal.read_angles([field.angle])[0] is not none {
-    expect rehearsal.blame([field.angle]) == [expected]
+    expect rehearsal.blame([field.angle]) == [field.plain_blame()]
   }
 }
 
@@ -446,9 +326,8 @@ fn Field.plain_too_coarse(self, step: Int) -> List<(Text, F64)> {
 }
 
 // Returns whether the step is too coarse.
-fn check_step(take field: Field, step: Int) -> Bool {
-  for at, edit listed in field.stars { listed.name = "star {at}" }
-  rehearsal = Rehearsal(field.camera, blur.parse("0 1\n2 0"), field.stars, field.request)
+fn check_step(field: Field, step: Int) -> Bool {
+  rehearsal = field.rehearsal()
   found = rehearsal.skipped_spill(step)
   expect found?.name == field.plain_too_coarse(step).min_by(((_, d)) => -d)?.0
   advised = found?.step else return false

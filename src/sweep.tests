@@ -1,7 +1,5 @@
-import ./blur
+import ./fields { Field, draw_field, each_field }
 import ./plain { Swept }
-
-const profile = "0 9\n1 3\n2 0"
 
 fn plain_state(reading: rehearsal.Reading?, percent: u64) -> Text {
   found = reading else return "off"
@@ -12,13 +10,11 @@ fn plain_state(reading: rehearsal.Reading?, percent: u64) -> Text {
 fn on_circle(one: Swept) -> Angle { Angle { hundredths: one.turned.floor_mod(36_000) } }
 
 // Sweeps a drawn field all the way round, and checks the findings against a trial of each angle.
-fn check_sweep(take field: rehearsal.Field, percent: u64) -> Findings {
-  for at, edit star in field.stars { star.name = "star {at}" }
-  stamps = Frozen.of(blur.parse(profile))
-  prepared = Rehearsal(field.camera, blur.parse(profile), field.stars, field.request)
+fn check_sweep(take field: Field, percent: u64) -> Findings {
+  prepared = field.rehearsal()
   swept = List.filled_by(11, order => {
     degrees = -20 + 35 * order
-    reading = prepared.try_angle(rehearsal.degrees(degrees.floor_mod(360))).trial.reading
+    reading = prepared.try_angle(angle.degrees(degrees.floor_mod(360))).trial.reading
     unwanted = Int(reading?.unwanted else 0)
     Swept { turned: 100 * degrees, order, state: plain_state(reading, percent), unwanted }
   })
@@ -33,11 +29,10 @@ fn check_sweep(take field: rehearsal.Field, percent: u64) -> Findings {
   for at, group in groups {
     (row, worst) = (findings.rows[at], plain.worst_of(group))
     field.angle = on_circle(worst)
-    layers = field.camera.layers(stamps, field.angle)
     expect row.from == on_circle(group[0]) and row.to == on_circle(group[group.size - 1])
     expect row.state.name == worst.state
     expect row.worst == if worst.state == "off" { none } else { Charge(worst.unwanted) }
-    culprit = if worst.state == "blocked" { field.plain_blame(layers) } else { none }
+    culprit = if worst.state == "blocked" { field.plain_blame() } else { none }
     is_a_tenth = culprit is some(found) and found.amount >= worst.unwanted.ceil_div(10)
     expect row.blame == if is_a_tenth { culprit?.name } else { none }
   }
@@ -48,13 +43,13 @@ fn check_sweep(take field: rehearsal.Field, percent: u64) -> Findings {
 }
 
 test "any field's sweep shows what trying each of its angles does" (seed: u64, percent: u8) {
-  _ = check_sweep(rehearsal.each_field(seed), u64(percent))
+  _ = check_sweep(each_field(seed), u64(percent))
 }
 
 test "the drawn sweeps have each state, and a neighbor to blame" {
   var kinds = Set<(State, Bool)>()
   for seed in 0..20 {
-    for row in check_sweep(rehearsal.draw_field(u64(seed)), 20).rows {
+    for row in check_sweep(draw_field(u64(seed)), 20).rows {
       _ = kinds.add((row.state, row.blame is not none))
     }
   }

@@ -5,6 +5,8 @@ import ../main {
   Setup, coarse_warning, flat_disk, full_column, overlapping_stars, quasar_field,
   saturation_warning, with_tool,
 }
+import ../angle
+import ../fields
 import ../plain
 import ../rehearsal
 import ../sky
@@ -144,9 +146,9 @@ test "a target with nearly the most charge is measured exactly, and warned of" w
 // that.
 fn draw_stars(seed: u64) -> List<sky.Star> {
   var rng = random.new(seed)
-  var stars: List<sky.Star> = [rehearsal.star(10, 0, 17.4 + rng.float())]
+  var stars: List<sky.Star> = [fields.star(10, 0, 17.4 + rng.float())]
   for _ in 0..rng.below(4) {
-    stars.push(rehearsal.star(7 + rng.below(7), rng.below(9) - 4, 16.0 + 2.2 * rng.float()))
+    stars.push(fields.star(7 + rng.below(7), rng.below(9) - 4, 16.0 + 2.2 * rng.float()))
   }
 
   stars
@@ -161,8 +163,8 @@ fn is_plainly_saturated(exposure: rehearsal.Exposure) -> Bool {
 // Runs the stars at three angles, and checks for a warning if the recommended one is saturated, and
 // only then. Returns whether it is, and whether any of the three is.
 fn check_saturation(stars: [sky.Star]) -> (Bool, Bool) {
-  prepared = rehearsal.rehearse(rehearsal.no_spikes, stars)
-  exposures = [0, 25, 90].map(degrees => prepared.try_angle(rehearsal.degrees(degrees)))
+  prepared = fields.rehearse(fields.no_spikes, stars)
+  exposures = [0, 25, 90].map(degrees => prepared.try_angle(angle.degrees(degrees)))
   best = exposures.min_by(exposure => exposure.trial.reading?.unwanted else panic("it's on"))
     else panic("there are three")
   lines = List.filled_by(stars.size, i => {
