@@ -1,9 +1,8 @@
 #!/usr/bin/env python3
 # Runs README.md's examples through the built program, and reads the previews with another decoder.
-import os, pathlib, struct, subprocess, zlib
+import os, pathlib, struct, zlib
+from tool import example, project, rehearse
 
-project = pathlib.Path(__file__).resolve().parent.parent
-example = project / "example"
 FULL, MARKER = 253, 254
 
 
@@ -30,22 +29,18 @@ def read_png(path):
     return rows[1:]
 
 
-def check_shown(*options):
-    report = subprocess.check_output(
-        [os.environ["PROGRAM"], example / "stars.csv", "--camera", example / "camera.txt",
-         "--blur", example / "blur.txt", "--target", "quasar", "--seconds", "60",
-         "--center", "83.6,22", *options],
-        text=True,
-    )
+def check_shown(**options):
+    report = rehearse(example / "stars.csv", camera=example / "camera.txt", target="quasar",
+                      seconds=60, center="83.6,22", **options).stdout
     shown = "".join(f"    {line}".rstrip() + "\n" for line in report.splitlines())
     assert shown in (project / "README.md").read_text(), report
 
 
-check_shown("--angles", "4", "--limit", "5%", "--out", "swept")
+check_shown(angles="4", limit="5%", out="swept")
 assert sorted(os.listdir("swept")) == ["angle-004.png", "angle-072.75.png"]
 
-check_shown("--angles", "0,45,60,105", "--sky", "18.5", "--out", "moonlit")
-check_shown("--angles", "0,45,60,105", "--out", "previews")
+check_shown(angles="0,45,60,105", sky=18.5, out="moonlit")
+check_shown(angles="0,45,60,105", out="previews")
 previews = {path.name: read_png(path) for path in pathlib.Path("previews").iterdir()}
 assert sorted(previews) == ["angle-000.png", "angle-045.png", "angle-060.png", "angle-105.png"]
 

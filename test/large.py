@@ -1,19 +1,12 @@
 #!/usr/bin/env python3
 # Runs the built program on a million stars, on the largest sensor with nearly the most charge, and
 # with the largest circle. The sky is black, bright, or enough to overfill every pixel.
-import os, pathlib, random, subprocess
-
-example = pathlib.Path(__file__).resolve().parent.parent / "example"
-
-
-def write_camera(side):
-    camera = (example / "camera.txt").read_text()
-    camera = camera.replace("width 1024", f"width {side}").replace("height 640", f"height {side}")
-    pathlib.Path("camera").write_text(camera)
+import pathlib, random
+from tool import rehearse, write_camera
 
 
 def check(side, magnitudes, angles, sky=None):
-    write_camera(side)
+    write_camera(width=side, height=side)
 
     # The field is a little wider than the sensor.
     reach = 0.6 * side * 0.2 / 3600
@@ -22,12 +15,7 @@ def check(side, magnitudes, angles, sky=None):
             ra, dec = (random.uniform(-reach, reach) if index else 0 for _ in range(2))
             print(f"s{index},{10 + ra:.6f},{dec:.6f},{magnitude}", file=stars)
 
-    report = subprocess.check_output(
-        [os.environ["PROGRAM"], "stars", "--camera", "camera", "--blur", example / "blur.txt",
-         "--target", "s0", "--seconds", "1", "--angles", ",".join(angles), "--out", "previews",
-         *([] if sky is None else ["--sky", str(sky)])],
-        text=True,
-    )
+    report = rehearse(target="s0", seconds=1, angles=",".join(angles), sky=sky).stdout
     table, (total_line, *sky_lines, verdict) = (part.splitlines() for part in report.split("\n\n"))
 
     total = sum(round(10 ** (0.4 * (24 - magnitude))) for magnitude in magnitudes)
@@ -48,15 +36,10 @@ def check(side, magnitudes, angles, sky=None):
 
 # The neighbors are 30,000 pixels from the target, so all of their light is in the circle.
 def check_largest_circle():
-    write_camera(65_536)
+    write_camera(width=65_536, height=65_536)
     away = 30_000 * 0.2 / 3600
     pathlib.Path("stars").write_text(f"s0,10,0,19\ns1,{10 + away},0,14\ns2,10,{-away},16.5\n")
-    run = subprocess.run(
-        [os.environ["PROGRAM"], "stars", "--camera", "camera", "--blur", example / "blur.txt",
-         "--target", "s0", "--seconds", "1", "--angles", "45", "--aperture", "32768",
-         "--out", "previews"],
-        text=True, capture_output=True, check=True,
-    )
+    run = rehearse(target="s0", seconds=1, angles="45", aperture=32768)
     assert run.stdout.endswith("(11000 unwanted electrons, 100 from the target)\n"), run.stdout
     assert run.stderr == "", run.stderr
 
