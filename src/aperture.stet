@@ -151,7 +151,8 @@ spec fn Aperture.is_evenly_lit(self, scene: Scene, level: Int) -> Bool {
   }
 }
 
-// An angle can't look clean by measuring less: an even glow's reading depends only on the radius.
+// An angle can't look clean by measuring less: the reading of even charge depends only on the
+// radius.
 pub proof fn even_charge_reads_alike(circle: Aperture, scene: Scene, level: Int) {
   require circle.is_on(scene.sensor), circle.is_evenly_lit(scene, level)
   claim circle.charge_in(scene) == (above_sky(level, scene.sky) * area_of(circle.radius) + 32) / 64

@@ -3,7 +3,7 @@ import ./angle { Angle }
 import ./charge { StarCharge }
 import ./input { Line, Mistake }
 import ./sensor { Layer, Sensor }
-import ./sky { Offset }
+import ./star_list { Offset }
 import ./spike
 import ./stamp { Phase, Position, StampSet }
 

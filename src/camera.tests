@@ -86,8 +86,8 @@ test "a star lands within a sixteenth of a pixel of its place, even in a wide fi
 ) {
   var rng = random.new(seed)
   camera = parse(without_spikes.replace("0.5", "{0.5 + 20.0 * rng.float()}"))
-  axis = sky.Direction { ra: 360.0 * rng.float(), dec: 180.0 * rng.float() - 90.0 }
-  star = sky.Direction {
+  axis = star_list.Direction { ra: 360.0 * rng.float(), dec: 180.0 * rng.float() - 90.0 }
+  star = star_list.Direction {
     ra: (axis.ra + 320.0 + 80.0 * rng.float()) % 360.0,
     dec: (axis.dec + 60.0 * rng.float() - 30.0).clamp(-90.0, 90.0),
   }

@@ -9,7 +9,7 @@ import ./charge { Charge, StarCharge }
 import ./plain
 import ./rehearsal { Culprit, Rehearsal, Request }
 import ./sensor { Layer, Source }
-import ./sky { Direction, Star }
+import ./star_list { Direction, Star }
 import ./stamp { Position }
 
 // A pixel is 3.6 arcseconds, or a thousandth of a degree. A star of magnitude 20 gives 100
@@ -37,7 +37,7 @@ pub fn rehearse(
     axis: Direction { ra: 10.0, dec: 0.0 },
     seconds: 1.0,
     radius: 16,
-    sky,
+    sky_magnitude: sky,
   }
 
   Rehearsal(camera.parse(small_camera + spikes), blur.parse(profile), stars, request)
@@ -97,7 +97,7 @@ pub fn draw_field(seed: u64) -> Field {
 // The same, under a sky that gives a pixel from one electron to a little over its capacity.
 pub fn draw_moonlit_field(seed: u64) -> Field {
   var rng = random.new(~seed), field = draw_field(seed)
-  field.request.sky = sky_giving(1 + rng.below(Int(field.camera.sensor.capacity) + 2))
+  field.request.sky_magnitude = sky_giving(1 + rng.below(Int(field.camera.sensor.capacity) + 2))
   field
 }
 
@@ -114,7 +114,7 @@ pub fn Field.plain_layers(self) -> List<Layer> {
 }
 
 pub fn Field.plain_sky(self) -> Int {
-  magnitude = @request.sky else return 0
+  magnitude = @request.sky_magnitude else return 0
   (12.96 * F64(100).pow((25.0 - magnitude) / 5.0)).round().to_int() else panic("it's faint")
 }
 

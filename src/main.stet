@@ -11,7 +11,7 @@ import ./limit
 import ./preview
 import ./rehearsal { Rehearsal, Trial }
 import ./report
-import ./sky
+import ./star_list
 import ./sweep
 
 // Simulates an exposure at several camera angles, and recommends the one that keeps a target
@@ -64,7 +64,7 @@ fn warn(message: Str) { Log.line("rehearse: {system.unquoted_line(message)}") }
 
 // Finding charts give stars names such as #1, and a line that starts with one is a comment.
 fn warn_of_commented_stars(name: Str, text: Str) {
-  numbers = sky.commented_stars(text)
+  numbers = star_list.commented_stars(text)
   first = numbers.first() else return
   count = if numbers.size == 1 { "1 such line" } else { "{numbers.size} such lines" }
   warn("{name}:{first}: warning: this comment reads as a star, and is left out ({count})")
@@ -98,19 +98,26 @@ fn prepare(options: Options) -> Rehearsal {
   instrument = read_file(options.camera.path(), "{options.camera}", text => camera.parse(text))
   stamps = read_file(options.blur.path(), "{options.blur}", text => blur.parse(text))
   (stars, target) = read_file(options.stars.path(), "{options.stars}", text => {
-    listed = sky.parse_stars(text)
+    listed = star_list.parse_stars(text)
     warn_of_commented_stars("{options.stars}", text)
-    index = sky.find_star(listed, options.target)
+    index = star_list.find_star(listed, options.target)
     (listed, index)
   })
 
   axis = match options.center {
-    some(text) =>
-      sky.parse_direction(text) else fail Failure.bad_input("--center has to be RA,DEC in degrees")
+    some(text) => star_list.parse_direction(text)
+      else fail Failure.bad_input("--center has to be RA,DEC in degrees")
     none => stars[target].direction
   }
 
-  request = rehearsal.Request { target, axis, seconds: options.seconds, radius, sky: options.sky }
+  request = rehearsal.Request {
+    target,
+    axis,
+    seconds: options.seconds,
+    radius,
+    sky_magnitude: options.sky,
+  }
+
   Rehearsal(instrument, stamps, stars, request) catch e {
     cause: Text = match e {
       rehearsal.TooBright(star) => star.name
@@ -143,7 +150,7 @@ fn try_angles(prepared: Rehearsal, angles: [angle.Angle], folder: Path) -> List<
 fn run(options: Options) -> Bool {
   // The report has a trial for the safest angle and each that was asked for, and recommends the
   // best of those.
-  claim before report.text(total, glow, trials, best, findings) {
+  claim before report.text(total, sky, trials, best, findings) {
     last angle.parse_list(asked) returned some(angles)
       and asked == options.angles
       and last prepare returned prepared
@@ -151,7 +158,7 @@ fn run(options: Options) -> Bool {
       and last try_angles returned made
       and made == trials
       and total == prepared.total_charge
-      and glow == (if options.sky is none { none } else { prepared.sky })
+      and sky == (if options.sky is none { none } else { prepared.sky })
       and best == rehearsal.recommend(trials)
       and last sweep_request returned request
       and identical(findings, request.map(wanted => sweep.run(prepared, wanted)))
@@ -175,9 +182,9 @@ fn run(options: Options) -> Bool {
   }
 
   best = rehearsal.recommend(trials)
-  glow = options.sky.map(_ => prepared.sky)
+  sky = options.sky.map(_ => prepared.sky)
   io.with_stdout(
-    add => add(report.text(prepared.total_charge, glow, trials, best, findings))
+    add => add(report.text(prepared.total_charge, sky, trials, best, findings))
   ) catch e {
     fail Failure.write_failed("the report is incomplete: {e}")
   }

@@ -7,7 +7,7 @@ import ./aperture { Aperture, Radius }
 import ./camera { Camera }
 import ./charge { Charge, StarCharge }
 import ./sensor { Layer, Scene, Source, can_count, have_stamps, total_of }
-import ./sky { Direction, Offset, Star }
+import ./star_list { Direction, Offset, Star }
 import ./stamp { Phase, StampSet, phase_count }
 import ./survey
 
@@ -25,7 +25,7 @@ pub type Rehearsal {
   neighbors: List<Light>,  // in the star list's order
   neighbor_names: List<Text>,
   pub readonly total_charge: StarCharge,  // of the stars
-  pub readonly sky: Glow,
+  pub readonly sky: SkyCharge,
 }
   claim @total_charge == @target.charge + @neighbors.sum(light => light.charge)
   claim @neighbor_names.size == @neighbors.size
@@ -34,10 +34,16 @@ pub type Rehearsal {
   claim @total_charge + @sky.total <= charge.max_charge
 
 // What the sky gives each pixel, and the whole sensor.
-pub data Glow { per_pixel: StarCharge, total: StarCharge }
+pub data SkyCharge { per_pixel: StarCharge, total: StarCharge }
 
 // `target` is a position in the star list. The sky is black if it has no magnitude.
-pub data Request { target: Int, axis: Direction, seconds: F64, radius: Radius, sky: F64? = none }
+pub data Request {
+  target: Int,
+  axis: Direction,
+  seconds: F64,
+  radius: Radius,
+  sky_magnitude: F64? = none,
+}
 
 // With this star, the exposure has more charge than can be counted.
 pub data TooBright { name: Text }
@@ -52,8 +58,8 @@ spec fn light_of(star: Star, camera: Camera, request: Request) -> Light {
   }
 }
 
-spec fn sky_of(camera: Camera, request: Request) -> StarCharge? {
-  magnitude = request.sky else return 0
+spec fn sky_per_pixel(camera: Camera, request: Request) -> StarCharge? {
+  magnitude = request.sky_magnitude else return 0
   camera.sky_charge_of(magnitude, request.seconds)
 }
 
@@ -70,7 +76,7 @@ pub fn Rehearsal.new(
   // come to too much.
   spec listed = stars.map(star => light_of(star, old camera, request))
   spec total = listed.sum(light => light.charge)
-  spec sky_charge = sky_of(old camera, request)
+  spec sky_charge = sky_per_pixel(old camera, request)
   claim if succeeds {
     result.total_charge == total and result.sky.per_pixel == sky_charge
   }
@@ -114,8 +120,8 @@ pub fn Rehearsal.new(
     lights.push(Light { offset: star.direction.offset_from(request.axis), charge: own })
   }
 
-  glow = glow_of(camera, request) else fail SkyTooBright {}
-  if glow.total > charge.max_charge - total_charge { fail SkyTooBright {} }
+  sky = sky_of(camera, request) else fail SkyTooBright {}
+  if sky.total > charge.max_charge - total_charge { fail SkyTooBright {} }
 
   var neighbor_names = stars.map(star => copy star.name)
   _ = neighbor_names.remove(request.target)
@@ -128,16 +134,16 @@ pub fn Rehearsal.new(
     neighbors: lights,
     neighbor_names,
     total_charge,
-    sky: glow,
+    sky,
   }
 }
 
 // Returns none if it's more than an exposure can count.
-fn glow_of(camera: Camera, request: Request) -> Glow? {
-  magnitude = request.sky else return Glow { per_pixel: 0, total: 0 }
+fn sky_of(camera: Camera, request: Request) -> SkyCharge? {
+  magnitude = request.sky_magnitude else return SkyCharge { per_pixel: 0, total: 0 }
   per_pixel = try camera.sky_charge_of(magnitude, request.seconds)
   pixels = Charge(camera.sensor.width * camera.sensor.height)
-  Glow { per_pixel, total: try StarCharge.of(try pixels.checked_mul(per_pixel)) }
+  SkyCharge { per_pixel, total: try StarCharge.of(try pixels.checked_mul(per_pixel)) }
 }
 
 // The charge above the sky in the aperture when the target is exposed alone, and when all the other

@@ -126,17 +126,17 @@ test "any field's charge is accounted for" (stars: List<(i8, i8, u8)>, angle: An
 // Exposes the whole sensor three times: with all the stars, the target alone, and the others.
 fn Field.plain_trial(self) -> Trial {
   layers = @plain_layers()
-  (chip, radius, glow) = (@camera.sensor, @request.radius, @plain_sky())
+  (chip, radius, sky) = (@camera.sensor, @request.radius, @plain_sky())
   var others = @stars.map(star => @plain_source(star))
-  (columns, lost) = plain.exposed(chip, layers, others, glow)
+  (columns, lost) = plain.exposed(chip, layers, others, sky)
   target = others.remove(@request.target)
   (x, y) = (Int(target.position.x), Int(target.position.y))
   var reading: Reading? = none
   if min(min(x, 8 * chip.width - x), min(y, 8 * chip.height - y)) >= radius {
     signal =
-      plain.in_circle(plain.exposed(chip, layers, [target], glow).0, target.position, radius, glow)
+      plain.in_circle(plain.exposed(chip, layers, [target], sky).0, target.position, radius, sky)
     unwanted =
-      plain.in_circle(plain.exposed(chip, layers, others, glow).0, target.position, radius, glow)
+      plain.in_circle(plain.exposed(chip, layers, others, sky).0, target.position, radius, sky)
     is_saturated = plain.is_saturated(columns, Int(chip.capacity), target.position, radius)
     reading = Reading { signal: Charge(signal), unwanted: Charge(unwanted), is_saturated }
   }
@@ -182,17 +182,17 @@ test "the drawn fields have each kind of reading" {
 // Returns which of three things the sky does to the field's trial, and checks that it does no more.
 fn check_sky(seed: u64) -> Text {
   field = draw_moonlit_field(seed)
-  (chip, glow) = (field.camera.sensor, Charge(field.plain_sky()))
+  (chip, sky) = (field.camera.sensor, Charge(field.plain_sky()))
   (dark, lit) = (draw_field(seed).trials().0, field.trials().0)
-  added = glow * Charge(chip.width * chip.height)
+  added = sky * Charge(chip.width * chip.height)
   expect lit.on_sensor + lit.lost == dark.on_sensor + dark.lost + added
-  expect lit.peak == min(dark.peak + glow, chip.capacity)
-  if dark.peak + glow < chip.capacity {
-    expect lit == Trial { ..dark, on_sensor: dark.on_sensor + added, peak: dark.peak + glow }
+  expect lit.peak == min(dark.peak + sky, chip.capacity)
+  if dark.peak + sky < chip.capacity {
+    expect lit == Trial { ..dark, on_sensor: dark.on_sensor + added, peak: dark.peak + sky }
     return "it fits"
   }
 
-  if glow < chip.capacity { return "it fills some pixels" }
+  if sky < chip.capacity { return "it fills some pixels" }
   expect lit.reading
     == dark.reading.map(_ => Reading { signal: 0, unwanted: 0, is_saturated: true })
   "it fills them all"

@@ -1,12 +1,12 @@
 // The tables that are printed at the end.
 import unicode
 import ./charge { Charge }
-import ./rehearsal { Glow, Recommendation, Trial }
+import ./rehearsal { SkyCharge, Recommendation, Trial }
 import ./sweep { Findings, Row }
 
 pub fn text(
   total_charge: Charge,
-  sky: Glow?,
+  sky: SkyCharge?,
   trials: [Trial],
   best: Recommendation?,
   findings: Findings?,
@@ -31,9 +31,9 @@ fn row(trial: Trial) -> List<Text> {
   ["{trial.angle}", unwanted, signal, "{trial.on_sensor}", "{trial.lost}", "{trial.peak}"]
 }
 
-fn sky_line(sky: Glow?) -> Text {
-  glow = sky else return ""
-  "The sky gives {glow.total} more, {glow.per_pixel} in each pixel.\n"
+fn sky_line(sky: SkyCharge?) -> Text {
+  given = sky else return ""
+  "The sky gives {given.total} more, {given.per_pixel} in each pixel.\n"
 }
 
 fn verdict(best: Recommendation?) -> Text {

@@ -83,9 +83,9 @@ test "strips of any width match the plain exposure" (
   strip_width: Small,
   capacity: u8,
   stars: List<AnyStar>,
-  glow: u8,
+  sky_level: u8,
 ) {
-  sky = each(0, Int(glow))
+  sky = each(0, Int(sky_level))
   sensor = Sensor { width, height, capacity }
   (layers, sources) = (spiky(), sources_of(stars, 4))
   (columns, lost) = exposed(Scene.new(sensor, layers, sources, StarCharge(sky)), strip_width)

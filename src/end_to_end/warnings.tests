@@ -9,7 +9,7 @@ import ../angle
 import ../fields
 import ../plain
 import ../rehearsal
-import ../sky
+import ../star_list
 
 test "a neighbor named #1 is left out with a warning" with scenarios {
   stars = "name, ra, dec, magnitude\nquasar, 10, 0, 17\n#1, 10, 0.003, 10\n"
@@ -144,9 +144,9 @@ test "a target with nearly the most charge is measured exactly, and warned of" w
 
 // A target and a few neighbors close by. Each has from half of what a pixel holds to four times
 // that.
-fn draw_stars(seed: u64) -> List<sky.Star> {
+fn draw_stars(seed: u64) -> List<star_list.Star> {
   var rng = random.new(seed)
-  var stars: List<sky.Star> = [fields.star(10, 0, 17.4 + rng.float())]
+  var stars: List<star_list.Star> = [fields.star(10, 0, 17.4 + rng.float())]
   for _ in 0..rng.below(4) {
     stars.push(fields.star(7 + rng.below(7), rng.below(9) - 4, 16.0 + 2.2 * rng.float()))
   }
@@ -162,7 +162,7 @@ fn is_plainly_saturated(exposure: rehearsal.Exposure) -> Bool {
 
 // Runs the stars at three angles, and checks for a warning if the recommended one is saturated, and
 // only then. Returns whether it is, and whether any of the three is.
-fn check_saturation(stars: [sky.Star]) -> (Bool, Bool) {
+fn check_saturation(stars: [star_list.Star]) -> (Bool, Bool) {
   prepared = fields.rehearse(fields.no_spikes, stars)
   exposures = [0, 25, 90].map(degrees => prepared.try_angle(angle.degrees(degrees)))
   best = exposures.min_by(exposure => exposure.trial.reading?.unwanted else panic("it's on"))
