@@ -32,21 +32,22 @@ test "a neighbor's spill only counts if it could fill the room that the sky leav
 test "the finest step is advised if even that is too coarse" {
   tall = camera.parse("width 9\nheight 65536\ncapacity 10\nscale 3.6\nzero_point 25\n{no_spikes}")
   stars = [star(0, 0, 20.0), star(0, 27_640, 5.0)]
-  request = Request { target: 0, axis: stars[0].direction, seconds: 1.0, radius: 16 }
-  expect Rehearsal(tall, blur.parse("0 1\n2 0"), stars, request).skipped_spill(each(1, 25))
+  observation = Observation { target: 0, axis: stars[0].direction, seconds: 1.0, radius: 16 }
+  expect Rehearsal(tall, blur.parse("0 1\n2 0"), stars, observation).skipped_spill(each(1, 25))
     == SkippedSpill { name: "at 0 27640", step: 1 }
 }
 
 // The distance of each neighbor that the step is too coarse for, by README.md's rule.
 fn Field.plain_too_coarse(self, step: Int) -> List<(Text, F64)> {
-  (x, y) = plain.landing(@stars[@request.target].direction, @request.axis, 0.0, @camera.scale)
+  (x, y) =
+    plain.landing(@stars[@observation.target].direction, @observation.axis, 0.0, @camera.scale)
   room = max(Int(@camera.sensor.capacity) - @plain_sky(), 0)
   @stars.filter_map(listed => {
-    (right, down) = plain.landing(listed.direction, @request.axis, 0.0, @camera.scale)
+    (right, down) = plain.landing(listed.direction, @observation.axis, 0.0, @camera.scale)
     d = ((right - x).powi(2) + (down - y).powi(2)).sqrt()
     is_too_coarse = d <= F64(@camera.sensor.height)
       and F64(@plain_source(listed).charge) > d * F64(room)
-      and d * F64(step) * math.pi / 18_000.0 > F64(@request.radius) / 4.0
+      and d * F64(step) * math.pi / 18_000.0 > F64(@observation.radius) / 4.0
     if is_too_coarse { some((copy listed.name, d)) } else { none }
   })
 }

@@ -7,7 +7,7 @@ import ./blur
 import ./camera { Camera }
 import ./charge { Charge, StarCharge }
 import ./plain
-import ./rehearsal { Culprit, Rehearsal, Request }
+import ./rehearsal { Culprit, Rehearsal, Observation }
 import ./sensor { Layer, Source }
 import ./star_list { Direction, Star }
 import ./stamp { Position }
@@ -32,7 +32,7 @@ pub fn rehearse(
   profile: Str = "0 1\n0.5 0",
   sky: F64? = none,
 ) -> Rehearsal {
-  request = Request {
+  observation = Observation {
     target: 0,
     axis: Direction { ra: 10.0, dec: 0.0 },
     seconds: 1.0,
@@ -40,7 +40,7 @@ pub fn rehearse(
     sky_magnitude: sky,
   }
 
-  Rehearsal(camera.parse(small_camera + spikes), blur.parse(profile), stars, request)
+  Rehearsal(camera.parse(small_camera + spikes), blur.parse(profile), stars, observation)
 }
 
 // The magnitude of a sky that gives each pixel this many electrons.
@@ -49,7 +49,7 @@ pub fn sky_giving(electrons: Int) -> F64 { 25.0 - 2.5 * (F64(electrons) / 12.96)
 const field_blur = "0 9\n1 3\n2 0"
 
 // All that a user gives the program, but for the blur, which is always `field_blur`.
-pub data Field { camera: Camera, stars: List<Star>, request: Request, angle: Angle }
+pub data Field { camera: Camera, stars: List<Star>, observation: Observation, angle: Angle }
 
 fn between(edit rng: random.Rng, low: F64, high: F64) -> F64 { low + (high - low) * rng.float() }
 
@@ -89,7 +89,7 @@ pub fn draw_field(seed: u64) -> Field {
   Field {
     camera: camera.parse(settings),
     stars,
-    request: Request { target: at, axis, seconds: 1.0, radius: Radius(8 + rng.below(30)) },
+    observation: Observation { target: at, axis, seconds: 1.0, radius: Radius(8 + rng.below(30)) },
     angle: Angle { hundredths: rng.below(36_000) },
   }
 }
@@ -97,7 +97,7 @@ pub fn draw_field(seed: u64) -> Field {
 // The same, under a sky that gives a pixel from one electron to a little over its capacity.
 pub fn draw_moonlit_field(seed: u64) -> Field {
   var rng = random.new(~seed), field = draw_field(seed)
-  field.request.sky_magnitude = sky_giving(1 + rng.below(Int(field.camera.sensor.capacity) + 2))
+  field.observation.sky_magnitude = sky_giving(1 + rng.below(Int(field.camera.sensor.capacity) + 2))
   field
 }
 
@@ -105,7 +105,7 @@ pub fn draw_moonlit_field(seed: u64) -> Field {
 pub fn each_field(seed: u64) -> Field { each(draw_field(seed), draw_moonlit_field(seed)) }
 
 pub fn Field.rehearsal(self) -> Rehearsal {
-  Rehearsal(@camera, blur.parse(field_blur), @stars, @request)
+  Rehearsal(@camera, blur.parse(field_blur), @stars, @observation)
 }
 
 // The camera's layers at the field's angle, with every stamp drawn.
@@ -114,12 +114,12 @@ pub fn Field.plain_layers(self) -> List<Layer> {
 }
 
 pub fn Field.plain_sky(self) -> Int {
-  magnitude = @request.sky_magnitude else return 0
+  magnitude = @observation.sky_magnitude else return 0
   (12.96 * F64(100).pow((25.0 - magnitude) / 5.0)).round().to_int() else panic("it's faint")
 }
 
 pub fn Field.plain_source(self, star: Star) -> Source {
-  (right, down) = plain.landing(star.direction, @request.axis, @angle.degrees(), @camera.scale)
+  (right, down) = plain.landing(star.direction, @observation.axis, @angle.degrees(), @camera.scale)
   x = ((F64(@camera.sensor.width) / 2.0 + right) * 8.0).round().to_int() else panic("it's near")
   y = ((F64(@camera.sensor.height) / 2.0 + down) * 8.0).round().to_int() else panic("it's near")
   electrons = F64(100).pow((25.0 - star.magnitude) / 5.0).round().to_int() else panic("it's faint")
@@ -129,12 +129,12 @@ pub fn Field.plain_source(self, star: Star) -> Source {
 // Exposes the whole sensor once for each neighbor.
 pub fn Field.plain_blame(self) -> Culprit? {
   layers = @plain_layers()
-  center = @plain_source(@stars[@request.target]).position
+  center = @plain_source(@stars[@observation.target]).position
   var culprit: Culprit? = none
   for at, neighbor in @stars {
-    if at == @request.target { continue }
+    if at == @observation.target { continue }
     (columns, _) = plain.exposed(@camera.sensor, layers, [@plain_source(neighbor)], @plain_sky())
-    amount = plain.in_circle(columns, center, @request.radius, @plain_sky())
+    amount = plain.in_circle(columns, center, @observation.radius, @plain_sky())
     if amount > (culprit?.amount else 0) {
       culprit = Culprit { name: neighbor.name, amount: Charge(amount) }
     }

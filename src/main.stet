@@ -77,7 +77,7 @@ fn warn_of_coarse_sweep(prepared: Rehearsal, range: angle.Sweep) {
 }
 
 // Returns none if there's to be no sweep.
-fn sweep_request(options: Options) -> sweep.Request? {
+fn sweep_request(options: Options) -> sweep.SweepRequest? {
   limit_text = options.limit else {
     if options.sweep is not none { fail Failure.bad_input("--sweep needs --limit") }
     return none
@@ -89,7 +89,7 @@ fn sweep_request(options: Options) -> sweep.Request? {
   range = angle.parse_sweep(options.sweep else default_sweep) else fail Failure.bad_input(
     "--sweep has to be one range like 0:360:0.25, with at most two decimal places"
   )
-  sweep.Request { sweep: range, limit: most }
+  sweep.SweepRequest { sweep: range, limit: most }
 }
 
 fn prepare(options: Options) -> Rehearsal {
@@ -110,7 +110,7 @@ fn prepare(options: Options) -> Rehearsal {
     none => stars[target].direction
   }
 
-  request = rehearsal.Request {
+  observation = rehearsal.Observation {
     target,
     axis,
     seconds: options.seconds,
@@ -118,7 +118,7 @@ fn prepare(options: Options) -> Rehearsal {
     sky_magnitude: options.sky,
   }
 
-  Rehearsal(instrument, stamps, stars, request) catch e {
+  Rehearsal(instrument, stamps, stars, observation) catch e {
     cause: Text = match e {
       rehearsal.TooBright(star) => star.name
       rehearsal.SkyTooBright(_) => "--sky"

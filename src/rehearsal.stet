@@ -36,8 +36,9 @@ pub type Rehearsal {
 // What the sky gives each pixel, and the whole sensor.
 pub data SkyCharge { per_pixel: StarCharge, total: StarCharge }
 
-// `target` is a position in the star list. The sky is black if it has no magnitude.
-pub data Request {
+// What the observer chooses, but for the angle. `target` is an index into the star list. The sky is
+// black if it has no magnitude.
+pub data Observation {
   target: Int,
   axis: Direction,
   seconds: F64,
@@ -51,32 +52,32 @@ pub data TooBright { name: Text }
 // The stars' charge can be counted, but not with the sky's.
 pub data SkyTooBright {}
 
-spec fn light_of(star: Star, camera: Camera, request: Request) -> Light {
+spec fn light_of(star: Star, camera: Camera, observation: Observation) -> Light {
   Light {
-    offset: star.direction.offset_from(request.axis),
-    charge: camera.charge_of(star.magnitude, request.seconds) else 0,
+    offset: star.direction.offset_from(observation.axis),
+    charge: camera.charge_of(star.magnitude, observation.seconds) else 0,
   }
 }
 
-spec fn sky_per_pixel(camera: Camera, request: Request) -> StarCharge? {
-  magnitude = request.sky_magnitude else return 0
-  camera.sky_charge_of(magnitude, request.seconds)
+spec fn sky_per_pixel(camera: Camera, observation: Observation) -> StarCharge? {
+  magnitude = observation.sky_magnitude else return 0
+  camera.sky_charge_of(magnitude, observation.seconds)
 }
 
 pub fn Rehearsal.new(
   take camera: Camera,
   take blur: StampSet,
   stars: [Star],
-  request: Request,
+  observation: Observation,
 ) -> Rehearsal {
-  require 0 <= request.target < stars.size
+  require 0 <= observation.target < stars.size
   proved require blur.is_complete()
 
   // Every listed star counts toward the total, and an exposure is only refused if that and the sky
   // come to too much.
-  spec listed = stars.map(star => light_of(star, old camera, request))
+  spec listed = stars.map(star => light_of(star, old camera, observation))
   spec total = listed.sum(light => light.charge)
-  spec sky_charge = sky_per_pixel(old camera, request)
+  spec sky_charge = sky_per_pixel(old camera, observation)
   claim if succeeds {
     result.total_charge == total and result.sky.per_pixel == sky_charge
   }
@@ -85,25 +86,28 @@ pub fn Rehearsal.new(
     == (sky_charge is none
       or not can_count((old camera).sensor, total, sky_charge else 0)
       or any star in stars {
-        (old camera).charge_of(star.magnitude, request.seconds) is none
+        (old camera).charge_of(star.magnitude, observation.seconds) is none
       })
 
   // The target is the star that was asked for, and its neighbors are all of the others.
   claim if succeeds {
-    identical(result.target, listed[request.target])
-      and identical(result.neighbors, listed[..request.target] + listed[request.target + 1..])
+    identical(result.target, listed[observation.target])
+      and identical(
+        result.neighbors,
+        listed[..observation.target] + listed[observation.target + 1..],
+      )
   }
 
   claim if succeeds {
     every at, name in result.neighbor_names {
-      name == stars[if at < request.target { at } else { at + 1 }].name
+      name == stars[if at < observation.target { at } else { at + 1 }].name
     }
   }
 
   claim if succeeds {
     identical(result.camera, old camera)
       and identical(result.blur, Frozen.of(old blur))
-      and result.radius == request.radius
+      and result.radius == observation.radius
   }
 
   var lights = List<Light>(), total_charge: StarCharge = 0
@@ -115,21 +119,22 @@ pub fn Rehearsal.new(
       == lights.sum(light => light.charge)
         + listed[at].charge
         + listed[at + 1..].sum(light => light.charge)
-    own = camera.charge_of(star.magnitude, request.seconds) else fail TooBright { name: star.name }
+    own = camera.charge_of(star.magnitude, observation.seconds)
+      else fail TooBright { name: star.name }
     total_charge = StarCharge.of(Charge(total_charge) + own) else fail TooBright { name: star.name }
-    lights.push(Light { offset: star.direction.offset_from(request.axis), charge: own })
+    lights.push(Light { offset: star.direction.offset_from(observation.axis), charge: own })
   }
 
-  sky = sky_of(camera, request) else fail SkyTooBright {}
+  sky = sky_of(camera, observation) else fail SkyTooBright {}
   if sky.total > charge.max_charge - total_charge { fail SkyTooBright {} }
 
   var neighbor_names = stars.map(star => copy star.name)
-  _ = neighbor_names.remove(request.target)
-  target = lights.remove(request.target)
+  _ = neighbor_names.remove(observation.target)
+  target = lights.remove(observation.target)
   Rehearsal {
     camera,
     blur: Frozen.of(blur),
-    radius: request.radius,
+    radius: observation.radius,
     target,
     neighbors: lights,
     neighbor_names,
@@ -139,9 +144,9 @@ pub fn Rehearsal.new(
 }
 
 // Returns none if it's more than an exposure can count.
-fn sky_of(camera: Camera, request: Request) -> SkyCharge? {
-  magnitude = request.sky_magnitude else return SkyCharge { per_pixel: 0, total: 0 }
-  per_pixel = try camera.sky_charge_of(magnitude, request.seconds)
+fn sky_of(camera: Camera, observation: Observation) -> SkyCharge? {
+  magnitude = observation.sky_magnitude else return SkyCharge { per_pixel: 0, total: 0 }
+  per_pixel = try camera.sky_charge_of(magnitude, observation.seconds)
   pixels = Charge(camera.sensor.width * camera.sensor.height)
   SkyCharge { per_pixel, total: try StarCharge.of(try pixels.checked_mul(per_pixel)) }
 }

@@ -126,10 +126,10 @@ test "any field's charge is accounted for" (stars: List<(i8, i8, u8)>, angle: An
 // Exposes the whole sensor three times: with all the stars, the target alone, and the others.
 fn Field.plain_trial(self) -> Trial {
   layers = @plain_layers()
-  (chip, radius, sky) = (@camera.sensor, @request.radius, @plain_sky())
+  (chip, radius, sky) = (@camera.sensor, @observation.radius, @plain_sky())
   var others = @stars.map(star => @plain_source(star))
   (columns, lost) = plain.exposed(chip, layers, others, sky)
-  target = others.remove(@request.target)
+  target = others.remove(@observation.target)
   (x, y) = (Int(target.position.x), Int(target.position.y))
   var reading: Reading? = none
   if min(min(x, 8 * chip.width - x), min(y, 8 * chip.height - y)) >= radius {
@@ -157,7 +157,7 @@ test "any field's trial matches the plain one, with both of its readings" (seed:
 test "a target's brightness doesn't change its unwanted charge" (seed: u64) {
   var field = each_field(seed)
   before = field.trials().0.reading?.unwanted
-  field.stars[field.request.target].magnitude = each(15.0, 40.0)
+  field.stars[field.observation.target].magnitude = each(15.0, 40.0)
   expect field.trials().0.reading?.unwanted == before
 }
 
@@ -235,8 +235,8 @@ test "turning spikes read as they would with every stamp drawn, for few stars or
   var rng = random.new(7), field = draw_field(0)
   field.camera = camera.parse("{small_camera}{one_spike}\nsupports_turn_with sky")
   count = each(2, 20, 63, 64)
-  field.stars = List.filled_by(count, _ => draw_star(edit rng, field.request.axis, 2.0))
-  field.request.target = count / 2
+  field.stars = List.filled_by(count, _ => draw_star(edit rng, field.observation.axis, 2.0))
+  field.observation.target = count / 2
   rehearsal = field.rehearsal()
   angles = List.filled_by(7, i => degrees(50 * i))
   expected =

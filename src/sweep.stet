@@ -7,7 +7,7 @@ import ./chart { Chart, Safest, Stretch }
 import ./limit { Limit, State }
 import ./rehearsal { Culprit, Exposure, Rehearsal }
 
-pub data Request { sweep: Sweep, limit: Limit }
+pub data SweepRequest { sweep: Sweep, limit: Limit }
 
 // One stretch. `worst` is none if it's off, and only one that's blocked can have a neighbor to
 // blame.
@@ -55,7 +55,7 @@ spec fn Row.is_fair(self, prepared: Rehearsal, exposure: Exposure) -> Bool {
   }
 }
 
-pub fn run(prepared: Rehearsal, request: Request) -> Findings {
+pub fn run(prepared: Rehearsal, request: SweepRequest) -> Findings {
   spec range = request.sweep
   claim result.has_most_room(range)
   claim if result.safest is some(best) { result.is_clear_with_room(range, best) }
