@@ -6,13 +6,13 @@ import ./angle
 import ./aperture
 import ./blur
 import ./camera
+import ./findings { SweepRequest }
 import ./input
 import ./limit
 import ./preview
 import ./rehearsal { Rehearsal, Trial }
 import ./report
 import ./star_list
-import ./sweep
 
 // Simulates an exposure at several camera angles, and recommends the one that keeps a target
 // clearest of its neighbors' light.
@@ -77,7 +77,7 @@ fn warn_of_coarse_sweep(prepared: Rehearsal, range: angle.Sweep) {
 }
 
 // Returns none if there's to be no sweep.
-fn sweep_request(options: Options) -> sweep.SweepRequest? {
+fn sweep_request(options: Options) -> SweepRequest? {
   limit_text = options.limit else {
     if options.sweep is not none { fail Failure.bad_input("--sweep needs --limit") }
     return none
@@ -89,7 +89,7 @@ fn sweep_request(options: Options) -> sweep.SweepRequest? {
   range = angle.parse_sweep(options.sweep else default_sweep) else fail Failure.bad_input(
     "--sweep has to be one range like 0:360:0.25, with at most two decimal places"
   )
-  sweep.SweepRequest { sweep: range, limit: most }
+  SweepRequest { sweep: range, limit: most }
 }
 
 fn prepare(options: Options) -> Rehearsal {
@@ -150,25 +150,25 @@ fn try_angles(prepared: Rehearsal, angles: [angle.Angle], folder: Path) -> List<
 fn run(options: Options) -> Bool {
   // The report has a trial for the safest angle and each that was asked for, and recommends the
   // best of those.
-  claim before report.text(total, sky, trials, best, findings) {
+  claim before report.text(total, sky, trials, best, swept) {
     last angle.parse_list(asked) returned some(angles)
       and asked == options.angles
       and last prepare returned prepared
-      and prepared.has_tried(sweep.angles_to_try(findings, angles), trials)
+      and prepared.has_tried(findings.angles_to_try(swept, angles), trials)
       and last try_angles returned made
       and made == trials
       and total == prepared.total_charge
       and sky == (if options.sky is none { none } else { prepared.sky })
       and best == rehearsal.recommend(trials)
       and last sweep_request returned request
-      and identical(findings, request.map(wanted => sweep.run(prepared, wanted)))
+      and identical(swept, request.map(wanted => findings.gather(prepared, wanted)))
   }
 
   claim if succeeds {
-    last report.text(_, _, trials, _, findings) returned _
+    last report.text(_, _, trials, _, swept) returned _
       and result
         == ((any trial in trials { trial.reading is not none })
-          and if findings is some(found) { found.safest is not none } else { true })
+          and if swept is some(found) { found.safest is not none } else { true })
   }
 
   angles = angle.parse_list(options.angles) else fail Failure.bad_input(
@@ -176,16 +176,14 @@ fn run(options: Options) -> Bool {
   )
   request = sweep_request(options)
   prepared = prepare(options)
-  findings = request.map(wanted => sweep.run(prepared, wanted))
-  trials = try_angles(prepared, sweep.angles_to_try(findings, angles), options.out.path()) catch e {
+  swept = request.map(wanted => findings.gather(prepared, wanted))
+  trials = try_angles(prepared, findings.angles_to_try(swept, angles), options.out.path()) catch e {
     fail Failure.write_failed("{e}")
   }
 
   best = rehearsal.recommend(trials)
   sky = options.sky.map(_ => prepared.sky)
-  io.with_stdout(
-    add => add(report.text(prepared.total_charge, sky, trials, best, findings))
-  ) catch e {
+  io.with_stdout(add => add(report.text(prepared.total_charge, sky, trials, best, swept))) catch e {
     fail Failure.write_failed("the report is incomplete: {e}")
   }
 
@@ -196,7 +194,7 @@ fn run(options: Options) -> Bool {
     )
   }
 
-  best is not none and (findings is none or findings?.safest is not none)
+  best is not none and (swept is none or swept?.safest is not none)
 }
 
 fn main() -> u8 {

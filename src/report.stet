@@ -1,8 +1,8 @@
 // The tables that are printed at the end.
 import unicode
 import ./charge { Charge }
+import ./findings { Findings, Row }
 import ./rehearsal { SkyCharge, Recommendation, Trial }
-import ./sweep { Findings, Row }
 
 pub fn text(
   total_charge: Charge,

@@ -19,7 +19,7 @@ fn check_sweep(take field: Field, percent: u64) -> Findings {
     Swept { turned: 100 * degrees, order, state: plain_state(reading, percent), unwanted }
   })
 
-  findings = run(prepared, SweepRequest {
+  findings = gather(prepared, SweepRequest {
     sweep: angle.parse_sweep("-20:400:35") else panic("it's a range"),
     limit: limit.parse("{percent}%") else panic("it's a limit"),
   })

@@ -1,5 +1,5 @@
 // Sweeps the camera through a range of angles, and gathers what the report says of them.
-part proofs/sweep
+part proofs/findings
 
 import ./angle { Angle, Sweep }
 import ./charge { Charge }
@@ -55,7 +55,7 @@ spec fn Row.is_fair(self, prepared: Rehearsal, exposure: Exposure) -> Bool {
   }
 }
 
-pub fn run(prepared: Rehearsal, request: SweepRequest) -> Findings {
+pub fn gather(prepared: Rehearsal, request: SweepRequest) -> Findings {
   spec range = request.sweep
   claim result.has_most_room(range)
   claim if result.safest is some(best) { result.is_clear_with_room(range, best) }

@@ -1,5 +1,5 @@
 // Lemmas that carry what's known of a chart's places over to the angles in the report's rows.
-part of sweep
+part of findings
 
 spec fn Row.shows(self, range: Sweep, stretch: Stretch) -> Bool {
   @from == range.angle_of(stretch.start)
