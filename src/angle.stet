@@ -1,9 +1,9 @@
-// Camera angles. At 0, north is at the top of the sensor and east is at its left. At 90, east is at
-// the top.
+// Camera angles, and the lists and ranges of them that the options give. At 0, north is at the top
+// of the sensor and east is at its left. At 90, east is at the top.
 
 pub const full_turn = 36_000
 
-type Degrees = Decimal(2)
+pub type Degrees = Decimal(2)
 
 pub data Angle { hundredths: Int where 0 <= it < full_turn }
 
@@ -25,10 +25,10 @@ pub fn Angle.preview_name(self) -> Text {
 }
 
 // In hundredths of a degree.
-data Range { first: Int, last: Int, step: Int } where first <= last and step > 0
+pub data Range { first: Int, last: Int, step: Int } where first <= last and step > 0
 
 // Where a range is after some steps, within one turn.
-spec fn Range.after(self, steps: Int) -> Int { (@first + @step * steps).floor_mod(full_turn) }
+pub spec fn Range.after(self, steps: Int) -> Int { (@first + @step * steps).floor_mod(full_turn) }
 
 spec fn Range.has(self, angle: Angle) -> Bool {
   any steps in 0..(@last - @first) / @step + 1 { @after(steps) == angle.hundredths }
@@ -106,7 +106,7 @@ fn Range.add_to(self, edit angles: Set<Angle>) {
 }
 
 // A single angle is a range that ends where it starts.
-fn parse_range(text: Str) -> Range? {
+pub fn parse_range(text: Str) -> Range? {
   var numbers = List<Int>()
   for word in text.split(':') { numbers.push((try Degrees.read(word.trim())).units) }
   match numbers {
@@ -114,85 +114,4 @@ fn parse_range(text: Str) -> Range? {
     [first, last, step] if first <= last and step > 0 => Range { first, last, step }
     else => none
   }
-}
-
-// The angles of one range, as far as they stop short of a whole turn. Each has a place, which
-// counts from 0.
-pub type Sweep { first: Angle, pub readonly step: Int, pub readonly size: Int }
-  claim @step > 0 and @size > 0 and @step * (@size - 1) < full_turn
-
-// The sweep has the range's angles in order, up to its last or to the last before a whole turn.
-spec fn Sweep.follows(self, range: Range) -> Bool {
-  (reached, next) = (range.step * (@size - 1), range.step * @size)
-  (every place in 0..@size { @angle_at(place).hundredths == range.after(place) })
-    and range.first + reached <= range.last
-    and reached < full_turn
-    and (range.first + next > range.last or next >= full_turn)
-    and @goes_round() == (next >= full_turn)
-}
-
-// Reads FIRST:LAST:STEP. A lone number is refused, since it might be meant as the step.
-pub fn parse_sweep(text: Str) -> Sweep? {
-  claim (result is none) == (not text.has(':') or parse_range(text) is none)
-  claim if result is some(sweep) { parse_range(text) is some(range) and sweep.follows(range) }
-
-  if not text.has(':') { return none }
-  range = try parse_range(text)
-  span = Int(min(i128(range.last) - range.first, full_turn - 1))
-  Sweep {
-    first: Angle { hundredths: range.first.floor_mod(full_turn) },
-    step: range.step,
-    size: span / range.step + 1,
-  }
-}
-
-// A step in hundredths of a degree, as `--sweep` would be given it. It may be more than a turn.
-pub fn step_text(step: Int) -> Text { Degrees.units(step).text().without_trailing_zeros() }
-
-// Whether one more step would reach or pass a whole turn.
-pub fn Sweep.goes_round(self) -> Bool { @step * @size >= full_turn }
-
-// Places from `size` on are the same angles again, a whole turn later.
-pub fn Sweep.wrap(self, place: Int) -> Int {
-  require 0 <= place < 2 * @size
-
-  if place < @size { place } else { place - @size }
-}
-
-pub spec fn Sweep.turned(self, place: Int) -> Int {
-  if place < @size { @step * place } else { full_turn + @step * (place - @size) }
-}
-
-// How far a place is from the first, in hundredths of a degree. The step into a second turn may be
-// shorter than the others.
-pub fn Sweep.distance_to(self, place: Int) -> Int {
-  require 0 <= place < 2 * @size
-  claim result == @turned(place)
-
-  @step * @wrap(place) + if place < @size { 0 } else { full_turn }
-}
-
-pub spec fn Sweep.angle_of(self, place: Int) -> Angle {
-  opaque
-  Angle { hundredths: (@first.hundredths + @turned(place)).floor_mod(full_turn) }
-}
-
-pub fn Sweep.angle_at(self, place: Int) -> Angle {
-  claim result == @angle_of(place)
-
-  Angle { hundredths: (@first.hundredths + @distance_to(place)) % full_turn }
-}
-
-pub fn Sweep.angles(self) -> List<Angle> {
-  claim result.size == @size and every place, angle in result { angle == @angle_of(place) }
-
-  List.filled_by(@size, place => @angle_at(place))
-}
-
-// Less than a turn's worth of places are in order around the circle, so no two have the same angle.
-pub proof fn places_keep_order(sweep: Sweep, earlier: Int, later: Int) {
-  require 0 <= earlier <= later < min(earlier + sweep.size, 2 * sweep.size)
-
-  spec turn = sweep.angle_of(earlier).turn_to(sweep.angle_of(later))
-  claim turn == sweep.turned(later) - sweep.turned(earlier) and (turn == 0) == (earlier == later)
 }

@@ -1,20 +1,24 @@
 // Divides a sweep into stretches of angles that have one state, and finds the safest angle.
-import ./angle { Angle, Sweep }
+// sweep.stet says how an angle's place differs from its order.
+import ./angle { Angle }
 import ./charge { Charge }
 import ./limit { Limit, State }
 import ./rehearsal { Reading }
+import ./sweep { Sweep }
 
-// A sweep, with the reading at each of its angles.
+// A sweep, with the reading at each of its angles, by their order.
 pub data Chart { sweep: Sweep, limit: Limit, readings: List<Reading?> }
   where readings.size == sweep.size
 
 // The sweep's places from `start` up to `end`. The last stretch may run on into a second turn.
 pub data Stretch { state: State, start: Int, end: Int }
 
-pub fn Chart.state_at(self, place: Int) -> State { @limit.state_of(@readings[@sweep.wrap(place)]) }
+pub fn Chart.state_at(self, place: Int) -> State {
+  @limit.state_of(@readings[@sweep.order_at(place)])
+}
 
 pub fn Chart.unwanted_at(self, place: Int) -> Charge {
-  @readings[@sweep.wrap(place)]?.unwanted else panic("the angle isn't off the sensor")
+  @readings[@sweep.order_at(place)]?.unwanted else panic("the angle isn't off the sensor")
 }
 
 pub spec fn Stretch.has(self, place: Int) -> Bool { @start <= place < @end }
@@ -124,15 +128,11 @@ pub spec fn Chart.room_of(self, stretch: Stretch, place: Int) -> Int {
 // More room comes first, then less unwanted charge, and then being swept earlier.
 spec fn Chart.beats(self, stretch: Stretch, place: Int, other: Spot) -> Bool {
   (room, other_room) = (@room_of(stretch, place), @room_of(other.stretch, other.place))
-  (order, other_order) = (@order_of(place), @order_of(other.place))
+  (order, other_order) = (@sweep.order_of(place), @sweep.order_of(other.place))
   (unwanted, other_unwanted) = (@amount_of(order), @amount_of(other_order))
   room > other_room
     or (room == other_room and unwanted < other_unwanted)
     or (room == other_room and unwanted == other_unwanted and order < other_order)
-}
-
-pub spec fn Chart.order_of(self, place: Int) -> Int {
-  if place < @sweep.size { place } else { place - @sweep.size }
 }
 
 spec fn Chart.amount_of(self, order: Int) -> Int {
@@ -152,7 +152,7 @@ fn Chart.room_at(self, spot: Spot) -> Int {
 
 // The safest spot has the lowest.
 fn Chart.rank(self, spot: Spot) -> (Int, Charge, Int) {
-  (-@room_at(spot), @unwanted_at(spot.place), @sweep.wrap(spot.place))
+  (-@room_at(spot), @unwanted_at(spot.place), @sweep.order_at(spot.place))
 }
 
 fn Chart.safest_in(self, stretch: Stretch) -> Spot {

@@ -13,11 +13,7 @@ fn chart(range: Str, marks: Str) -> Chart {
     })
   })
 
-  Chart {
-    sweep: angle.parse_sweep(range) else panic("it's a range"),
-    limit: :electrons(5),
-    readings,
-  }
+  Chart { sweep: sweep.parse(range) else panic("it's a range"), limit: :electrons(5), readings }
 }
 
 fn listed(range: Str, marks: Str) -> Text {
@@ -113,7 +109,7 @@ test "any chart has the plain version's stretches, and their worst angles" (seed
       Int(found.sweep.angle_at(stretch.start + i).hundredths)
     }) == group.map(one => one.turned.floor_mod(36_000))
 
-    expect found.worst_place(stretch).map(place => found.sweep.wrap(place))
+    expect found.worst_place(stretch).map(place => found.sweep.order_at(place))
       == if group[0].state == "off" { none } else { plain.worst_of(group).order }
   }
 }

@@ -1,11 +1,12 @@
 // Sweeps the camera through a range of angles, and gathers what the report says of them.
 part proofs/findings
 
-import ./angle { Angle, Sweep }
+import ./angle { Angle }
 import ./charge { Charge }
 import ./chart { Chart, Safest, Stretch }
 import ./limit { Limit, State }
 import ./rehearsal { Culprit, Exposure, Rehearsal }
+import ./sweep { Sweep }
 
 pub data SweepRequest { sweep: Sweep, limit: Limit }
 
@@ -28,10 +29,10 @@ spec fn Findings.room(self, range: Sweep, row: Row, angle: Angle) -> Int {
 
 // If any swept angle is clear there's a safest one, and no clear angle has more room.
 spec fn Findings.has_most_room(self, range: Sweep) -> Bool {
-  every place in 0..range.size {
+  every order in 0..range.size {
     every row in @rows {
-      if row.state == :clear and row.has(range.angle_of(place)) {
-        @safest is some(best) and @room(range, row, range.angle_of(place)) <= best.room.hundredths
+      if row.state == :clear and row.has(range.angle_of(order)) {
+        @safest is some(best) and @room(range, row, range.angle_of(order)) <= best.room.hundredths
       }
     }
   }
@@ -39,7 +40,7 @@ spec fn Findings.has_most_room(self, range: Sweep) -> Bool {
 
 // It's a swept angle in a clear row, and has the room that's reported.
 spec fn Findings.is_clear_with_room(self, range: Sweep, best: Safest) -> Bool {
-  (any place in 0..range.size { range.angle_of(place) == best.angle }) and any row in @rows {
+  (any order in 0..range.size { range.angle_of(order) == best.angle }) and any row in @rows {
     row.state == :clear
       and row.has(best.angle)
       and @room(range, row, best.angle) == best.room.hundredths
@@ -61,14 +62,14 @@ pub fn gather(prepared: Rehearsal, request: SweepRequest) -> Findings {
   claim if result.safest is some(best) { result.is_clear_with_room(range, best) }
 
   // Every swept angle is in exactly one row, whose state is what trying that angle would show.
-  claim every place in 0..range.size {
-    result.rows.count(row => row.has(range.angle_of(place))) == 1
+  claim every order in 0..range.size {
+    result.rows.count(row => row.has(range.angle_of(order))) == 1
   }
 
-  claim every place in 0..range.size {
-    if prepared.try_angle(range.angle_of(place)) returns exposure {
+  claim every order in 0..range.size {
+    if prepared.try_angle(range.angle_of(order)) returns exposure {
       every row in result.rows {
-        if row.has(range.angle_of(place)) {
+        if row.has(range.angle_of(order)) {
           row.state == request.limit.state_of(exposure.trial.reading)
         }
       }
@@ -78,9 +79,9 @@ pub fn gather(prepared: Rehearsal, request: SweepRequest) -> Findings {
   // A star that's blamed gives at least a tenth of its row's `worst` by itself.
   claim every row in result.rows {
     if row.blame is not none {
-      any place in 0..range.size {
-        row.has(range.angle_of(place))
-          and if prepared.try_angle(range.angle_of(place)) returns exposure {
+      any order in 0..range.size {
+        row.has(range.angle_of(order))
+          and if prepared.try_angle(range.angle_of(order)) returns exposure {
             row.is_fair(prepared, exposure)
           }
       }
@@ -153,7 +154,7 @@ fn row_of(swept: Chart, stretch: Stretch, culprits: Map<Angle, Culprit>) -> Row 
     row.blame = name_to_blame(culprit, worst)
   }
 
-  proof row_matches(swept, stretch, row, swept.order_of(place))
+  proof row_matches(swept, stretch, row, swept.sweep.order_of(place))
   row
 }
 

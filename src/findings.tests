@@ -20,7 +20,7 @@ fn check_sweep(take field: Field, percent: u64) -> Findings {
   })
 
   findings = gather(prepared, SweepRequest {
-    sweep: angle.parse_sweep("-20:400:35") else panic("it's a range"),
+    sweep: sweep.parse("-20:400:35") else panic("it's a range"),
     limit: limit.parse("{percent}%") else panic("it's a limit"),
   })
 

@@ -13,6 +13,7 @@ import ./preview
 import ./rehearsal { Rehearsal, Trial }
 import ./report
 import ./star_list
+import ./sweep
 
 // Simulates an exposure at several camera angles, and recommends the one that keeps a target
 // clearest of its neighbors' light.
@@ -70,9 +71,9 @@ fn warn_of_commented_stars(name: Str, text: Str) {
   warn("{name}:{first}: warning: this comment reads as a star, and is left out ({count})")
 }
 
-fn warn_of_coarse_sweep(prepared: Rehearsal, range: angle.Sweep) {
+fn warn_of_coarse_sweep(prepared: Rehearsal, range: sweep.Sweep) {
   skipped = prepared.skipped_spill(range.step) else return
-  step = angle.step_text(skipped.step)
+  step = sweep.step_text(skipped.step)
   warn("warning: the sweep is too coarse for the spill of {skipped.name}; use a step of {step}")
 }
 
@@ -86,7 +87,7 @@ fn sweep_request(options: Options) -> SweepRequest? {
   most = limit.parse(limit_text) else fail Failure.bad_input(
     "--limit has to be whole electrons from 0 to 2^62, or from 0% to 10000% with at most two decimal places"
   )
-  range = angle.parse_sweep(options.sweep else default_sweep) else fail Failure.bad_input(
+  range = sweep.parse(options.sweep else default_sweep) else fail Failure.bad_input(
     "--sweep has to be one range like 0:360:0.25, with at most two decimal places"
   )
   SweepRequest { sweep: range, limit: most }

@@ -18,7 +18,7 @@ spec fn Row.blames_at(self, swept: Chart, culprits: Map<Angle, Culprit>, order: 
     and 10 * culprit.amount >= reading.unwanted
 }
 
-// The angle's place in the turn that begins at `start`.
+// The place of the angle with this order, in the turn that begins at the place `start`.
 spec fn place_from(start: Int, range: Sweep, order: Int) -> Int {
   if order >= start { order } else { order + range.size }
 }
@@ -37,8 +37,8 @@ proof fn row_matches(swept: Chart, stretch: Stretch, row: Row, order: Int) {
   }
 
   last = stretch.end - 1
-  angle.places_keep_order(range, stretch.start, place)
-  angle.places_keep_order(range, stretch.start, last)
+  sweep.places_follow_the_circle(range, stretch.start, place)
+  sweep.places_follow_the_circle(range, stretch.start, last)
 }
 
 // There's a row for each of the stretches, which divide the whole sweep.
@@ -128,7 +128,7 @@ proof fn has_its_room(swept: Chart, stretches: [Stretch], findings: Findings) {
         }
       }
     } by {
-      rooms_match(swept, stretches, rows, at, swept.order_of(place))
+      rooms_match(swept, stretches, rows, at, swept.sweep.order_of(place))
     }
   }
 }
