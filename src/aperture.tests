@@ -66,7 +66,8 @@ test "a full pixel reads the room that the sky left in it" {
 // The circle has all of the pixel, or 52 of its squares.
 test "the parts of the largest exposure are exact" {
   source = sensor.Source { position: Position { x: 20, y: 20 }, charge: charge.max_charge - 1 }
-  scene = Scene.new(Sensor { ..small, capacity: charge.max_charge }, sensor.sharp(), [source])
+  scene =
+    Scene.new(Sensor { ..small, capacity: charge.max_charge }, sensor.sharp(), [source], sky: 0)
   expect at(20, 20, 8).measure(scene) == charge.max_charge - 1
   expect at(16, 16, 8).measure(scene) == 52 * (charge.max_charge / 64) - 1
 }
@@ -75,7 +76,7 @@ test "the parts of the largest exposure are exact" {
 test "a pixel saturates the circle if it's full and has even one square in it" {
   level = each(charge.StarCharge(999), 1000)
   source = sensor.Source { position: Position { x: 260, y: 324 }, charge: level }
-  scene = Scene.new(small, sensor.sharp(), [source])
+  scene = Scene.new(small, sensor.sharp(), [source], sky: 0)
   (touching, clear) =
     each((at(250, 315, 9), at(250, 315, 8)), (at(129, 324, 129), at(128, 324, 128)))
   expect touching.is_saturated(scene) == (level == 1000) and not clear.is_saturated(scene)

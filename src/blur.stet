@@ -31,6 +31,7 @@ pub fn parse(text: Str) -> StampSet {
     radius,
     _ => (-radius, radius),
     (x, y) => pixel_light(points, x, y),
+    stamp.all_phases(),
   ) catch _ {
     fail too_narrow()
   }

@@ -66,7 +66,7 @@ pub fn Camera.layers(
   self,
   blur: Frozen<StampSet>,
   angle: Angle,
-  phases: Set<Phase> = stamp.all_phases(),
+  phases: Set<Phase>,
 ) -> List<Layer> {
   claim sensor.divide_light(result)
   claim if blur.is_complete() {

@@ -100,13 +100,13 @@ test "a star lands within a sixteenth of a pixel of its place, even in a wide fi
 }
 
 test "the spikes share their light equally, and the blur has the rest" {
-  layers = with_spikes("").layers(Frozen.of(stamp.tent()), degrees(0))
+  layers = with_spikes("").layers(Frozen.of(stamp.tent()), degrees(0), stamp.all_phases())
   expect layers.map(layer => F64(layer.to - layer.from) / F64(charge.whole)) == [0.125, 0.125, 0.75]
 }
 
 // Whether the first support's spike passes through a star that's at this offset from its own.
 fn spike_reaches(camera: Camera, offset: Offset, angle: Angle) -> Bool {
-  layers = camera.layers(Frozen.of(stamp.tent()), angle)
+  layers = camera.layers(Frozen.of(stamp.tent()), angle, stamp.all_phases())
   center = camera.position_of(Offset { east: 0.0, north: 0.0 }, angle) else panic("too far")
   other = camera.position_of(offset, angle) else panic("too far")
   cells = stamp.cells_at(layers[0].stamps, center)

@@ -32,7 +32,14 @@ test "a neighbor's spill only counts if it could fill the room that the sky leav
 test "the finest step is advised if even that is too coarse" {
   tall = camera.parse("width 9\nheight 65536\ncapacity 10\nscale 3.6\nzero_point 25\n{no_spikes}")
   stars = [star(0, 0, 20.0), star(0, 27_640, 5.0)]
-  observation = Observation { target: 0, axis: stars[0].direction, seconds: 1.0, radius: 16 }
+  observation = Observation {
+    target: 0,
+    axis: stars[0].direction,
+    seconds: 1.0,
+    radius: 16,
+    sky_magnitude: none,
+  }
+
   expect Rehearsal(tall, blur.parse("0 1\n2 0"), stars, observation).skipped_spill(each(1, 25))
     == SkippedSpill { name: "at 0 27640", step: 1 }
 }

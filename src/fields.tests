@@ -89,7 +89,13 @@ pub fn draw_field(seed: u64) -> Field {
   Field {
     camera: camera.parse(settings),
     stars,
-    observation: Observation { target: at, axis, seconds: 1.0, radius: Radius(8 + rng.below(30)) },
+    observation: Observation {
+      target: at,
+      axis,
+      seconds: 1.0,
+      radius: Radius(8 + rng.below(30)),
+      sky_magnitude: none,
+    },
     angle: Angle { hundredths: rng.below(36_000) },
   }
 }
@@ -110,7 +116,7 @@ pub fn Field.rehearsal(self) -> Rehearsal {
 
 // The camera's layers at the field's angle, with every stamp drawn.
 pub fn Field.plain_layers(self) -> List<Layer> {
-  @camera.layers(Frozen.of(blur.parse(field_blur)), @angle)
+  @camera.layers(Frozen.of(blur.parse(field_blur)), @angle, stamp.all_phases())
 }
 
 pub fn Field.plain_sky(self) -> Int {

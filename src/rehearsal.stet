@@ -43,7 +43,7 @@ pub data Observation {
   axis: Direction,
   seconds: F64,
   radius: Radius,
-  sky_magnitude: F64? = none,
+  sky_magnitude: F64?,
 }
 
 // With this star, the exposure has more charge than can be counted.
@@ -309,7 +309,7 @@ fn Rehearsal.layers_at(self, angle: Angle) -> List<Layer> {
 fn Rehearsal.fixed_layers(self) -> List<Layer> {
   claim every angle: Angle { @can_expose(result, angle) }
 
-  @camera.layers(@blur, Angle { hundredths: 0 })
+  @camera.layers(@blur, Angle { hundredths: 0 }, stamp.all_phases())
 }
 
 // The most that `phases_at` gives for any angle.

@@ -61,15 +61,13 @@ pub type Scene {
   claim have_stamps(@layers, @sources)
   claim @sources.sorted((a, b) => a.position.column() < b.position.column())
 
+// Every caller has to prove what the Scene claims, so nothing is checked here as it runs.
 pub fn Scene.new(
   sensor: Sensor,
   take layers: List<Layer>,
   take sources: List<Source>,
-  sky: StarCharge = 0,
+  sky: StarCharge,
 ) -> Scene {
-  require layers.first()?.from == 0 and layers.last()?.to == charge.whole
-  require every i in 1..layers.size { layers[i - 1].to == layers[i].from }
-  require sources.sum(source => source.charge) <= charge.max_charge
   proved require divide_light(layers) and can_count(sensor, total_of(sources), sky)
   proved require have_stamps(layers, sources)
   claim result.sensor == sensor and identical(result.layers, old layers) and result.sky == sky

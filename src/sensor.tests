@@ -12,8 +12,16 @@ pub fn spiky() -> List<Layer> {
   shape = spike.Shape { length: 11.0, width: 1.0, falloff: 3.0 }
   [
     Layer { stamps: Frozen.of(blur.parse("0 9\n1 3\n2.5 0")), from: 0, to: 1 << 51 },
-    Layer { stamps: Frozen.of(shape.draw(30.0)), from: 1 << 51, to: 3_000_000_000_000_001 },
-    Layer { stamps: Frozen.of(shape.draw(88.0)), from: 3_000_000_000_000_001, to: charge.whole },
+    Layer {
+      stamps: Frozen.of(shape.draw(30.0, stamp.all_phases())),
+      from: 1 << 51,
+      to: 3_000_000_000_000_001,
+    },
+    Layer {
+      stamps: Frozen.of(shape.draw(88.0, stamp.all_phases())),
+      from: 3_000_000_000_000_001,
+      to: charge.whole,
+    },
   ]
 }
 
@@ -97,7 +105,8 @@ test "strips of any width match the plain exposure" (
 test "huge charges match the plain deposit" (width: Small, height: Small, stars: List<AnyStar>) {
   sensor = Sensor { width, height, capacity: charge.max_charge }
   (layers, sources) = (spiky(), sources_of(stars, 51))
-  expect exposed(Scene.new(sensor, layers, sources), 7) == plain.deposited(sensor, layers, sources)
+  expect exposed(Scene.new(sensor, layers, sources, sky: 0), 7)
+    == plain.deposited(sensor, layers, sources)
 }
 
 // The brightnesses are at radii 0, 1, 2 and so on.
@@ -118,7 +127,7 @@ test "each pixel is within about an electron of its part of a star, however brig
 
   layers = [Layer { stamps: blur_of(profile), from: 0, to: charge.whole }]
   sensor = Sensor { width: 8, height: 8, capacity: charge.max_charge }
-  (columns, _) = exposed(Scene.new(sensor, layers, [star]), 8)
+  (columns, _) = exposed(Scene.new(sensor, layers, [star], sky: 0), 8)
   for (column, row), part in plain.blur_parts(profile, star.position) {
     expect F64(columns[column][row]).is_near(part * F64(star.charge), 1.5)
   }
@@ -151,7 +160,7 @@ test "a crowd of faint stars puts its charge where its light falls" (seed: u64) 
   }
 
   sensor = Sensor { width: 8, height: 8, capacity: charge.max_charge }
-  (columns, _) = exposed(Scene.new(sensor, layers, stars), 8)
+  (columns, _) = exposed(Scene.new(sensor, layers, stars, sky: 0), 8)
   for (column, row), amount in expected {
     expect F64(columns[column][row]).is_near(amount, 6.0 + 6.0 * amount.sqrt())
   }
@@ -165,7 +174,7 @@ test "stars that are alike but for their row don't all round the same way" {
   })
 
   sensor = Sensor { width: 2, height: 2000, capacity: 1 }
-  (columns, _) = exposed(Scene.new(sensor, sharp(), stars), 2)
+  (columns, _) = exposed(Scene.new(sensor, sharp(), stars, sky: 0), 2)
   expect 1400 < columns[0].sum() < 1600
 
   quarter = Layer { stamps: Frozen.of(stamp.tent()), from: 0, to: charge.whole / 4 }

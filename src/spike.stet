@@ -6,8 +6,9 @@ import ./stamp { Phase, StampSet }
 pub data Shape { length: F64, width: F64, falloff: F64 }
   where length >= 1.0 and width >= 1.0 and falloff >= 1.0
 
-// The support's direction is in degrees counterclockwise from the top of the sensor.
-pub fn Shape.draw(self, support_degrees: F64, phases: Set<Phase> = stamp.all_phases()) -> StampSet {
+// The support's direction is in degrees counterclockwise from the top of the sensor. The spike is
+// only drawn for stars at those phases.
+pub fn Shape.draw(self, support_degrees: F64, phases: Set<Phase>) -> StampSet {
   claim result.phases == phases
 
   radians = support_degrees.to_radians()

@@ -1,8 +1,10 @@
+import ./stamp { all_phases }
+
 const shape = Shape { length: 20.0, width: 1.0, falloff: 4.0 }
 
 // The pixels with any light to speak of, for a star at the center of pixel (0, 0).
 fn lit_cells(support_degrees: F64) -> List<stamp.Cell> {
-  cells = stamp.cells_at(shape.draw(support_degrees), stamp.Position { x: 4, y: 4 })
+  cells = stamp.cells_at(shape.draw(support_degrees, all_phases()), stamp.Position { x: 4, y: 4 })
   cells.filter(cell => cell.light > 1e-6)
 }
 
@@ -29,7 +31,7 @@ test "no part of a spike is left out of its stamp" (degrees: u8, x: u8, y: u8) {
   wide = Shape { length: 6.0, width: 2.5, falloff: 2.0 }
   position = stamp.Position { x: i32(x % 8), y: i32(y % 8) }
   (sine, cosine) = (F64(degrees).to_radians().sin(), F64(degrees).to_radians().cos())
-  cells = stamp.cells_at(wide.draw(F64(degrees)), position)
+  cells = stamp.cells_at(wide.draw(F64(degrees), all_phases()), position)
   for column in -9..=9 {
     for row in -9..=9 {
       right = F64(column) + 0.5 - F64(position.x) / 8.0
@@ -42,7 +44,10 @@ test "no part of a spike is left out of its stamp" (degrees: u8, x: u8, y: u8) {
 }
 
 test "the smallest shape has light at every position" {
-  set = Shape { length: 1.0, width: 1.0, falloff: 1.0 }.draw(each(0.0, 30.0, 45.0, 90.0))
+  set = Shape { length: 1.0, width: 1.0, falloff: 1.0 }.draw(
+    each(0.0, 30.0, 45.0, 90.0),
+    all_phases(),
+  )
   expect stamp.cells_at(set, stamp.Position { x: 0, y: 0 }).sum(cell => cell.light) == 1.0
 }
 
@@ -78,7 +83,7 @@ test "each pixel gets the part that the formula in NOTES.md gives it" (
     }
   }
 
-  cells = stamp.cells_at(drawn.draw(support), position)
+  cells = stamp.cells_at(drawn.draw(support, all_phases()), position)
   parts = Map.of(cells, cell => ((cell.column, cell.row), cell.light))
   total = brightnesses.values().sum()
   for pixel in parts.keys() + brightnesses.keys() {

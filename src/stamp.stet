@@ -90,7 +90,7 @@ pub fn StampSet.draw(
   radius: F64,
   rows: pure fn(F64) -> (F64, F64),
   light: pure fn(F64, F64) -> F64,
-  phases: Set<Phase> = all_phases(),
+  phases: Set<Phase>,
 ) -> StampSet {
   claim if succeeds { result.phases == phases }
 

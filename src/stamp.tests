@@ -23,7 +23,12 @@ pub fn count_drawn(set: StampSet) -> Int { set.stamps.count(stamp => stamp.light
 
 // Shares the light among the four nearest pixels, by how near each is.
 pub fn tent() -> StampSet {
-  StampSet.draw(1.0, _ => (-1.0, 1.0), (x, y) => max(1.0 - x.abs(), 0.0) * max(1.0 - y.abs(), 0.0))
+  StampSet.draw(
+    1.0,
+    _ => (-1.0, 1.0),
+    (x, y) => max(1.0 - x.abs(), 0.0) * max(1.0 - y.abs(), 0.0),
+    all_phases(),
+  )
 }
 
 test "a star at the center of a pixel stays in it" {
@@ -49,5 +54,5 @@ test "the light is centered on the star, at every step of a pixel" {
 }
 
 test "a shape with no light is refused" {
-  expect StampSet.draw(1.0, _ => (-1.0, 1.0), (_, _) => 0.0) fails NoLight {}
+  expect StampSet.draw(1.0, _ => (-1.0, 1.0), (_, _) => 0.0, all_phases()) fails NoLight {}
 }
