@@ -1,4 +1,4 @@
-// The command line, the input files and the exit codes.
+// The command line, the input files, the warnings and the exit codes.
 import cli
 import io
 import system
@@ -10,7 +10,7 @@ import ./findings { SweepRequest }
 import ./input
 import ./limit
 import ./preview
-import ./rehearsal { Rehearsal, Trial }
+import ./rehearsal { Recommendation, Rehearsal, Trial }
 import ./report
 import ./star_list
 import ./sweep
@@ -61,20 +61,30 @@ fn read_file<T: Owned>(path: Path, name: Str, parse: fn(Str) -> T fails input.Mi
   }
 }
 
-fn warn(message: Str) { Log.line("rehearse: {system.unquoted_line(message)}") }
+// A warning that's about a line of a file begins with its location, such as `stars.csv:3`.
+fn warn(message: Str, location: Str? = none) {
+  prefix: Text = if location is some(line) { "{line}: " } else { "" }
+  Log.line("rehearse: {system.unquoted_line("{prefix}warning: {message}")}")
+}
 
 // Finding charts give stars names such as #1, and a line that starts with one is a comment.
 fn warn_of_commented_stars(name: Str, text: Str) {
   numbers = star_list.commented_stars(text)
   first = numbers.first() else return
   count = if numbers.size == 1 { "1 such line" } else { "{numbers.size} such lines" }
-  warn("{name}:{first}: warning: this comment reads as a star, and is left out ({count})")
+  warn("this comment reads as a star, and is left out ({count})", location: "{name}:{first}")
 }
 
 fn warn_of_coarse_sweep(prepared: Rehearsal, range: sweep.Sweep) {
   skipped = prepared.skipped_spill(range.step) else return
   step = sweep.step_text(skipped.step)
-  warn("warning: the sweep is too coarse for the spill of {skipped.name}; use a step of {step}")
+  warn("the sweep is too coarse for the spill of {skipped.name}; use a step of {step}")
+}
+
+fn warn_of_saturation(best: Recommendation) {
+  if best.reading.is_saturated {
+    warn("the target's circle has a saturated pixel at the recommended angle, {best.angle}")
+  }
 }
 
 // Returns none if there's to be no sweep.
@@ -189,11 +199,7 @@ fn run(options: Options) -> Bool {
   }
 
   if request is some(wanted) { warn_of_coarse_sweep(prepared, wanted.sweep) }
-  if best is some(chosen) and chosen.reading.is_saturated {
-    warn(
-      "warning: the target's circle has a saturated pixel at the recommended angle, {chosen.angle}"
-    )
-  }
+  if best is some(chosen) { warn_of_saturation(chosen) }
 
   best is not none and (swept is none or swept?.safest is not none)
 }
