@@ -10,7 +10,8 @@ import ./findings { SweepRequest }
 import ./input
 import ./limit
 import ./preview
-import ./rehearsal { Recommendation, Rehearsal, Trial }
+import ./recommendation { Recommendation, recommend }
+import ./rehearsal { Rehearsal, Trial }
 import ./report
 import ./star_list
 import ./sweep
@@ -170,7 +171,7 @@ fn run(options: Options) -> Bool {
       and made == trials
       and total == prepared.total_charge
       and sky == (if options.sky is none { none } else { prepared.sky })
-      and best == rehearsal.recommend(trials)
+      and best == recommend(trials)
       and last sweep_request returned request
       and identical(swept, request.map(wanted => findings.gather(prepared, wanted)))
   }
@@ -192,7 +193,7 @@ fn run(options: Options) -> Bool {
     fail Failure.write_failed("{e}")
   }
 
-  best = rehearsal.recommend(trials)
+  best = recommend(trials)
   sky = options.sky.map(_ => prepared.sky)
   io.with_stdout(add => add(report.text(prepared.total_charge, sky, trials, best, swept))) catch e {
     fail Failure.write_failed("the report is incomplete: {e}")

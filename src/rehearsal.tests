@@ -244,25 +244,3 @@ test "turning spikes read as they would with every stamp drawn, for few stars or
   expect rehearsal.read_angles(angles) == expected
   expect expected.any(reading => (reading?.unwanted else 0) > 0)
 }
-
-// The angle of each trial is its position in the list.
-fn recommended(unwanted: [Charge?]) -> F64? {
-  trials = List.filled_by(unwanted.size, i => Trial {
-    angle: degrees(i),
-    reading: unwanted[i].map(amount => Reading {
-      signal: 1,
-      unwanted: amount,
-      is_saturated: false,
-    }),
-    on_sensor: 0,
-    lost: 0,
-    peak: 0,
-  })
-
-  recommend(trials).map(best => best.angle.degrees())
-}
-
-test "the first of the cleanest angles is recommended" {
-  expect recommended([none, 9, 3, none, 3, 4]) == 2.0
-  expect recommended([none, none]) is none and recommended([]) is none
-}

@@ -2,7 +2,8 @@
 import unicode
 import ./charge { Charge }
 import ./findings { Findings, Row }
-import ./rehearsal { SkyCharge, Recommendation, Trial }
+import ./recommendation { Recommendation }
+import ./rehearsal { SkyCharge, Trial }
 
 pub fn text(
   total_charge: Charge,
