@@ -1,5 +1,9 @@
-// Tries an exposure at one camera angle.
-part blame, coarse, layers
+// Prepares all that's the same at every angle, and finds where the stars land at one.
+//
+// The rest of the module is in its parts. layers.stet decides which blur and spikes an angle gets,
+// trial.stet exposes the stars through them, blame.stet finds the neighbor that blocks an angle,
+// and coarse.stet finds one whose spill a sweep could step over.
+part layers, trial, blame, coarse
 
 import parallel
 import ./angle { Angle }
@@ -10,8 +14,6 @@ import ./sensor { Layer, Scene, Source, can_count, have_stamps, total_of }
 import ./star_list { Direction, Offset, Star }
 import ./stamp { Phase, StampSet, phase_count }
 import ./survey
-
-const overview_side = 1024
 
 // The offset is none for a star that's behind the telescope.
 data Light { offset: Offset?, charge: StarCharge }
@@ -151,17 +153,6 @@ fn sky_of(camera: Camera, observation: Observation) -> SkyCharge? {
   SkyCharge { per_pixel, total: try StarCharge.of(try pixels.checked_mul(per_pixel)) }
 }
 
-// The charge above the sky in the aperture when the target is exposed alone, and when all the other
-// stars are. It's saturated if a pixel that counts toward it is full when they're all exposed
-// together.
-pub data Reading { signal: Charge, unwanted: Charge, is_saturated: Bool }
-
-// The reading is none if any of the aperture is off the sensor.
-pub data Trial { angle: Angle, reading: Reading?, on_sensor: Charge, lost: Charge, peak: Charge }
-
-// A trial, and what it takes to draw it. The aperture is none if the target has no position.
-pub data Exposure { trial: Trial, scene: Scene, overview: survey.Overview, aperture: Aperture? }
-
 spec fn Rehearsal.source_of(self, light: Light, angle: Angle) -> Source? {
   Source { position: try @camera.position_of(try light.offset, angle), charge: light.charge }
 }
@@ -170,119 +161,9 @@ spec fn Rehearsal.aperture_at(self, angle: Angle) -> Aperture? {
   Aperture { center: (try @source_of(@target, angle)).position, radius: @radius }
 }
 
-spec fn Rehearsal.keeps_target_on_sensor(self, angle: Angle) -> Bool {
-  @aperture_at(angle) is some(circle) and circle.is_on(@camera.sensor)
-}
-
-// All of the charge is accounted for, no pixel is above capacity, and there's a reading just if the
-// target is on the sensor.
-spec fn Rehearsal.is_trial_of(self, angle: Angle, trial: Trial) -> Bool {
-  trial.angle == angle
-    and trial.on_sensor + trial.lost == @total_charge + @sky.total
-    and trial.peak <= @camera.sensor.capacity
-    and (trial.reading is not none) == @keeps_target_on_sensor(angle)
-}
-
-// There's one trial for each angle, in the same order.
-pub spec fn Rehearsal.has_tried(self, angles: [Angle], trials: [Trial]) -> Bool {
-  trials.size == angles.size and every at, trial in trials { @is_trial_of(angles[at], trial) }
-}
-
-// The scene has the sky, and each of these stars that has a position, on the sensor or off it, and
-// no other.
-spec fn Rehearsal.shows(self, scene: Scene, lights: [Light], angle: Angle) -> Bool {
-  scene.sensor == @camera.sensor
-    and scene.sky == @sky.per_pixel
-    and is_permutation(scene.sources, lights.filter_map(light => @source_of(light, angle)))
-}
-
-// The amount is the charge in the aperture, when just these stars go through the exposure's optics.
-spec fn Rehearsal.measures(self, exposure: Exposure, lights: [Light], amount: Int) -> Bool {
-  exposure.aperture is some(circle) and any scene: Scene {
-    @shows(scene, lights, exposure.trial.angle)
-      and identical(scene.layers, exposure.scene.layers)
-      and amount == circle.charge_in(scene)
-  }
-}
-
-pub fn Rehearsal.try_angle(self, angle: Angle) -> Exposure {
-  claim result.trial.on_sensor == result.scene.held_between(0, @camera.sensor.width)
-  claim @is_trial_of(angle, result.trial)
-  claim @shows(result.scene, @neighbors + [@target], angle)
-  claim identical(result.scene.layers, @layers_at(angle))
-  claim result.aperture == @aperture_at(angle)
-
-  // The target's own light is never unwanted, and every neighbor's always is.
-  claim if result.trial.reading is some(reading) {
-    @measures(result, [@target], reading.signal) and @measures(result, @neighbors, reading.unwanted)
-  }
-
-  claim if result.trial.reading is some(reading) {
-    result.aperture is some(circle) and reading.is_saturated == circle.has_full_pixel(result.scene)
-  }
-
-  // A sweep, which skips the rest of the sensor, reads the same.
-  claim result.trial.reading == @read_angle(@layers_at(angle), angle)
-
-  layers = @layers_at(angle)
-  (target, far_target) = @place([@target], angle)
-  (neighbors, far_neighbors) = @place(@neighbors, angle)
-  scene = Scene.new(@camera.sensor, layers, neighbors + target, @sky.per_pixel)
-  whole = survey.survey(scene, overview_side)
-  lost = whole.lost + far_target + far_neighbors
-
-  aperture = @aperture_around(target)
-  var reading: Reading? = none
-  if aperture is some(circle) and circle.is_on(@camera.sensor) {
-    reading = read_circle(circle, scene, target, neighbors)
-  }
-
-  trial = Trial { angle, reading, on_sensor: whole.on_sensor, lost, peak: whole.peak }
-  Exposure { trial, scene, overview: take whole.overview, aperture }
-}
-
-// Returns the reading that trying each angle would give. It only exposes the circle's columns.
-pub fn Rehearsal.read_angles(self, angles: [Angle]) -> List<Reading?> {
-  claim result.size == angles.size
-  claim every at, reading in result {
-    if @try_angle(angles[at]) returns exposure { reading == exposure.trial.reading }
-  }
-
-  @map_angles(angles, (prepared, layers, angle) => prepared.read_angle(layers, angle))
-}
-
-fn Rehearsal.read_angle(self, layers: [Layer], angle: Angle) -> Reading? {
-  proved require @can_expose(layers, angle)
-
-  (target, _) = @place([@target], angle)
-  circle = try @aperture_around(target)
-  if not circle.is_on(@camera.sensor) { return none }
-
-  (neighbors, _) = @place(@neighbors, angle)
-  scene = Scene.new(@camera.sensor, layers, neighbors + target, @sky.per_pixel)
-  read_circle(circle, scene, target, neighbors)
-}
-
 // The list is empty if the target has no position.
 fn Rehearsal.aperture_around(self, target: [Source]) -> Aperture? {
   target.first().map(source => Aperture { center: source.position, radius: @radius })
-}
-
-// The scene has both the target and its neighbors.
-fn read_circle(
-  circle: Aperture,
-  scene: Scene,
-  take target: List<Source>,
-  take neighbors: List<Source>,
-) -> Reading {
-  proved require can_count(scene.sensor, total_of(target) + total_of(neighbors), scene.sky)
-  proved require have_stamps(scene.layers, target) and have_stamps(scene.layers, neighbors)
-
-  Reading {
-    signal: circle.measure(Scene.new(scene.sensor, scene.layers, target, scene.sky)),
-    unwanted: circle.measure(Scene.new(scene.sensor, scene.layers, neighbors, scene.sky)),
-    is_saturated: circle.is_saturated(scene),
-  }
 }
 
 // Returns the stars that have a position, and the charge of those that are too far away for one.
