@@ -25,9 +25,9 @@ pub fn Rehearsal.blame(self, angles: [Angle]) -> List<Culprit?> {
     }
   }
 
-  @map_angles(angles, (prepared, layers, angle) => {
-    found = try prepared.search(layers, angle, 0, prepared.neighbors.size, none)
-    some(Culprit { name: prepared.neighbor_names[found.index], amount: found.amount })
+  @map_angles(angles, angle => {
+    found = try @search(@layers_at(angle), angle, 0, @neighbors.size, none)
+    some(Culprit { name: @neighbor_names[found.index], amount: found.amount })
   })
 }
 

@@ -1,4 +1,6 @@
-// The camera file, and what the camera does to a star: where it lands, and with how much charge.
+// The camera file, and what the camera does to light: how much charge a star or the sky gives,
+// where a star lands at an angle, and the layers of blur and spikes that its light is divided
+// among.
 import ./angle { Angle }
 import ./charge { StarCharge }
 import ./input { Line, Mistake }
@@ -58,26 +60,10 @@ pub inline fn Camera.position_of(self, offset: Offset, angle: Angle) -> Position
   }
 }
 
-// If they don't, every angle has the same layers.
-pub fn Camera.spikes_turn_on_sensor(self) -> Bool { @spikes?.frame == :sky }
-
-// The spikes are only drawn for stars that have those phases.
-pub fn Camera.layers(
-  self,
-  blur: Frozen<StampSet>,
-  angle: Angle,
-  phases: Set<Phase>,
-) -> List<Layer> {
-  claim sensor.divide_light(result)
-  claim if blur.is_complete() {
-    every phase in phases { sensor.are_drawn_for(result, phase) }
-  }
-
-  @draw_layers(blur, if @spikes_turn_on_sensor() { angle.degrees() } else { 0.0 }, phases)
-}
-
-// Gives each support's spike an equal part of the spikes' light, and the blur the rest.
-fn Camera.draw_layers(self, blur: Frozen<StampSet>, turn: F64, phases: Set<Phase>) -> List<Layer> {
+// Gives each support's spike an equal part of the spikes' light, and the blur the rest. The spikes
+// have turned that far on the sensor, and are only drawn for stars at those phases. layers.stet
+// chooses both for each angle.
+pub fn Camera.layers(self, blur: Frozen<StampSet>, turn: Angle, phases: Set<Phase>) -> List<Layer> {
   claim sensor.divide_light(result)
   claim if blur.is_complete() {
     every phase in phases { sensor.are_drawn_for(result, phase) }
@@ -87,7 +73,8 @@ fn Camera.draw_layers(self, blur: Frozen<StampSet>, turn: F64, phases: Set<Phase
   if @spikes is some(spikes) {
     for index, support in spikes.supports {
       to = charge.nearest_fraction(spikes.light * (F64(index + 1) / F64(spikes.supports.size)))
-      layers.push(Layer { stamps: Frozen.of(spikes.shape.draw(support - turn, phases)), from, to })
+      stamps = Frozen.of(spikes.shape.draw(support - turn.degrees(), phases))
+      layers.push(Layer { stamps, from, to })
       from = to
     }
   }

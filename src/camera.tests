@@ -11,7 +11,7 @@ const without_spikes = """
   supports none
   """
 
-fn with_spikes(extra_lines: Str) -> Camera {
+pub fn with_spikes(extra_lines: Str) -> Camera {
   spikes = "0 90\nspike_light 0.25\nspike_length 9\nspike_width 1\nspike_falloff 3\n"
   parse(without_spikes.replace("none", spikes) + extra_lines)
 }
@@ -102,20 +102,4 @@ test "a star lands within a sixteenth of a pixel of its place, even in a wide fi
 test "the spikes share their light equally, and the blur has the rest" {
   layers = with_spikes("").layers(Frozen.of(stamp.tent()), degrees(0), stamp.all_phases())
   expect layers.map(layer => F64(layer.to - layer.from) / F64(charge.whole)) == [0.125, 0.125, 0.75]
-}
-
-// Whether the first support's spike passes through a star that's at this offset from its own.
-fn spike_reaches(camera: Camera, offset: Offset, angle: Angle) -> Bool {
-  layers = camera.layers(Frozen.of(stamp.tent()), angle, stamp.all_phases())
-  center = camera.position_of(Offset { east: 0.0, north: 0.0 }, angle) else panic("too far")
-  other = camera.position_of(offset, angle) else panic("too far")
-  cells = stamp.cells_at(layers[0].stamps, center)
-  cells.any(cell => cell.column == other.column() and cell.row == other.row())
-}
-
-test "turning the camera moves a spike off a star, unless the supports stay with the sky" {
-  east = Offset { east: 3.0, north: 0.0 }
-  expect spike_reaches(with_spikes(""), east, degrees(0))
-  expect not spike_reaches(with_spikes(""), east, degrees(30))
-  expect spike_reaches(with_spikes("supports_turn_with sky"), east, degrees(each(0, 30, 100)))
 }

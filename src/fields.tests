@@ -1,7 +1,7 @@
 // Star fields for the tests of several modules: small ones that are written by hand, and drawn ones
 // that can also be worked out by the slow versions in plain.tests.
 import random
-import ./angle { Angle }
+import ./angle { Angle, degrees }
 import ./aperture { Radius }
 import ./blur
 import ./camera { Camera }
@@ -116,7 +116,8 @@ pub fn Field.rehearsal(self) -> Rehearsal {
 
 // The camera's layers at the field's angle, with every stamp drawn.
 pub fn Field.plain_layers(self) -> List<Layer> {
-  @camera.layers(Frozen.of(blur.parse(field_blur)), @angle, stamp.all_phases())
+  turn = if @camera.spikes is some(spikes) and spikes.frame == :sky { @angle } else { degrees(0) }
+  @camera.layers(Frozen.of(blur.parse(field_blur)), turn, stamp.all_phases())
 }
 
 pub fn Field.plain_sky(self) -> Int {

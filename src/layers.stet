@@ -1,5 +1,19 @@
 // Decides which layers an angle gets, and how many angles may have theirs at once.
+//
+// Spikes that turn with the camera never move on the sensor. They're drawn once, for stars at every
+// phase, and all of the angles share them. Spikes that stay with the sky turn on the sensor.
+// They're drawn again at each angle, and so just for the phases that its stars are at.
 part of rehearsal
+
+// These are the camera's layers at this angle, for the phases that are drawn.
+spec fn Rehearsal.are_layers_at(self, layers: [Layer], angle: Angle) -> Bool {
+  opaque
+  turn = if @camera.spikes?.frame == :sky { angle } else { Angle { hundredths: 0 } }
+  any phases: Set<Phase> {
+    @camera.layers(@blur, turn, phases) returns _
+      and identical(layers, @camera.layers(@blur, turn, phases))
+  }
+}
 
 // The layers have a stamp for each of these stars that has a position at this angle.
 spec fn Rehearsal.can_stamp(self, layers: [Layer], lights: [Light], angle: Angle) -> Bool {
@@ -17,23 +31,19 @@ spec fn Rehearsal.can_expose(self, layers: [Layer], angle: Angle) -> Bool {
     and @can_stamp(layers, @neighbors, angle)
 }
 
-// Spikes that turn are drawn again for each angle, so they only get the stamps that its stars need.
-fn Rehearsal.layers_at(self, angle: Angle) -> List<Layer> {
-  claim @can_expose(result, angle)
+// Returns the layers that every angle shares, or none if the spikes turn on the sensor.
+fn draw_shared_layers(camera: Camera, blur: Frozen<StampSet>) -> List<Layer>? {
+  if camera.spikes?.frame == :sky { return none }
+  camera.layers(blur, Angle { hundredths: 0 }, stamp.all_phases())
+}
 
-  if not @camera.spikes_turn_on_sensor() { return @fixed_layers() }
+// A trial, a sweep and the search for blame all get their layers here.
+fn Rehearsal.layers_at(self, angle: Angle) -> List<Layer> {
+  claim @are_layers_at(result, angle) and @can_expose(result, angle)
+
+  if @shared_layers is some(layers) { return layers }
   @camera.layers(@blur, angle, @phases_at(angle))
 }
-
-// Spikes that don't turn are drawn just once, for stars at any phase.
-fn Rehearsal.fixed_layers(self) -> List<Layer> {
-  claim every angle: Angle { @can_expose(result, angle) }
-
-  @camera.layers(@blur, Angle { hundredths: 0 }, stamp.all_phases())
-}
-
-// The most that `phases_at` gives for any angle.
-fn Rehearsal.most_phases(self) -> Int { min(@neighbors.size + 1, phase_count) }
 
 fn Rehearsal.phases_at(self, angle: Angle) -> Set<Phase> {
   claim every light in @neighbors + [@target] {
@@ -43,42 +53,33 @@ fn Rehearsal.phases_at(self, angle: Angle) -> Set<Phase> {
   // A crowd has stars at most phases, so it isn't worth finding which.
   if @most_phases() == phase_count { return stamp.all_phases() }
 
-  var phases = Set<Phase>()
-  for light in @neighbors + [@target] {
-    if light.offset is some(offset) and @camera.position_of(offset, angle) is some(position) {
-      phases.add(position.phase())
-    }
-  }
-
-  phases
+  (sources, _) = @place(@neighbors + [@target], angle)
+  Set.of(sources.map(source => source.position.phase()))
 }
 
-// Returns what `measure` makes of each angle and its layers. It's passed the rehearsal too, so that
-// it can rely on the layers having stamps for that one's stars.
+// The most phases that the stars can be at, at one angle.
+fn Rehearsal.most_phases(self) -> Int { min(@neighbors.size + 1, phase_count) }
+
+// Returns what `measure` makes of each angle, and shares that work among the cores.
 fn Rehearsal.map_angles<T: Owned + Copy>(
   self,
   angles: [Angle],
-  measure: pure fn(Rehearsal, [Layer], Angle) -> T,
+  measure: pure fn(Angle) -> T,
 ) -> List<T> {
   claim result.size == angles.size
-  claim every at, found in result {
-    identical(found, measure(self, @layers_at(angles[at]), angles[at]))
-  }
+  claim every at, found in result { identical(found, measure(angles[at])) }
 
-  if not @camera.spikes_turn_on_sensor() {
-    layers = @fixed_layers()
-    return parallel.map(angles, angle => measure(self, layers, angle))
-  }
+  if @shared_layers is not none { return parallel.map(angles, angle => measure(angle)) }
 
-  // Drawing the spikes is most of the work. A spike's stamps for every phase can take gigabytes, so
+  // Each angle draws its own spikes, and a spike's stamps for every phase can take gigabytes. So
   // the angles take turns in few enough lanes to have no more than that at once.
   lanes = phase_count / @most_phases()
   found = parallel.filled_by(
     lanes,
-    lane => List.filled_by((angles.size - lane).ceil_div(lanes), turn => {
-      angle = angles[turn * lanes + lane]
-      measure(self, @layers_at(angle), angle)
-    }),
+    lane => List.filled_by(
+      (angles.size - lane).ceil_div(lanes),
+      turn => measure(angles[turn * lanes + lane]),
+    ),
   )
   List.filled_by(angles.size, at => found[at % lanes][at / lanes])
 }

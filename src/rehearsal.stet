@@ -22,6 +22,7 @@ data Light { offset: Offset?, charge: StarCharge }
 pub type Rehearsal {
   camera: Camera,
   blur: Frozen<StampSet>,
+  shared_layers: List<Layer>?,  // none if each angle needs its own
   radius: Radius,
   target: Light,
   neighbors: List<Light>,  // in the star list's order
@@ -32,6 +33,8 @@ pub type Rehearsal {
   claim @total_charge == @target.charge + @neighbors.sum(light => light.charge)
   claim @neighbor_names.size == @neighbors.size
   claim @blur.is_complete()
+  claim draw_shared_layers(@camera, @blur) returns _
+    and identical(@shared_layers, draw_shared_layers(@camera, @blur))
   claim @sky.total == @camera.sensor.sky_on(@camera.sensor.width, @sky.per_pixel)
   claim @total_charge + @sky.total <= charge.max_charge
 
@@ -133,9 +136,12 @@ pub fn Rehearsal.new(
   var neighbor_names = stars.map(star => copy star.name)
   _ = neighbor_names.remove(observation.target)
   target = lights.remove(observation.target)
+  stamps = Frozen.of(blur)
+  shared_layers = draw_shared_layers(camera, stamps)
   Rehearsal {
     camera,
-    blur: Frozen.of(blur),
+    blur: stamps,
+    shared_layers,
     radius: observation.radius,
     target,
     neighbors: lights,

@@ -54,6 +54,7 @@ pub fn Rehearsal.try_angle(self, angle: Angle) -> Exposure {
   claim result.trial.on_sensor == result.scene.held_between(0, @camera.sensor.width)
   claim @is_trial_of(angle, result.trial)
   claim @shows(result.scene, @neighbors + [@target], angle)
+  claim @are_layers_at(result.scene.layers, angle)
   claim identical(result.scene.layers, @layers_at(angle))
   claim result.aperture == @aperture_at(angle)
 
@@ -93,7 +94,7 @@ pub fn Rehearsal.read_angles(self, angles: [Angle]) -> List<Reading?> {
     if @try_angle(angles[at]) returns exposure { reading == exposure.trial.reading }
   }
 
-  @map_angles(angles, (prepared, layers, angle) => prepared.read_angle(layers, angle))
+  @map_angles(angles, angle => @read_angle(@layers_at(angle), angle))
 }
 
 fn Rehearsal.read_angle(self, layers: [Layer], angle: Angle) -> Reading? {
