@@ -78,6 +78,6 @@ fn Rehearsal.measure_group(self, layers: [Layer], angle: Angle, group: [Light]) 
   proved require group.sum(light => light.charge) <= @total_charge
   claim @group_reads(layers, angle, group, result)
 
-  circle = @aperture_around(@place([@target], angle).0) else panic("the target is on the sensor")
+  circle = @circle_on_sensor(angle) else panic("the target is on the sensor")
   circle.measure(Scene.new(@camera.sensor, layers, @place(group, angle).0, @sky.per_pixel))
 }

@@ -7,7 +7,7 @@ import ./blur
 import ./camera { Camera }
 import ./charge { Charge, StarCharge }
 import ./plain
-import ./rehearsal { Culprit, Rehearsal, Observation }
+import ./rehearsal { Culprit, Reading, Trial, Rehearsal, Observation }
 import ./sensor { Layer, Source }
 import ./star_list { Direction, Star }
 import ./stamp { Position }
@@ -131,6 +131,29 @@ pub fn Field.plain_source(self, star: Star) -> Source {
   y = ((F64(@camera.sensor.height) / 2.0 + down) * 8.0).round().to_int() else panic("it's near")
   electrons = F64(100).pow((25.0 - star.magnitude) / 5.0).round().to_int() else panic("it's faint")
   Source { position: Position { x: i32(x), y: i32(y) }, charge: StarCharge(electrons) }
+}
+
+// Exposes the whole sensor three times: with all the stars, the target alone, and the others.
+pub fn Field.plain_trial(self) -> Trial {
+  layers = @plain_layers()
+  (chip, radius, sky) = (@camera.sensor, @observation.radius, @plain_sky())
+  var others = @stars.map(star => @plain_source(star))
+  (columns, lost) = plain.exposed(chip, layers, others, sky)
+  target = others.remove(@observation.target)
+  (x, y) = (Int(target.position.x), Int(target.position.y))
+  var reading: Reading? = none
+  if min(min(x, 8 * chip.width - x), min(y, 8 * chip.height - y)) >= radius {
+    signal =
+      plain.in_circle(plain.exposed(chip, layers, [target], sky).0, target.position, radius, sky)
+    unwanted =
+      plain.in_circle(plain.exposed(chip, layers, others, sky).0, target.position, radius, sky)
+    is_saturated = plain.is_saturated(columns, Int(chip.capacity), target.position, radius)
+    reading = Reading { signal: Charge(signal), unwanted: Charge(unwanted), is_saturated }
+  }
+
+  pixels = columns.flat_map(column => column).map(pixel => Charge(pixel))
+  peak = pixels.max() else panic("a sensor has a pixel")
+  Trial { angle: @angle, reading, on_sensor: pixels.sum(), lost: Charge(lost), peak }
 }
 
 // Exposes the whole sensor once for each neighbor.

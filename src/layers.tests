@@ -46,8 +46,7 @@ test "turning spikes read as they would with every stamp drawn, for few stars or
   field.observation.target = count / 2
   rehearsal = field.rehearsal()
   angles = List.filled_by(7, i => degrees(50 * i))
-  expected =
-    angles.map(angle => rehearsal.read_angle(Field { ..field, angle }.plain_layers(), angle))
+  expected = angles.map(angle => Field { ..field, angle }.plain_trial().reading)
   expect rehearsal.read_angles(angles) == expected
   expect expected.any(reading => (reading?.unwanted else 0) > 0)
 }

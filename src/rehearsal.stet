@@ -167,9 +167,16 @@ spec fn Rehearsal.aperture_at(self, angle: Angle) -> Aperture? {
   Aperture { center: (try @source_of(@target, angle)).position, radius: @radius }
 }
 
-// The list is empty if the target has no position.
-fn Rehearsal.aperture_around(self, target: [Source]) -> Aperture? {
+// The circle around the target. It's none if the target has no position.
+fn Rehearsal.circle_at(self, angle: Angle) -> Aperture? {
+  (target, _) = @place([@target], angle)
   target.first().map(source => Aperture { center: source.position, radius: @radius })
+}
+
+// The same, if all of it is on the sensor.
+fn Rehearsal.circle_on_sensor(self, angle: Angle) -> Aperture? {
+  circle = try @circle_at(angle)
+  if circle.is_on(@camera.sensor) { circle } else { none }
 }
 
 // Returns the stars that have a position, and the charge of those that are too far away for one.

@@ -68,23 +68,18 @@ pub fn Rehearsal.try_angle(self, angle: Angle) -> Exposure {
   }
 
   // A sweep, which skips the rest of the sensor, reads the same.
-  claim result.trial.reading == @read_angle(@layers_at(angle), angle)
+  claim result.trial.reading == @read_angle(angle)
 
-  layers = @layers_at(angle)
-  (target, far_target) = @place([@target], angle)
-  (neighbors, far_neighbors) = @place(@neighbors, angle)
-  scene = Scene.new(@camera.sensor, layers, neighbors + target, @sky.per_pixel)
-  whole = survey.survey(scene, overview_side)
-  lost = whole.lost + far_target + far_neighbors
-
-  aperture = @aperture_around(target)
+  Placed { scene, target, neighbors, far_charge } = take @place_all(angle)
   var reading: Reading? = none
-  if aperture is some(circle) and circle.is_on(@camera.sensor) {
+  if @circle_on_sensor(angle) is some(circle) {
     reading = read_circle(circle, scene, target, neighbors)
   }
 
+  whole = survey.survey(scene, overview_side)
+  lost = whole.lost + far_charge
   trial = Trial { angle, reading, on_sensor: whole.on_sensor, lost, peak: whole.peak }
-  Exposure { trial, scene, overview: take whole.overview, aperture }
+  Exposure { trial, scene, overview: take whole.overview, aperture: @circle_at(angle) }
 }
 
 // Returns the reading that trying each angle would give. It only exposes the circle's columns.
@@ -94,19 +89,27 @@ pub fn Rehearsal.read_angles(self, angles: [Angle]) -> List<Reading?> {
     if @try_angle(angles[at]) returns exposure { reading == exposure.trial.reading }
   }
 
-  @map_angles(angles, angle => @read_angle(@layers_at(angle), angle))
+  @map_angles(angles, angle => @read_angle(angle))
 }
 
-fn Rehearsal.read_angle(self, layers: [Layer], angle: Angle) -> Reading? {
-  proved require @can_expose(layers, angle)
-
-  (target, _) = @place([@target], angle)
-  circle = try @aperture_around(target)
-  if not circle.is_on(@camera.sensor) { return none }
-
-  (neighbors, _) = @place(@neighbors, angle)
-  scene = Scene.new(@camera.sensor, layers, neighbors + target, @sky.per_pixel)
+fn Rehearsal.read_angle(self, angle: Angle) -> Reading? {
+  circle = try @circle_on_sensor(angle)
+  Placed { scene, target, neighbors, .. } = take @place_all(angle)
   read_circle(circle, scene, target, neighbors)
+}
+
+// The stars at one angle. The scene has the target and its neighbors together, and `far_charge` is
+// that of the stars that have no position.
+data Placed { scene: Scene, target: List<Source>, neighbors: List<Source>, far_charge: Charge }
+
+// A trial and a sweep both start here, so both have the camera's layers at their angle.
+fn Rehearsal.place_all(self, angle: Angle) -> Placed {
+  claim @are_layers_at(result.scene.layers, angle)
+
+  (target, far_target) = @place([@target], angle)
+  (neighbors, far_neighbors) = @place(@neighbors, angle)
+  scene = Scene.new(@camera.sensor, @layers_at(angle), neighbors + target, @sky.per_pixel)
+  Placed { scene, target, neighbors, far_charge: far_target + far_neighbors }
 }
 
 // The scene has both the target and its neighbors.

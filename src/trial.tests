@@ -3,7 +3,6 @@ import ./fields {
   Field, draw_field, draw_moonlit_field, each_field, no_spikes, one_spike, rehearse, sky_giving,
   star,
 }
-import ./plain
 
 test "a target's own charge isn't unwanted, even when it spills" {
   expect rehearse(no_spikes, [star(0, 0, 20.0)]).try_angle(degrees(0)).trial.reading
@@ -99,29 +98,6 @@ test "any field's charge is accounted for" (stars: List<(i8, i8, u8)>, angle: An
   rehearsal = rehearse(one_spike, field + [star(0, 0, 20.0)])
   trial = rehearsal.try_angle(angle).trial
   expect trial.on_sensor + trial.lost == rehearsal.total_charge and trial.peak <= 1000
-}
-
-// Exposes the whole sensor three times: with all the stars, the target alone, and the others.
-fn Field.plain_trial(self) -> Trial {
-  layers = @plain_layers()
-  (chip, radius, sky) = (@camera.sensor, @observation.radius, @plain_sky())
-  var others = @stars.map(star => @plain_source(star))
-  (columns, lost) = plain.exposed(chip, layers, others, sky)
-  target = others.remove(@observation.target)
-  (x, y) = (Int(target.position.x), Int(target.position.y))
-  var reading: Reading? = none
-  if min(min(x, 8 * chip.width - x), min(y, 8 * chip.height - y)) >= radius {
-    signal =
-      plain.in_circle(plain.exposed(chip, layers, [target], sky).0, target.position, radius, sky)
-    unwanted =
-      plain.in_circle(plain.exposed(chip, layers, others, sky).0, target.position, radius, sky)
-    is_saturated = plain.is_saturated(columns, Int(chip.capacity), target.position, radius)
-    reading = Reading { signal: Charge(signal), unwanted: Charge(unwanted), is_saturated }
-  }
-
-  pixels = columns.flat_map(column => column).map(pixel => Charge(pixel))
-  peak = pixels.max() else panic("a sensor has a pixel")
-  Trial { angle: @angle, reading, on_sensor: pixels.sum(), lost: Charge(lost), peak }
 }
 
 // Returns the program's trial, and the plain one.
