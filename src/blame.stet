@@ -11,7 +11,8 @@ pub data Culprit { name: Text, amount: Charge }
 pub spec fn Rehearsal.reads_alone(self, exposure: Exposure, culprit: Culprit) -> Bool {
   opaque
   any index, light in @neighbors {
-    @neighbor_names[index] == culprit.name and @measures(exposure, [light], culprit.amount)
+    @neighbor_names[index] == culprit.name
+      and @measures(exposure.scene.layers, exposure.trial.angle, [light], culprit.amount)
   }
 }
 
@@ -31,21 +32,6 @@ pub fn Rehearsal.blame(self, angles: [Angle]) -> List<Culprit?> {
   })
 }
 
-// The amount is the charge in the circle, when just these stars go through these layers.
-spec fn Rehearsal.group_reads(
-  self,
-  layers: [Layer],
-  angle: Angle,
-  group: [Light],
-  amount: Int,
-) -> Bool {
-  @aperture_at(angle) is some(circle) and any scene: Scene {
-    @shows(scene, group, angle)
-      and identical(scene.layers, layers)
-      and amount == circle.charge_in(scene)
-  }
-}
-
 // Returns `best`, unless a neighbor from `start` up to `end` reads more.
 //
 // No star reads more alone than a group that it's in, as `aperture.group_reads_more` proves. So one
@@ -61,8 +47,7 @@ fn Rehearsal.search(
   require 0 <= start <= end <= @neighbors.size
   proved require @can_expose(layers, angle)
   claim if result is some(found) and result != best {
-    start <= found.index < end
-      and @group_reads(layers, angle, [@neighbors[found.index]], found.amount)
+    start <= found.index < end and @measures(layers, angle, [@neighbors[found.index]], found.amount)
   }
 
   amount = @measure_group(layers, angle, @neighbors[start..end])
@@ -76,7 +61,7 @@ fn Rehearsal.search(
 fn Rehearsal.measure_group(self, layers: [Layer], angle: Angle, group: [Light]) -> Charge {
   proved require sensor.divide_light(layers) and @can_stamp(layers, group, angle)
   proved require group.sum(light => light.charge) <= @total_charge
-  claim @group_reads(layers, angle, group, result)
+  claim @measures(layers, angle, group, result)
 
   circle = @circle_on_sensor(angle) else panic("the target is on the sensor")
   circle.measure(Scene.new(@camera.sensor, layers, @place(group, angle).0, @sky.per_pixel))

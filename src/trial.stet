@@ -41,11 +41,17 @@ spec fn Rehearsal.shows(self, scene: Scene, lights: [Light], angle: Angle) -> Bo
     and is_permutation(scene.sources, lights.filter_map(light => @source_of(light, angle)))
 }
 
-// The amount is the charge in the aperture, when just these stars go through the exposure's optics.
-spec fn Rehearsal.measures(self, exposure: Exposure, lights: [Light], amount: Int) -> Bool {
-  exposure.aperture is some(circle) and any scene: Scene {
-    @shows(scene, lights, exposure.trial.angle)
-      and identical(scene.layers, exposure.scene.layers)
+// The amount is the charge in the target's circle, when just these stars go through these layers.
+spec fn Rehearsal.measures(
+  self,
+  layers: [Layer],
+  angle: Angle,
+  lights: [Light],
+  amount: Int,
+) -> Bool {
+  @aperture_at(angle) is some(circle) and any scene: Scene {
+    @shows(scene, lights, angle)
+      and identical(scene.layers, layers)
       and amount == circle.charge_in(scene)
   }
 }
@@ -60,7 +66,8 @@ pub fn Rehearsal.try_angle(self, angle: Angle) -> Exposure {
 
   // The target's own light is never unwanted, and every neighbor's always is.
   claim if result.trial.reading is some(reading) {
-    @measures(result, [@target], reading.signal) and @measures(result, @neighbors, reading.unwanted)
+    @measures(result.scene.layers, angle, [@target], reading.signal)
+      and @measures(result.scene.layers, angle, @neighbors, reading.unwanted)
   }
 
   claim if result.trial.reading is some(reading) {
