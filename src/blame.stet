@@ -1,35 +1,41 @@
-// Finds the neighbor that reads most in the target's circle when it's exposed alone.
+// Finds the neighbor to blame for an angle's unwanted charge. That's the one that reads most in the
+// target's circle when it's exposed alone, so long as it gives a tenth of that charge.
 part of rehearsal
 
-// A position among the neighbors, and what that one reads alone.
+// An index into the neighbors, and what that one reads alone.
 data Suspect { index: Int, amount: Charge }
 
-// A neighbor's name, and what it reads alone.
-pub data Culprit { name: Text, amount: Charge }
-
-// A neighbor with this name reads that much in the exposure's circle when it's exposed alone.
-pub spec fn Rehearsal.reads_alone(self, exposure: Exposure, culprit: Culprit) -> Bool {
+// Exposed alone, a neighbor with this name reads at least a tenth of `unwanted` in the exposure's
+// circle.
+pub spec fn Rehearsal.can_blame(self, exposure: Exposure, name: Text, unwanted: Charge) -> Bool {
   opaque
   any index, light in @neighbors {
-    @neighbor_names[index] == culprit.name
-      and @measures(exposure.scene.layers, exposure.trial.angle, [light], culprit.amount)
+    @neighbor_names[index] == name and any amount: Charge {
+      @measures(exposure.scene.layers, exposure.trial.angle, [light], amount)
+        and 10 * amount >= unwanted
+    }
   }
 }
 
-// Returns the neighbor that reads most alone at each angle, or none if each reads 0. Of any that
-// tie, it takes the first in the star list. The angles have to keep the target on the sensor.
-pub fn Rehearsal.blame(self, angles: [Angle]) -> List<Culprit?> {
-  claim result.size == angles.size
-  claim every at, found in result {
-    if found is some(culprit) {
-      if @try_angle(angles[at]) returns exposure { @reads_alone(exposure, culprit) }
-    }
+// Returns the name of the star that's blamed. The angle has to keep the target on the sensor, and
+// `unwanted` is what it reads.
+pub fn Rehearsal.blame(self, angle: Angle, unwanted: Charge) -> Text? {
+  claim if result is some(name) {
+    if @try_angle(angle) returns exposure { @can_blame(exposure, name, unwanted) }
   }
 
-  @map_angles(angles, angle => {
-    found = try @search(@layers_at(angle), angle, 0, @neighbors.size, none)
-    some(Culprit { name: @neighbor_names[found.index], amount: found.amount })
-  })
+  suspect = try @prime_suspect(angle)
+  if suspect.gives_a_tenth_of(unwanted) { @neighbor_names[suspect.index] } else { none }
+}
+
+// A spill can take several stars to reach the circle, and then the one that reads most alone may
+// have next to no part in it.
+fn Suspect.gives_a_tenth_of(self, unwanted: Charge) -> Bool { 10 * i128(@amount) >= unwanted }
+
+// Returns the neighbor that reads most alone, or none if each reads 0. Of any that tie, it takes
+// the first in the star list.
+fn Rehearsal.prime_suspect(self, angle: Angle) -> Suspect? {
+  @search(@layers_at(angle), angle, 0, @neighbors.size, none)
 }
 
 // Returns `best`, unless a neighbor from `start` up to `end` reads more.

@@ -7,7 +7,7 @@ import ./blur
 import ./camera { Camera }
 import ./charge { Charge, StarCharge }
 import ./plain
-import ./rehearsal { Culprit, Reading, Trial, Rehearsal, Observation }
+import ./rehearsal { Reading, Trial, Rehearsal, Observation }
 import ./sensor { Layer, Source }
 import ./star_list { Direction, Star }
 import ./stamp { Position }
@@ -156,19 +156,18 @@ pub fn Field.plain_trial(self) -> Trial {
   Trial { angle: @angle, reading, on_sensor: pixels.sum(), lost: Charge(lost), peak }
 }
 
-// Exposes the whole sensor once for each neighbor.
-pub fn Field.plain_blame(self) -> Culprit? {
+// Exposes the whole sensor once for each neighbor. Returns the name of the first that reads most,
+// and what it reads.
+pub fn Field.plain_suspect(self) -> (Text, Int)? {
   layers = @plain_layers()
   center = @plain_source(@stars[@observation.target]).position
-  var culprit: Culprit? = none
+  var suspect: (Text, Int)? = none
   for at, neighbor in @stars {
     if at == @observation.target { continue }
     (columns, _) = plain.exposed(@camera.sensor, layers, [@plain_source(neighbor)], @plain_sky())
     amount = plain.in_circle(columns, center, @observation.radius, @plain_sky())
-    if amount > (culprit?.amount else 0) {
-      culprit = Culprit { name: neighbor.name, amount: Charge(amount) }
-    }
+    if amount > (suspect?.1 else 0) { suspect = (copy neighbor.name, amount) }
   }
 
-  culprit
+  suspect
 }

@@ -5,14 +5,17 @@ import ./angle { Angle }
 import ./charge { Charge }
 import ./chart { Chart, Safest, Stretch }
 import ./limit { Limit, State }
-import ./rehearsal { Culprit, Exposure, Rehearsal }
+import ./rehearsal { Exposure, Rehearsal }
 import ./sweep { Sweep }
 
 pub data SweepRequest { sweep: Sweep, limit: Limit }
 
+// A stretch's greatest unwanted charge, and its first angle that reads that.
+pub data Worst { angle: Angle, unwanted: Charge }
+
 // One stretch. `worst` is none if it's off, and only one that's blocked can have a neighbor to
 // blame.
-pub data Row { from: Angle, to: Angle, state: State, worst: Charge?, blame: Text? }
+pub data Row { from: Angle, to: Angle, state: State, worst: Worst?, blame: Text? }
 
 pub data Findings { rows: List<Row>, safest: Safest? }
 
@@ -49,11 +52,10 @@ spec fn Findings.is_clear_with_room(self, range: Sweep, best: Safest) -> Bool {
 
 // The exposure reads the row's `worst`, and the star that's blamed gives a tenth of that by itself.
 spec fn Row.is_fair(self, prepared: Rehearsal, exposure: Exposure) -> Bool {
-  @worst is some(worst) and exposure.trial.reading?.unwanted == worst and any culprit: Culprit {
-    prepared.reads_alone(exposure, culprit)
-      and @blame == culprit.name
-      and 10 * culprit.amount >= worst
-  }
+  @worst is some(worst)
+    and exposure.trial.reading?.unwanted == worst.unwanted
+    and @blame is some(name)
+    and prepared.can_blame(exposure, name, worst.unwanted)
 }
 
 pub fn gather(prepared: Rehearsal, request: SweepRequest) -> Findings {
@@ -127,16 +129,16 @@ fn rows_of(prepared: Rehearsal, swept: Chart, stretches: [Stretch]) -> List<Row>
     }
   }
 
-  culprits =
-    culprits_by_angle(prepared, swept, stretches.filter(stretch => stretch.state == :blocked))
-  stretches.map(stretch => row_of(swept, stretch, culprits))
+  rows = stretches.map(stretch => row_of(swept, stretch))
+  prepared.map_on_cores(rows, row => Row { ..row, blame: row.find_blame(prepared) })
 }
 
-fn row_of(swept: Chart, stretch: Stretch, culprits: Map<Angle, Culprit>) -> Row {
+// The row has nobody to blame yet.
+fn row_of(swept: Chart, stretch: Stretch) -> Row {
   proved require swept.is_run(stretch)
   claim result.shows(swept.sweep, stretch)
-  claim if result.blame is not none {
-    any order in 0..swept.sweep.size { result.blames_at(swept, culprits, order) }
+  claim if result.worst is not none {
+    any order in 0..swept.sweep.size { result.is_worst_at(swept, order) }
   }
 
   var row = Row {
@@ -148,42 +150,15 @@ fn row_of(swept: Chart, stretch: Stretch, culprits: Map<Angle, Culprit>) -> Row 
   }
 
   place = swept.worst_place(stretch) else return row
-  worst = swept.unwanted_at(place)
-  row.worst = worst
-  if culprits.get(swept.sweep.angle_at(place)) is some(culprit) {
-    row.blame = name_to_blame(culprit, worst)
-  }
-
+  row.worst = Worst { angle: swept.sweep.angle_at(place), unwanted: swept.unwanted_at(place) }
   proof row_matches(swept, stretch, row, swept.sweep.order_of(place))
   row
 }
 
-// A spill can take several stars to reach the circle, and then the one that reads most alone may
-// have next to no part in it.
-fn name_to_blame(culprit: Culprit, worst: Charge) -> Text? {
-  if 10 * i128(culprit.amount) >= worst { culprit.name } else { none }
-}
-
-// Returns the neighbor that reads most alone at each stretch's worst angle, where there is one.
-fn culprits_by_angle(prepared: Rehearsal, swept: Chart, blocked: [Stretch]) -> Map<Angle, Culprit> {
-  proved require every stretch in blocked { swept.is_run(stretch) }
-  claim every angle: Angle {
-    if result.get(angle) is some(culprit) {
-      if prepared.try_angle(angle) returns exposure { prepared.reads_alone(exposure, culprit) }
-    }
-  }
-
-  worst_angles = blocked.map(
-    stretch => swept.sweep.angle_at(
-      swept.worst_place(stretch) else panic("a blocked stretch has readings")
-    )
-  )
-  var culprits = Map<Angle, Culprit>()
-  for at, found in prepared.blame(worst_angles) {
-    if found is some(culprit) { culprits[worst_angles[at]] = culprit }
-  }
-
-  culprits
+fn Row.find_blame(self, prepared: Rehearsal) -> Text? {
+  if @state != :blocked { return none }
+  worst = @worst else panic("a blocked stretch has readings")
+  prepared.blame(worst.angle, worst.unwanted)
 }
 
 // The safest angle goes ahead of those that were asked for, and isn't tried twice.

@@ -31,10 +31,16 @@ fn check_sweep(take field: Field, percent: u64) -> Findings {
     field.angle = on_circle(worst)
     expect row.from == on_circle(group[0]) and row.to == on_circle(group[group.size - 1])
     expect row.state.name == worst.state
-    expect row.worst == if worst.state == "off" { none } else { Charge(worst.unwanted) }
-    culprit = if worst.state == "blocked" { field.plain_blame() } else { none }
-    is_a_tenth = culprit is some(found) and found.amount >= worst.unwanted.ceil_div(10)
-    expect row.blame == if is_a_tenth { culprit?.name } else { none }
+    expect row.worst
+      == if worst.state == "off" {
+        none
+      } else {
+        Worst { angle: field.angle, unwanted: Charge(worst.unwanted) }
+      }
+
+    suspect = if worst.state == "blocked" { field.plain_suspect() } else { none }
+    is_a_tenth = suspect is some((_, amount)) and amount >= worst.unwanted.ceil_div(10)
+    expect row.blame == if is_a_tenth { suspect?.0 } else { none }
   }
 
   expect findings.safest.map(best => (Int(best.angle.hundredths), Int(best.room.hundredths)))
@@ -60,11 +66,4 @@ test "the drawn sweeps have each state, and a neighbor to blame" {
     (:saturated, false),
     (:clear, false),
   ]))
-}
-
-test "a tenth of the worst is compared exactly, however large" {
-  expect name_to_blame(Culprit { name: "a", amount: 7 }, each(7, 70)) == "a"
-  expect name_to_blame(Culprit { name: "a", amount: 7 }, 71) is none
-  expect name_to_blame(Culprit { name: "a", amount: 1 << 58 }, (10 << 58) + 1) is none
-  expect name_to_blame(Culprit { name: "a", amount: 1 << 62 }, 1 << 62) == "a"
 }

@@ -60,26 +60,26 @@ fn Rehearsal.phases_at(self, angle: Angle) -> Set<Phase> {
 // The most phases that the stars can be at, at one angle.
 fn Rehearsal.most_phases(self) -> Int { min(@neighbors.size + 1, phase_count) }
 
-// Returns what `measure` makes of each angle, and shares that work among the cores.
-fn Rehearsal.map_angles<T: Owned + Copy>(
+// Does some work for each item, on all cores. An item's work may expose the stars at one angle.
+pub fn Rehearsal.map_on_cores<T, U: Owned + Copy>(
   self,
-  angles: [Angle],
-  measure: pure fn(Angle) -> T,
-) -> List<T> {
-  claim result.size == angles.size
-  claim every at, found in result { identical(found, measure(angles[at])) }
+  items: [T],
+  work: pure fn(T) -> U,
+) -> List<U> {
+  claim result.size == items.size
+  claim every at, found in result { identical(found, work(items[at])) }
 
-  if @shared_layers is not none { return parallel.map(angles, angle => measure(angle)) }
+  if @shared_layers is not none { return parallel.map(items, item => work(item)) }
 
   // Each angle draws its own spikes, and a spike's stamps for every phase can take gigabytes. So
-  // the angles take turns in few enough lanes to have no more than that at once.
+  // the items take turns in few enough lanes to have no more than that at once.
   lanes = phase_count / @most_phases()
   found = parallel.filled_by(
     lanes,
     lane => List.filled_by(
-      (angles.size - lane).ceil_div(lanes),
-      turn => measure(angles[turn * lanes + lane]),
+      (items.size - lane).ceil_div(lanes),
+      turn => work(items[turn * lanes + lane]),
     ),
   )
-  List.filled_by(angles.size, at => found[at % lanes][at / lanes])
+  List.filled_by(items.size, at => found[at % lanes][at / lanes])
 }

@@ -51,6 +51,6 @@ fn sweep_text(findings: Findings) -> Text {
 }
 
 fn stretch_row(stretch: Row) -> List<Text> {
-  worst: Text = if stretch.worst is some(amount) { "{amount}" } else { "-" }
+  worst: Text = if stretch.worst is some(found) { "{found.unwanted}" } else { "-" }
   ["{stretch.from}", "{stretch.to}", stretch.state.name, worst, stretch.blame else "-"]
 }

@@ -96,7 +96,7 @@ pub fn Rehearsal.read_angles(self, angles: [Angle]) -> List<Reading?> {
     if @try_angle(angles[at]) returns exposure { reading == exposure.trial.reading }
   }
 
-  @map_angles(angles, angle => @read_angle(angle))
+  @map_on_cores(angles, angle => @read_angle(angle))
 }
 
 fn Rehearsal.read_angle(self, angle: Angle) -> Reading? {

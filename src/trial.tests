@@ -77,7 +77,7 @@ test "stars behind the telescope, or nearly, are lost" {
 // The neighbor has 10,000 electrons, and is 8 pixels from the target. With room for 500 in a pixel,
 // its spill fills 9 each way and leaves 250 in the next. The circle has 3.5 of those, and half of
 // that.
-test "the sky makes a neighbor's spill reach further, and that's unwanted and blamed" {
+test "the sky makes a neighbor's spill reach further, and that's unwanted" {
   stars = [star(0, 0, 20.0), star(0, 8, 15.0)]
   expect rehearse(no_spikes, stars).try_angle(degrees(0)).trial.reading?.unwanted == 0
 
@@ -89,8 +89,6 @@ test "the sky makes a neighbor's spill reach further, and that's unwanted and bl
     lost: 0,
     peak: 1000,
   }
-
-  expect moonlit.blame([degrees(0)]) == [Culprit { name: "at 0 8", amount: 1875 }]
 }
 
 test "any field's charge is accounted for" (stars: List<(i8, i8, u8)>, angle: Angle) {

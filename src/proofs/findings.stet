@@ -7,15 +7,12 @@ spec fn Row.shows(self, range: Sweep, stretch: Stretch) -> Bool {
     and @state == stretch.state
 }
 
-// The row has this swept angle, which reads its `worst`, and it blames that angle's culprit.
-spec fn Row.blames_at(self, swept: Chart, culprits: Map<Angle, Culprit>, order: Int) -> Bool {
+// The row has this swept angle, and its `worst` is that angle's reading.
+spec fn Row.is_worst_at(self, swept: Chart, order: Int) -> Bool {
   here = swept.sweep.angle_of(order)
   @has(here)
     and swept.readings.get(order) is some(some(reading))
-    and @worst == reading.unwanted
-    and culprits.get(here) is some(culprit)
-    and @blame == culprit.name
-    and 10 * culprit.amount >= reading.unwanted
+    and @worst == Worst { angle: here, unwanted: reading.unwanted }
 }
 
 // The place of the angle with this order, in the turn that begins at the place `start`.
