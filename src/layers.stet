@@ -1,8 +1,10 @@
-// Decides which layers an angle gets, and how many angles may have theirs at once.
+// Decides which layers of blur and spikes an angle gets, and how many angles may have theirs at
+// once.
 //
-// Spikes that turn with the camera never move on the sensor. They're drawn once, for stars at every
-// phase, and all of the angles share them. Spikes that stay with the sky turn on the sensor.
-// They're drawn again at each angle, and so just for the phases that its stars are at.
+// A shape needs a stamp for each phase, or position within a pixel, that a star is at. Spikes that
+// turn with the camera never move on the sensor. They're drawn once, for every phase, and all of
+// the angles share them. Spikes that stay with the sky turn on the sensor. They're drawn again at
+// each angle, and so just for the phases that its stars are at.
 part of rehearsal
 
 // These are the camera's layers at this angle, for the phases that are drawn.

@@ -60,9 +60,11 @@ pub fn Rehearsal.try_angle(self, angle: Angle) -> Exposure {
   claim result.trial.on_sensor == result.scene.held_between(0, @camera.sensor.width)
   claim @is_trial_of(angle, result.trial)
   claim @shows(result.scene, @neighbors + [@target], angle)
+  claim result.aperture == @aperture_at(angle)
+
+  // The layers are the camera's at this angle, and the very ones that the search for blame uses.
   claim @are_layers_at(result.scene.layers, angle)
   claim identical(result.scene.layers, @layers_at(angle))
-  claim result.aperture == @aperture_at(angle)
 
   // The target's own light is never unwanted, and every neighbor's always is.
   claim if result.trial.reading is some(reading) {
