@@ -5,9 +5,9 @@ import ./angle { Angle }
 import ./charge { StarCharge }
 import ./input { Line, Mistake }
 import ./sensor { Layer, Sensor }
-import ./star_list { Offset }
 import ./spike
 import ./stamp { Phase, Position, StampSet }
+import ./star_list { Offset }
 
 const max_spike_width = 64.0
 

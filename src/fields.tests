@@ -7,10 +7,10 @@ import ./blur
 import ./camera { Camera }
 import ./charge { Charge, StarCharge }
 import ./plain
-import ./rehearsal { Reading, Trial, Rehearsal, Observation }
+import ./rehearsal { Observation, Reading, Rehearsal, Trial }
 import ./sensor { Layer, Source }
-import ./star_list { Direction, Star }
 import ./stamp { Position }
+import ./star_list { Direction, Star }
 
 // A pixel is 3.6 arcseconds, or a thousandth of a degree. A star of magnitude 20 gives 100
 // electrons.

@@ -57,8 +57,8 @@ type Failure = bad_input(Text) | write_failed(Text)
 fn read_file<T: Owned>(path: Path, name: Str, parse: fn(Str) -> T fails input.Mistake) -> T {
   text = io.read_text(path) catch e { fail Failure.bad_input("{e}") }
   parse(text) catch mistake {
-    place = if mistake.line is some(line) { "{name}:{line}" } else { "{name}" }
-    fail Failure.bad_input("{place}: {mistake.message}")
+    location = if mistake.line is some(line) { "{name}:{line}" } else { "{name}" }
+    fail Failure.bad_input("{location}: {mistake.message}")
   }
 }
 

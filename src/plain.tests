@@ -1,8 +1,8 @@
 // Slow and obvious versions of the rules, for the tests to compare with. They call none of the code
 // that they check. `deposited` takes the stamps and the dithers as given, and `blur_parts` doesn't.
 import ./sensor { Layer, Sensor, Source }
-import ./star_list { Direction }
 import ./stamp { Position }
+import ./star_list { Direction }
 
 // Carries the excess away one unit at a time. Returns the column, and how many units were lost.
 pub fn spilled(column: [Int], capacity: Int) -> (List<Int>, Int) {

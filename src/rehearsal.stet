@@ -11,8 +11,8 @@ import ./aperture { Aperture, Radius }
 import ./camera { Camera }
 import ./charge { Charge, StarCharge }
 import ./sensor { Layer, Scene, Source, can_count, have_stamps, total_of }
-import ./star_list { Direction, Offset, Star }
 import ./stamp { Phase, StampSet, phase_count }
+import ./star_list { Direction, Offset, Star }
 import ./survey
 
 // The offset is none for a star that's behind the telescope.
